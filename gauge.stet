@@ -6,8 +6,19 @@
 
 pub module
 
+import ./src/anchor as anchors { level_of }
+import ./src/filter { Filter, Stretch }
+import ./src/settings as configuration
 import ./src/total { parts_per_unit }
 
+pub type Magnitude = configuration.Magnitude
+
+pub type Capacity = configuration.Capacity
+
+pub type Anchor = anchors.Anchor
+pub type Level = anchors.Level
+pub type Percent = configuration.Percent
+pub type Settings = configuration.Settings
 pub type Total = total.Total
 pub type Totals = total.Totals
 
@@ -24,14 +35,23 @@ FlowError is Shown {
 }
 
 pub type Gauge {
+  pub readonly settings: Settings,
   // What the sensor reported, with no correction of any kind.
   pub readonly totals: Totals,
+  // The best estimate of the level, and its uncertainty.
+  pub readonly estimate: Level,
+  filter: Filter,
 }
 
-pub fn Gauge.new() -> Gauge {
+// The mean and standard deviation of a level that's as likely to be anywhere.
+const unknown_level = Level { percent: 50.0, error: 29.0 }
+
+// Pass none as the start if nothing is known of the level yet.
+pub fn Gauge.new(settings: Settings, start: Anchor?) -> Gauge {
   claim result.totals.inflow.in_parts() == 0 and result.totals.outflow.in_parts() == 0
 
-  Gauge { totals: Totals {} }
+  estimate = if start is some(anchor) { level_of(anchor, settings) } else { unknown_level }
+  Gauge { settings, totals: Totals {}, estimate, filter: Filter.new(estimate, settings) }
 }
 
 // Records the amount that a meter counted over the time since the previous flow. Record idle time
@@ -40,6 +60,7 @@ pub fn Gauge.add_amount(edit self, amount: Int, over: Duration) fails FlowError 
   claim succeeds == (over >= 0s and (old @totals).has_room_for(amount * parts_per_unit))
   claim if succeeds { @totals.follows(old @totals, amount * parts_per_unit) }
   claim if fails { identical(self, old self) }
+  claim @estimate.error >= old @estimate.error
 
   @add_flow(i128(amount) * parts_per_unit, over)
 }
@@ -49,6 +70,7 @@ pub fn Gauge.add_rate(edit self, per_hour: Int, over: Duration) fails FlowError 
   claim succeeds == (over >= 0s and (old @totals).has_room_for(per_hour * over.micros()))
   claim if succeeds { @totals.follows(old @totals, per_hour * over.micros()) }
   claim if fails { identical(self, old self) }
+  claim @estimate.error >= old @estimate.error
 
   @add_flow(i128(per_hour) * over.micros(), over)
 }
@@ -58,4 +80,15 @@ fn Gauge.add_flow(edit self, parts: i128, over: Duration) fails FlowError {
 
   if over < 0s { fail :negative_duration }
   @totals = total.with_flow(@totals, parts) else fail :total_too_large
+
+  stretch = Stretch.of(F64(parts) / F64(parts_per_unit), over, @settings)
+  @filter.advance(stretch, @settings)
+
+  // The estimate is counted apart from the filter's level. A store holds no more than all, so
+  // after an overshoot the estimate has to leave the end as soon as the flow turns around. The
+  // filter also expects a round trip to cancel its error, which it doesn't if it touched an end.
+  @estimate = Level {
+    percent: (@estimate.percent + @filter.change_over(stretch)).clamp(0.0, 100.0),
+    error: @filter.level_error().clamp(@estimate.error, 100.0),
+  }
 }

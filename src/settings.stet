@@ -1,0 +1,27 @@
+// What the caller knows about a store and its sensor. Each error is one standard deviation.
+
+pub type Percent = F64 where 0.0 <= it <= 100.0
+
+// In the caller's units. The upper end is past any amount or rate that an Int can hold.
+pub type Magnitude = F64 where 0.0 <= it <= 1e19
+
+pub type Capacity = Int where it >= 1
+
+pub data Settings {
+  // The nominal capacity, in the same unit as the flows.
+  capacity: Capacity,
+  // How far the real capacity may be from that. With 0, it's never relearned.
+  capacity_error: Percent = 20.0,
+  // How much the sensor may report, in units per hour, when nothing flows. The default is 0.1% of
+  // the capacity. With 0, no bias is learned.
+  bias_error: Magnitude? = none,
+  // The random error that builds up in measuring one capacity's worth of flow.
+  flow_error: Percent = 1.0,
+  // How much the level varies among the moments that are reported as full, or as empty.
+  end_error: Percent = 0.5,
+}
+
+// Converts an amount to a percentage of the nominal capacity.
+pub fn percent_of_nominal(settings: Settings, amount: F64) -> F64 {
+  amount / F64(settings.capacity) * 100.0
+}
