@@ -42,6 +42,8 @@ pub type Gauge {
   pub readonly estimate: Level,
   filter: Filter,
 }
+  // Nothing but a flow touches the totals.
+  claim every method except [add_amount, add_rate, add_flow] { @totals == old @totals }
 
 // The mean and standard deviation of a level that's as likely to be anywhere.
 const unknown_level = Level { percent: 50.0, error: 29.0 }
@@ -92,3 +94,26 @@ fn Gauge.add_flow(edit self, parts: i128, over: Duration) fails FlowError {
     error: @filter.level_error().clamp(@estimate.error, 100.0),
   }
 }
+
+// Corrects the gauge at a moment when the level is known. That moment is the end of the latest
+// flow, so record the flow up to now first.
+pub fn Gauge.add_anchor(edit self, anchor: Anchor) {
+  claim if anchor is :full { @estimate.percent == 100.0 }
+  claim if anchor is :empty { @estimate.percent == 0.0 }
+
+  seen = level_of(anchor, @settings)
+  @filter.correct(seen)
+
+  // Full and empty are what 100 and 0 mean, so they aren't weighed against the count.
+  percent = if anchor is :near(_) { @filter.level.clamp(0.0, 100.0) } else { seen.percent }
+  @estimate = Level { percent, error: min(@filter.level_error(), 100.0) }
+}
+
+// The best estimate of the capacity, in the sensor's units.
+pub fn Gauge.capacity(self) -> F64 { F64(@settings.capacity) / @filter.scale }
+
+// The best estimate of what the store holds, in the sensor's units.
+pub fn Gauge.contents(self) -> F64 { @capacity() * @estimate.percent / 100.0 }
+
+// What the sensor is thought to report, in units per hour, when nothing flows.
+pub fn Gauge.bias(self) -> F64 { @capacity() * @filter.drift / 100.0 }

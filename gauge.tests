@@ -73,3 +73,57 @@ test "it hardly matters how often the sensor is read" {
 }
 
 expect Gauge.new(tank, none).estimate == Level { percent: 50.0, error: 29.0 }
+
+fn near(percent: Percent, error: Percent = 1.0) -> Anchor { :near(Level { percent, error }) }
+
+test "an anchor is weighed against the count" {
+  var gauge = Gauge.new(tank, near(50.0, 3.0))
+  gauge.add_anchor(near(55.0, 6.0))
+  expect is_near(gauge.estimate.percent, 51.0)
+  expect is_near(gauge.contents(), 510.0)
+}
+
+test "full and empty set the estimate outright, and narrow its uncertainty" {
+  var gauge = Gauge.new(tank, :full)
+  gauge.add_amount(-900, over: 1h)
+  gauge.add_anchor(:empty)
+  expect gauge.estimate.percent == 0.0 and is_near(gauge.estimate.error, 0.5)
+  expect gauge.totals.outflow == Total { units: 900 }
+}
+
+test "repeating an anchor makes the gauge no surer" {
+  var gauge = Gauge.new(tank, none)
+  for _ in 0..1000 { gauge.add_anchor(near(60.0, 2.0)) }
+  expect is_near(gauge.estimate.percent, 60.0) and is_near(gauge.estimate.error, 2.0)
+}
+
+test "anchors that have no error can be repeated" {
+  var gauge = Gauge.new(tank, near(60.0, 0.0))
+  gauge.add_anchor(near(60.0, 0.0))
+  expect gauge.estimate.percent == 60.0
+}
+
+test "the bias is learned from one full to the next, and then taken out of the flow" {
+  var gauge = Gauge.new(tank, :full)
+  for _ in 0..20 {
+    // The sensor reads 2 an hour too high.
+    gauge.add_rate(-30 + 2, over: 12h)
+    gauge.add_rate(30 + 2, over: 12h)
+    gauge.add_anchor(:full)
+  }
+
+  expect is_near(gauge.bias(), 2.0, 0.05) and gauge.capacity() == 1000.0
+  gauge.add_rate(-30 + 2, over: 10h)
+  expect is_near(gauge.estimate.percent, 70.0, 0.05)
+}
+
+test "a reading that settles slowly at rest isn't mistaken for a bias" {
+  var gauge = Gauge.new(tank, near(60.0))
+  for second in 0..7200 {
+    gauge.add_amount(0, over: 1s)
+    gauge.add_anchor(near(60.0 + F64(second) / 3600.0))
+  }
+
+  // Taken at its word, the reading shows a bias of 10 an hour.
+  expect gauge.bias().abs() < 0.1
+}

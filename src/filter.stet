@@ -11,7 +11,7 @@
 
 import ./anchor { Level }
 import ./settings { Settings, percent_of_nominal }
-import ./spread { Spread, Vector, dot }
+import ./spread { Spread, Vector, dot, scaled, sum }
 
 // Stores wear and sensors age. Each is expected to wander by as much as its setting's error in this
 // long, which keeps the filter from ever getting too sure to learn.
@@ -32,7 +32,12 @@ pub fn Stretch.of(amount: F64, over: Duration, settings: Settings) -> Stretch {
 // The change in level over this stretch is the three numbers' sum with these weights.
 fn Stretch.weights(self) -> Vector { [0.0, @net, -@hours] }
 
-pub type Filter { pub readonly level: F64, scale: F64, drift: F64, spread: Spread }
+pub type Filter {
+  pub readonly level: F64,
+  pub readonly scale: F64,
+  pub readonly drift: F64,
+  spread: Spread,
+}
 
 pub fn Filter.new(start: Level, settings: Settings) -> Filter {
   spread = Spread.of([
@@ -53,9 +58,9 @@ fn first_drift_error(settings: Settings) -> F64 {
 pub fn Filter.level_error(self) -> F64 { @spread.variance(only_level).sqrt() }
 
 // How many points a stretch of flow is thought to move the level.
-pub fn Filter.change_over(self, stretch: Stretch) -> F64 {
-  dot(stretch.weights(), [@level, @scale, @drift])
-}
+pub fn Filter.change_over(self, stretch: Stretch) -> F64 { @expected(stretch.weights()) }
+
+fn Filter.expected(self, weights: Vector) -> F64 { dot(weights, [@level, @scale, @drift]) }
 
 // Adds a stretch of flow to the level. Variances grow in proportion to flow and to time, so the
 // uncertainty hardly depends on how often the sensor is read.
@@ -72,4 +77,42 @@ pub fn Filter.advance(edit self, stretch: Stretch, settings: Settings) {
 
 fn flow_variance(stretch: Stretch, settings: Settings) -> F64 {
   settings.flow_error.powi(2) * stretch.both_ways / 100.0
+}
+
+// Corrects the level and the drift by an anchor, and leaves the scale alone.
+pub fn Filter.correct(edit self, seen: Level) {
+  claim identical(@scale, old @scale)
+
+  best_error = min(@level_error(), seen.error)
+  evidence = Evidence { weights: only_level, value: seen.percent, variance: seen.error.powi(2) }
+  gain = @best_gain(evidence)
+  surprise = @surprise(evidence)
+  @level += gain[0] * surprise
+  @drift += gain[2] * surprise
+  @narrow(evidence, [gain[0], 0.0, gain[2]])
+
+  // A table or a switch makes the same error each time, so repeated anchors don't average it out.
+  averaged_out = best_error.powi(2) - @spread.variance(only_level)
+  if averaged_out > 0.0 { @spread.add([averaged_out.sqrt(), 0.0, 0.0]) }
+}
+
+// A measurement of a weighted sum of the three numbers. Its variance is never 0.
+data Evidence { weights: Vector, value: F64, variance: F64 }
+
+fn Filter.surprise(self, evidence: Evidence) -> F64 { evidence.value - @expected(evidence.weights) }
+
+fn Filter.surprise_variance(self, evidence: Evidence) -> F64 {
+  @spread.variance(evidence.weights) + evidence.variance
+}
+
+// How far each number should move for each point of surprise.
+fn Filter.best_gain(self, evidence: Evidence) -> Vector {
+  scaled(@spread.covariances(evidence.weights), 1.0 / @surprise_variance(evidence))
+}
+
+// Updates the uncertainty for a correction with this gain. This is Joseph's form, which is right
+// for any gain, and so for one that leaves a number alone.
+fn Filter.narrow(edit self, evidence: Evidence, gain: Vector) {
+  @spread = @spread.after(error => sum(error, scaled(gain, -dot(evidence.weights, error))))
+  @spread.add(scaled(gain, evidence.variance.sqrt()))
 }

@@ -46,3 +46,13 @@ pub fn Spread.variance(self, weights: Vector) -> F64 {
   for source in @sources { variance += dot(source, weights).powi(2) }
   variance
 }
+
+// The covariance of each number with a weighted sum of the three.
+pub fn Spread.covariances(self, weights: Vector) -> Vector {
+  var covariances = [0.0; 3]
+  for source in @sources {
+    covariances = sum(covariances, scaled(source, dot(source, weights)))
+  }
+
+  covariances
+}
