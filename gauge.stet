@@ -7,9 +7,15 @@
 pub module
 
 import ./src/anchor as anchors { level_of }
-import ./src/filter { Filter, Stretch }
+import ./src/filter { Filter }
+import ./src/history { History }
 import ./src/settings as configuration
+import ./src/stretch { Stretch }
 import ./src/total { parts_per_unit }
+
+pub type Factor = configuration.Factor
+
+pub type Span = configuration.Span
 
 pub type Magnitude = configuration.Magnitude
 
@@ -17,6 +23,7 @@ pub type Capacity = configuration.Capacity
 
 pub type Anchor = anchors.Anchor
 pub type Level = anchors.Level
+pub type Outcome = filter.Outcome
 pub type Percent = configuration.Percent
 pub type Settings = configuration.Settings
 pub type Total = total.Total
@@ -41,9 +48,17 @@ pub type Gauge {
   // The best estimate of the level, and its uncertainty.
   pub readonly estimate: Level,
   filter: Filter,
+  history: History,
 }
+  claim every method { identical(@settings, old @settings) }
+
   // Nothing but a flow touches the totals.
   claim every method except [add_amount, add_rate, add_flow] { @totals == old @totals }
+
+  // Nothing but an anchor changes the capacity, or is remembered as an anchor.
+  claim every method except [add_anchor] {
+    identical(@capacity(), (old self).capacity()) and identical(@history.marks, old @history.marks)
+  }
 
 // The mean and standard deviation of a level that's as likely to be anywhere.
 const unknown_level = Level { percent: 50.0, error: 29.0 }
@@ -51,9 +66,14 @@ const unknown_level = Level { percent: 50.0, error: 29.0 }
 // Pass none as the start if nothing is known of the level yet.
 pub fn Gauge.new(settings: Settings, start: Anchor?) -> Gauge {
   claim result.totals.inflow.in_parts() == 0 and result.totals.outflow.in_parts() == 0
+  claim every mark in result.history.marks {
+    start is some(anchor) and mark.level.percent == anchor.percent()
+  }
 
   estimate = if start is some(anchor) { level_of(anchor, settings) } else { unknown_level }
-  Gauge { settings, totals: Totals {}, estimate, filter: Filter.new(estimate, settings) }
+  var history = History.new()
+  if start is not none { history.add_anchor(estimate) }
+  Gauge { settings, totals: Totals {}, estimate, filter: Filter.new(estimate, settings), history }
 }
 
 // Records the amount that a meter counted over the time since the previous flow. Record idle time
@@ -85,6 +105,7 @@ fn Gauge.add_flow(edit self, parts: i128, over: Duration) fails FlowError {
 
   stretch = Stretch.of(F64(parts) / F64(parts_per_unit), over, @settings)
   @filter.advance(stretch, @settings)
+  @history.add_flow(stretch)
 
   // The estimate is counted apart from the filter's level. A store holds no more than all, so
   // after an overshoot the estimate has to leave the end as soon as the flow turns around. The
@@ -97,16 +118,37 @@ fn Gauge.add_flow(edit self, parts: i128, over: Duration) fails FlowError {
 
 // Corrects the gauge at a moment when the level is known. That moment is the end of the latest
 // flow, so record the flow up to now first.
-pub fn Gauge.add_anchor(edit self, anchor: Anchor) {
+pub fn Gauge.add_anchor(edit self, anchor: Anchor) -> Outcome {
   claim if anchor is :full { @estimate.percent == 100.0 }
   claim if anchor is :empty { @estimate.percent == 0.0 }
 
+  // The capacity changes only if an earlier anchor is far enough from this one, and such an anchor
+  // isn't overlooked.
+  spec has_far_anchor = any mark in old @history.marks {
+    (mark.level.percent - anchor.percent()).abs() >= (old @settings).min_span
+  }
+
+  claim if result is not :relearned { identical(@capacity(), (old self).capacity()) }
+  claim if result is :relearned { has_far_anchor }
+  claim if result is :corrected { not has_far_anchor }
+
+  // This anchor is remembered, and no level is made up.
+  claim @history.has(anchor.percent())
+  claim every mark in @history.marks {
+    mark.level.percent == anchor.percent() or (old @history).has(mark.level.percent)
+  }
+
   seen = level_of(anchor, @settings)
-  @filter.correct(seen)
+  outcome = @filter.add_anchor(seen, @history.far_from(seen.percent, @settings.min_span), @settings)
+
+  // Flow that has been learned from, or that's in doubt, isn't used again.
+  if outcome is not :corrected { @history = History.new() }
+  @history.add_anchor(seen)
 
   // Full and empty are what 100 and 0 mean, so they aren't weighed against the count.
   percent = if anchor is :near(_) { @filter.level.clamp(0.0, 100.0) } else { seen.percent }
   @estimate = Level { percent, error: min(@filter.level_error(), 100.0) }
+  outcome
 }
 
 // The best estimate of the capacity, in the sensor's units.

@@ -78,7 +78,7 @@ fn near(percent: Percent, error: Percent = 1.0) -> Anchor { :near(Level { percen
 
 test "an anchor is weighed against the count" {
   var gauge = Gauge.new(tank, near(50.0, 3.0))
-  gauge.add_anchor(near(55.0, 6.0))
+  _ = gauge.add_anchor(near(55.0, 6.0))
   expect is_near(gauge.estimate.percent, 51.0)
   expect is_near(gauge.contents(), 510.0)
 }
@@ -86,20 +86,20 @@ test "an anchor is weighed against the count" {
 test "full and empty set the estimate outright, and narrow its uncertainty" {
   var gauge = Gauge.new(tank, :full)
   gauge.add_amount(-900, over: 1h)
-  gauge.add_anchor(:empty)
+  _ = gauge.add_anchor(:empty)
   expect gauge.estimate.percent == 0.0 and is_near(gauge.estimate.error, 0.5)
   expect gauge.totals.outflow == Total { units: 900 }
 }
 
 test "repeating an anchor makes the gauge no surer" {
   var gauge = Gauge.new(tank, none)
-  for _ in 0..1000 { gauge.add_anchor(near(60.0, 2.0)) }
+  for _ in 0..1000 { _ = gauge.add_anchor(near(60.0, 2.0)) }
   expect is_near(gauge.estimate.percent, 60.0) and is_near(gauge.estimate.error, 2.0)
 }
 
 test "anchors that have no error can be repeated" {
   var gauge = Gauge.new(tank, near(60.0, 0.0))
-  gauge.add_anchor(near(60.0, 0.0))
+  _ = gauge.add_anchor(near(60.0, 0.0))
   expect gauge.estimate.percent == 60.0
 }
 
@@ -109,7 +109,7 @@ test "the bias is learned from one full to the next, and then taken out of the f
     // The sensor reads 2 an hour too high.
     gauge.add_rate(-30 + 2, over: 12h)
     gauge.add_rate(30 + 2, over: 12h)
-    gauge.add_anchor(:full)
+    _ = gauge.add_anchor(:full)
   }
 
   expect is_near(gauge.bias(), 2.0, 0.05) and gauge.capacity() == 1000.0
@@ -121,9 +121,85 @@ test "a reading that settles slowly at rest isn't mistaken for a bias" {
   var gauge = Gauge.new(tank, near(60.0))
   for second in 0..7200 {
     gauge.add_amount(0, over: 1s)
-    gauge.add_anchor(near(60.0 + F64(second) / 3600.0))
+    _ = gauge.add_anchor(near(60.0 + F64(second) / 3600.0))
   }
 
   // Taken at its word, the reading shows a bias of 10 an hour.
   expect gauge.bias().abs() < 0.1
+}
+
+test "the capacity is learned from one run from full to empty" {
+  var gauge = Gauge.new(tank, :full)
+  gauge.add_amount(-800, over: 1h)
+  expect gauge.add_anchor(:empty) == :relearned
+  expect is_near(gauge.capacity(), 800.0, 5.0)
+  gauge.add_amount(400, over: 1h)
+  expect is_near(gauge.estimate.percent, 50.0, 0.5)
+}
+
+test "anchors have to be min_span apart to change the capacity" {
+  var short = Gauge.new(tank, :full), long = Gauge.new(tank, :full)
+  short.add_amount(-320, over: 1h)
+  long.add_amount(-320, over: 1h)
+  expect short.add_anchor(near(60.001)) == :corrected and short.capacity() == 1000.0
+  expect long.add_anchor(near(60.0)) == :relearned and is_near(long.capacity(), 800.0, 10.0)
+}
+
+test "close anchors never change the capacity, however much flows between them" {
+  var gauge = Gauge.new(tank, near(60.0))
+  for _ in 0..500 {
+    gauge.add_amount(-150, over: 1h)
+    expect gauge.add_anchor(near(40.0)) == :corrected
+    gauge.add_amount(150, over: 1h)
+    expect gauge.add_anchor(near(60.0)) == :corrected
+  }
+
+  expect gauge.capacity() == 1000.0
+}
+
+test "small steps add up to a wide enough span, even if it doesn't begin at the first anchor" {
+  var gauge = Gauge.new(tank, near(50.0))
+  for (amount, percent) in [(80, 60.0), (80, 70.0), (-120, 55.0), (-120, 40.0)] {
+    gauge.add_amount(amount, over: 10m)
+    expect gauge.add_anchor(near(percent)) == :corrected
+  }
+
+  gauge.add_amount(-80, over: 10m)
+  expect gauge.add_anchor(near(30.0)) == :relearned
+  expect is_near(gauge.capacity(), 800.0, 10.0)
+
+  // That span has been used up.
+  expect gauge.add_anchor(near(30.0)) == :corrected
+}
+
+test "the most telling of the far anchors is the one that's used" {
+  var gauge = Gauge.new(tank, :full)
+  gauge.add_amount(-200, over: 10m)
+  expect gauge.add_anchor(near(65.0, 8.0)) == :corrected  // It's really at 75.
+  gauge.add_amount(-600, over: 30m)
+  expect gauge.add_anchor(:empty) == :relearned
+  expect is_near(gauge.capacity(), 800.0, 5.0)
+}
+
+test "an unknown start isn't an anchor" {
+  var gauge = Gauge.new(tank, none)
+  gauge.add_amount(100, over: 1h)
+  expect gauge.add_anchor(:full) == :corrected and gauge.capacity() == 1000.0
+}
+
+test "an absurd capacity isn't believed" {
+  var gauge = Gauge.new(Settings { ..tank, capacity_error: 100.0 }, :full)
+  gauge.add_amount(900, over: 1h)  // The sensor is wired backward.
+  expect gauge.add_anchor(:empty) == :surprising
+  expect gauge.capacity() == 1000.0 and gauge.estimate.percent == 0.0
+}
+
+test "the history of anchors doesn't grow without end" {
+  var gauge = Gauge.new(Settings { ..tank, min_span: 100.0 }, :empty)
+  for step in 1..10_000 {
+    gauge.add_amount(0, over: 1h)
+    _ = gauge.add_anchor(near(F64(step) / 100.0))
+  }
+
+  expect gauge.history.marks.size == 100
 }

@@ -10,8 +10,10 @@
 // wouldn't be in the capacity and the bias themselves, so the filter needs no approximation.
 
 import ./anchor { Level }
+import ./history { Mark }
 import ./settings { Settings, percent_of_nominal }
 import ./spread { Spread, Vector, dot, scaled, sum }
+import ./stretch { Stretch }
 
 // Stores wear and sensors age. Each is expected to wander by as much as its setting's error in this
 // long, which keeps the filter from ever getting too sure to learn.
@@ -20,17 +22,10 @@ const wear_capacities = 2000.0
 const sensor_aging_hours = 365.0 * 24.0
 
 const only_level: Vector = [1.0, 0.0, 0.0]
+const only_drift: Vector = [0.0, 0.0, 1.0]
 
-// What the sensor reported over some time. Amounts are in percent of the nominal capacity.
-pub data Stretch { net: F64 = 0.0, both_ways: F64 = 0.0, hours: F64 = 0.0 }
-
-pub fn Stretch.of(amount: F64, over: Duration, settings: Settings) -> Stretch {
-  net = percent_of_nominal(settings, amount)
-  Stretch { net, both_ways: net.abs(), hours: over.float_seconds() / 3600.0 }
-}
-
-// The change in level over this stretch is the three numbers' sum with these weights.
-fn Stretch.weights(self) -> Vector { [0.0, @net, -@hours] }
+// The change in level over a stretch is the three numbers' sum with these weights.
+fn weights_of(stretch: Stretch) -> Vector { [0.0, stretch.net, -stretch.hours] }
 
 pub type Filter {
   pub readonly level: F64,
@@ -58,7 +53,7 @@ fn first_drift_error(settings: Settings) -> F64 {
 pub fn Filter.level_error(self) -> F64 { @spread.variance(only_level).sqrt() }
 
 // How many points a stretch of flow is thought to move the level.
-pub fn Filter.change_over(self, stretch: Stretch) -> F64 { @expected(stretch.weights()) }
+pub fn Filter.change_over(self, stretch: Stretch) -> F64 { @expected(weights_of(stretch)) }
 
 fn Filter.expected(self, weights: Vector) -> F64 { dot(weights, [@level, @scale, @drift]) }
 
@@ -71,7 +66,7 @@ pub fn Filter.advance(edit self, stretch: Stretch, settings: Settings) {
   @spread.add([0.0, 0.0, first_drift_error(settings) * aging.sqrt()])
 
   @level += @change_over(stretch)
-  @spread = @spread.after(error => [error[0] + dot(stretch.weights(), error), error[1], error[2]])
+  @spread = @spread.after(error => [error[0] + dot(weights_of(stretch), error), error[1], error[2]])
   @spread.add([flow_variance(stretch, settings).sqrt(), 0.0, 0.0])
 }
 
@@ -79,17 +74,89 @@ fn flow_variance(stretch: Stretch, settings: Settings) -> F64 {
   settings.flow_error.powi(2) * stretch.both_ways / 100.0
 }
 
-// Corrects the level and the drift by an anchor, and leaves the scale alone.
-pub fn Filter.correct(edit self, seen: Level) {
+// What came of an anchor.
+pub type Outcome =
+  // The level and the bias were corrected. No earlier anchor was far enough away to say more.
+  | corrected
+  // The capacity was relearned too.
+  | relearned
+  // The flow can't explain the anchor. The level was taken from it, and nothing was learned.
+  | surprising
+
+// `far` is the earlier anchors that are far enough from this one to learn the scale from.
+pub fn Filter.add_anchor(edit self, seen: Level, far: [Mark], settings: Settings) -> Outcome {
+  claim if result is not :relearned { identical(@scale, old @scale) }
+  claim if result is :relearned { not far.is_empty() }
+  claim if result is :corrected { far.is_empty() }
+
+  earlier = far.min_by(mark => @relative_noise(mark, seen, settings)) else {
+    @correct(seen, learns_drift: true)
+    return :corrected
+  }
+
+  if not @relearn(evidence_between(earlier, seen, settings), settings) {
+    @set_level(seen)
+    return :surprising
+  }
+
+  // The drift has already learned all that this anchor has to tell.
+  @correct(seen, learns_drift: false)
+  :relearned
+}
+
+// Replaces the level, and keeps what's known of the scale and the drift.
+pub fn Filter.set_level(edit self, seen: Level) {
+  claim identical(@scale, old @scale) and identical(@drift, old @drift)
+
+  @level = seen.percent
+  @spread = @spread.after(error => [0.0, error[1], error[2]])
+  @spread.add([seen.error, 0.0, 0.0])
+}
+
+// How poor a measure of the scale a pair of anchors is. Old ones suffer from the unknown drift.
+fn Filter.relative_noise(self, earlier: Mark, seen: Level, settings: Settings) -> F64 {
+  evidence = evidence_between(earlier, seen, settings)
+  drift_variance = @spread.variance(only_drift) * earlier.since.hours.powi(2)
+  (evidence.variance + drift_variance).sqrt() / evidence.value.abs()
+}
+
+// Only the pair's own levels count, so the anchors between them can't skew the scale.
+fn evidence_between(earlier: Mark, seen: Level, settings: Settings) -> Evidence {
+  anchors_variance = earlier.level.error.powi(2) + seen.error.powi(2)
+  Evidence {
+    weights: weights_of(earlier.since),
+    value: seen.percent - earlier.level.percent,
+    variance: anchors_variance + flow_variance(earlier.since, settings),
+  }
+}
+
+// Corrects all three numbers. Returns false, and changes nothing, if the scale would be absurd.
+fn Filter.relearn(edit self, evidence: Evidence, settings: Settings) -> Bool {
+  gain = @best_gain(evidence)
+  surprise = @surprise(evidence)
+  scale = @scale + gain[1] * surprise
+  factor = settings.max_capacity_factor
+  if not (1.0 / factor <= scale <= factor) { return false }
+
+  @level += gain[0] * surprise
+  @scale = scale
+  @drift += gain[2] * surprise
+  @narrow(evidence, gain)
+  true
+}
+
+// Corrects the level by one anchor, and leaves the scale alone.
+fn Filter.correct(edit self, seen: Level, learns_drift: Bool) {
   claim identical(@scale, old @scale)
 
   best_error = min(@level_error(), seen.error)
-  evidence = Evidence { weights: only_level, value: seen.percent, variance: seen.error.powi(2) }
-  gain = @best_gain(evidence)
+  evidence = evidence_of(seen)
+  best_gain = @best_gain(evidence)
+  gain = [best_gain[0], 0.0, if learns_drift { best_gain[2] } else { 0.0 }]
   surprise = @surprise(evidence)
   @level += gain[0] * surprise
   @drift += gain[2] * surprise
-  @narrow(evidence, [gain[0], 0.0, gain[2]])
+  @narrow(evidence, gain)
 
   // A table or a switch makes the same error each time, so repeated anchors don't average it out.
   averaged_out = best_error.powi(2) - @spread.variance(only_level)
@@ -98,6 +165,10 @@ pub fn Filter.correct(edit self, seen: Level) {
 
 // A measurement of a weighted sum of the three numbers. Its variance is never 0.
 data Evidence { weights: Vector, value: F64, variance: F64 }
+
+fn evidence_of(seen: Level) -> Evidence {
+  Evidence { weights: only_level, value: seen.percent, variance: seen.error.powi(2) }
+}
 
 fn Filter.surprise(self, evidence: Evidence) -> F64 { evidence.value - @expected(evidence.weights) }
 

@@ -6,6 +6,10 @@ pub type Percent = F64 where 0.0 <= it <= 100.0
 pub type Magnitude = F64 where 0.0 <= it <= 1e19
 
 pub type Capacity = Int where it >= 1
+pub type Span = F64 where 0.0 < it <= 100.0
+
+// Flows are multiplied by up to this much, so it's limited to keep the filter's numbers finite.
+pub type Factor = F64 where 1.0 < it <= 1000.0
 
 pub data Settings {
   // The nominal capacity, in the same unit as the flows.
@@ -19,6 +23,10 @@ pub data Settings {
   flow_error: Percent = 1.0,
   // How much the level varies among the moments that are reported as full, or as empty.
   end_error: Percent = 0.5,
+  // How many points apart two anchors have to be before the capacity is relearned from them.
+  min_span: Span = 40.0,
+  // No capacity is believed that's more than this many times larger or smaller than the nominal.
+  max_capacity_factor: Factor = 10.0,
 }
 
 // Converts an amount to a percentage of the nominal capacity.
