@@ -128,9 +128,9 @@ pub fn Gauge.add_anchor(edit self, anchor: Anchor) -> Outcome {
     (mark.level.percent - anchor.percent()).abs() >= (old @settings).min_span
   }
 
-  claim if result is not :relearned { identical(@capacity(), (old self).capacity()) }
-  claim if result is :relearned { has_far_anchor }
-  claim if result is :corrected { not has_far_anchor }
+  claim if result is not :capacity_learned { identical(@capacity(), (old self).capacity()) }
+  claim if result is :capacity_learned { has_far_anchor }
+  claim if result is :corrected | :bias_learned { not has_far_anchor }
 
   // This anchor is remembered, and no level is made up.
   claim @history.has(anchor.percent())
@@ -139,11 +139,12 @@ pub fn Gauge.add_anchor(edit self, anchor: Anchor) -> Outcome {
   }
 
   seen = level_of(anchor, @settings)
-  outcome = @filter.add_anchor(seen, @history.far_from(seen.percent, @settings.min_span), @settings)
+  far = @history.far_from(seen.percent, @settings.min_span)
+  outcome = @filter.add_anchor(seen, far, @history.baseline_until_now(), @settings)
 
-  // Flow that has been learned from, or that's in doubt, isn't used again.
-  if outcome is not :corrected { @history = History.new() }
-  @history.add_anchor(seen)
+  // Flow that the capacity was learned from, or that's in doubt, isn't used again.
+  if outcome is :capacity_learned | :surprising { @history = History.new() }
+  @history.add_anchor(seen, has_used_baseline: outcome is :bias_learned)
 
   // Full and empty are what 100 and 0 mean, so they aren't weighed against the count.
   percent = if anchor is :near(_) { @filter.level.clamp(0.0, 100.0) } else { seen.percent }
@@ -158,4 +159,4 @@ pub fn Gauge.capacity(self) -> F64 { F64(@settings.capacity) / @filter.scale }
 pub fn Gauge.contents(self) -> F64 { @capacity() * @estimate.percent / 100.0 }
 
 // What the sensor is thought to report, in units per hour, when nothing flows.
-pub fn Gauge.bias(self) -> F64 { @capacity() * @filter.drift / 100.0 }
+pub fn Gauge.bias(self) -> F64 { F64(@settings.capacity) * @filter.bias / 100.0 }

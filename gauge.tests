@@ -131,7 +131,7 @@ test "a reading that settles slowly at rest isn't mistaken for a bias" {
 test "the capacity is learned from one run from full to empty" {
   var gauge = Gauge.new(tank, :full)
   gauge.add_amount(-800, over: 1h)
-  expect gauge.add_anchor(:empty) == :relearned
+  expect gauge.add_anchor(:empty) == :capacity_learned
   expect is_near(gauge.capacity(), 800.0, 5.0)
   gauge.add_amount(400, over: 1h)
   expect is_near(gauge.estimate.percent, 50.0, 0.5)
@@ -142,16 +142,16 @@ test "anchors have to be min_span apart to change the capacity" {
   short.add_amount(-320, over: 1h)
   long.add_amount(-320, over: 1h)
   expect short.add_anchor(near(60.001)) == :corrected and short.capacity() == 1000.0
-  expect long.add_anchor(near(60.0)) == :relearned and is_near(long.capacity(), 800.0, 10.0)
+  expect long.add_anchor(near(60.0)) == :capacity_learned and is_near(long.capacity(), 800.0, 10.0)
 }
 
 test "close anchors never change the capacity, however much flows between them" {
   var gauge = Gauge.new(tank, near(60.0))
   for _ in 0..500 {
     gauge.add_amount(-150, over: 1h)
-    expect gauge.add_anchor(near(40.0)) == :corrected
+    expect gauge.add_anchor(near(40.0)) is :corrected | :bias_learned
     gauge.add_amount(150, over: 1h)
-    expect gauge.add_anchor(near(60.0)) == :corrected
+    expect gauge.add_anchor(near(60.0)) is :corrected | :bias_learned
   }
 
   expect gauge.capacity() == 1000.0
@@ -165,7 +165,7 @@ test "small steps add up to a wide enough span, even if it doesn't begin at the 
   }
 
   gauge.add_amount(-80, over: 10m)
-  expect gauge.add_anchor(near(30.0)) == :relearned
+  expect gauge.add_anchor(near(30.0)) == :capacity_learned
   expect is_near(gauge.capacity(), 800.0, 10.0)
 
   // That span has been used up.
@@ -177,7 +177,7 @@ test "the most telling of the far anchors is the one that's used" {
   gauge.add_amount(-200, over: 10m)
   expect gauge.add_anchor(near(65.0, 8.0)) == :corrected  // It's really at 75.
   gauge.add_amount(-600, over: 30m)
-  expect gauge.add_anchor(:empty) == :relearned
+  expect gauge.add_anchor(:empty) == :capacity_learned
   expect is_near(gauge.capacity(), 800.0, 5.0)
 }
 
@@ -202,4 +202,93 @@ test "the history of anchors doesn't grow without end" {
   }
 
   expect gauge.history.marks.size == 100
+}
+
+// Empties and refills a store of this capacity, and returns what came of each anchor.
+fn cycle(edit gauge: Gauge, capacity: Int, times: Int) -> List<Outcome> {
+  var outcomes = List<Outcome>()
+  for _ in 0..times {
+    gauge.add_amount(-capacity, over: 5h)
+    outcomes.push(gauge.add_anchor(:empty))
+    gauge.add_amount(capacity, over: 5h)
+    outcomes.push(gauge.add_anchor(:full))
+  }
+
+  outcomes
+}
+
+test "one false anchor spoils neither the capacity nor the bias" {
+  var gauge = Gauge.new(tank, :full)
+  _ = cycle(edit gauge, 900, times: 10)
+  (capacity, bias) = (gauge.capacity(), gauge.bias())
+
+  gauge.add_amount(-450, over: 2h)
+  expect gauge.add_anchor(:empty) == :surprising
+  expect gauge.estimate.percent == 0.0
+  gauge.add_amount(450, over: 2h)
+  expect gauge.add_anchor(:full) == :surprising
+  expect gauge.capacity() == capacity and gauge.bias() == bias
+}
+
+test "a store that's suddenly smaller is believed the second time" {
+  var gauge = Gauge.new(tank, :full)
+  _ = cycle(edit gauge, 1000, times: 10)
+  expect cycle(edit gauge, 700, times: 1) == [:surprising, :capacity_learned]
+  expect is_near(gauge.capacity(), 700.0, 5.0)
+}
+
+test "a capacity far from the nominal is learned in the end" {
+  capacity = each(120, 300, 3000, 8000)
+  var gauge = Gauge.new(tank, :full)
+  _ = cycle(edit gauge, capacity, times: 10)
+  expect is_near(gauge.capacity() / F64(capacity), 1.0, 0.01)
+}
+
+test "a bias far past its setting is learned in the end" {
+  var gauge = Gauge.new(tank, :full)
+  for _ in 0..10 {
+    gauge.add_rate(20, over: 10h)
+    _ = gauge.add_anchor(:full)
+  }
+
+  expect is_near(gauge.bias(), 20.0, 0.2)
+}
+
+test "a capacity and a bias that are said to be known never change" {
+  var gauge = Gauge.new(Settings { ..tank, capacity_error: 0.0, bias_error: 0.0 }, :full)
+  _ = cycle(edit gauge, each(990, 500), times: 10)
+  expect gauge.capacity() == 1000.0 and gauge.bias() == 0.0
+}
+
+test "endless surprises leave the gauge able to learn" {
+  var gauge = Gauge.new(tank, :full)
+  for _ in 0..2000 {
+    expect gauge.add_anchor(:empty) == :surprising
+    expect gauge.add_anchor(:full) == :surprising
+  }
+
+  _ = cycle(edit gauge, 800, times: 2)
+  expect is_near(gauge.capacity(), 800.0, 5.0)
+}
+
+test "the bias is learned though anchors are frequent" {
+  var gauge = Gauge.new(tank, near(60.0))
+  for _ in 0..10 * 24 * 6 {
+    gauge.add_rate(2, over: 10m)
+    expect gauge.add_anchor(near(60.0)) != :surprising
+  }
+
+  expect is_near(gauge.bias(), 2.0, 0.05)
+}
+
+test "vague anchors between good ones don't keep the bias from being learned" {
+  var gauge = Gauge.new(tank, near(90.0, 25.0))
+  for _ in 0..10 {
+    gauge.add_rate(10 + 2, over: 10h)
+    _ = gauge.add_anchor(:full)
+    gauge.add_rate(-10 + 2, over: 10h)
+    _ = gauge.add_anchor(near(90.0, 25.0))
+  }
+
+  expect is_near(gauge.bias(), 2.0, 0.05)
 }

@@ -1,13 +1,13 @@
-// A Kalman filter for the level, the capacity and the sensor's bias.
+// An extended Kalman filter for the level, the capacity and the sensor's bias.
 //
 // It estimates these three numbers, in this order:
-// - level, in percent of the real capacity. It isn't kept between 0 and 100, since how far the
-//   count overshoots is what shows that the capacity or the bias is wrong.
+// - level, in percent of the real capacity. It isn't kept between 0 and 100, since an overshoot is
+//   part of the error that the next anchor has to explain.
 // - scale, which is the nominal capacity divided by the real one.
-// - drift, which is the bias in percent of the real capacity per hour.
+// - bias, in percent of the nominal capacity per hour.
 //
-// A flow adds `scale * flow - drift * hours` to the level. That's linear in all three, which it
-// wouldn't be in the capacity and the bias themselves, so the filter needs no approximation.
+// A flow adds `scale * (flow - bias * hours)` to the level. One anchor corrects only the level. The
+// scale and the bias are learned from pairs of anchors, and the flow between them.
 
 import ./anchor { Level }
 import ./history { Mark }
@@ -21,16 +21,20 @@ const wear_hours = 4.0 * 365.0 * 24.0
 const wear_capacities = 2000.0
 const sensor_aging_hours = 365.0 * 24.0
 
-const only_level: Vector = [1.0, 0.0, 0.0]
-const only_drift: Vector = [0.0, 0.0, 1.0]
+// Evidence that's more standard deviations than this from what was expected isn't learned from.
+const max_surprise = 4.0
 
-// The change in level over a stretch is the three numbers' sum with these weights.
-fn weights_of(stretch: Stretch) -> Vector { [0.0, stretch.net, -stretch.hours] }
+// Surprises widen the bias's error to at most this many times its setting.
+const max_bias_doubt = 10.0
+
+const only_level: Vector = [1.0, 0.0, 0.0]
+const only_scale: Vector = [0.0, 1.0, 0.0]
+const only_bias: Vector = [0.0, 0.0, 1.0]
 
 pub type Filter {
   pub readonly level: F64,
   pub readonly scale: F64,
-  pub readonly drift: F64,
+  pub readonly bias: F64,
   spread: Spread,
 }
 
@@ -38,142 +42,195 @@ pub fn Filter.new(start: Level, settings: Settings) -> Filter {
   spread = Spread.of([
     [start.error, 0.0, 0.0],
     [0.0, first_scale_error(settings), 0.0],
-    [0.0, 0.0, first_drift_error(settings)],
+    [0.0, 0.0, first_bias_error(settings)],
   ])
 
-  Filter { level: start.percent, scale: 1.0, drift: 0.0, spread }
+  Filter { level: start.percent, scale: 1.0, bias: 0.0, spread }
 }
 
 fn first_scale_error(settings: Settings) -> F64 { settings.capacity_error / 100.0 }
 
-fn first_drift_error(settings: Settings) -> F64 {
+fn first_bias_error(settings: Settings) -> F64 {
   if settings.bias_error is some(error) { percent_of_nominal(settings, error) } else { 0.1 }
 }
 
 pub fn Filter.level_error(self) -> F64 { @spread.variance(only_level).sqrt() }
 
 // How many points a stretch of flow is thought to move the level.
-pub fn Filter.change_over(self, stretch: Stretch) -> F64 { @expected(weights_of(stretch)) }
+pub fn Filter.change_over(self, stretch: Stretch) -> F64 {
+  @scale * (stretch.net - @bias * stretch.hours)
+}
 
-fn Filter.expected(self, weights: Vector) -> F64 { dot(weights, [@level, @scale, @drift]) }
+// How far an error in each number would throw off a change in level that took this long.
+fn Filter.sensitivity(self, change: F64, hours: F64) -> Vector {
+  [0.0, change / @scale, -@scale * hours]
+}
 
 // Adds a stretch of flow to the level. Variances grow in proportion to flow and to time, so the
 // uncertainty hardly depends on how often the sensor is read.
 pub fn Filter.advance(edit self, stretch: Stretch, settings: Settings) {
   wear = stretch.hours / wear_hours + stretch.both_ways / 100.0 / wear_capacities
   aging = stretch.hours / sensor_aging_hours
-  @spread.add([0.0, first_scale_error(settings) * wear.sqrt(), 0.0])
-  @spread.add([0.0, 0.0, first_drift_error(settings) * aging.sqrt()])
+  @spread.add(scaled(only_scale, first_scale_error(settings) * wear.sqrt()))
+  @spread.add(scaled(only_bias, first_bias_error(settings) * aging.sqrt()))
 
-  @level += @change_over(stretch)
-  @spread = @spread.after(error => [error[0] + dot(weights_of(stretch), error), error[1], error[2]])
-  @spread.add([flow_variance(stretch, settings).sqrt(), 0.0, 0.0])
+  change = @change_over(stretch)
+  weights = @sensitivity(change, stretch.hours)
+  @level += change
+  @spread = @spread.after(error => [error[0] + dot(weights, error), error[1], error[2]])
+  @spread.add(scaled(only_level, flow_variance(stretch, settings).sqrt()))
 }
 
 fn flow_variance(stretch: Stretch, settings: Settings) -> F64 {
   settings.flow_error.powi(2) * stretch.both_ways / 100.0
 }
 
-// What came of an anchor.
+// What came of an anchor. The level is corrected in every case.
 pub type Outcome =
-  // The level and the bias were corrected. No earlier anchor was far enough away to say more.
+  // No earlier anchor was far enough away, in level or in time, to learn from.
   | corrected
-  // The capacity was relearned too.
-  | relearned
-  // The flow can't explain the anchor. The level was taken from it, and nothing was learned.
+  // The bias was relearned.
+  | bias_learned
+  // The capacity and the bias were relearned.
+  | capacity_learned
+  // The flow can't explain the anchor, so nothing was learned from it.
   | surprising
 
-// `far` is the earlier anchors that are far enough from this one to learn the scale from.
-pub fn Filter.add_anchor(edit self, seen: Level, far: [Mark], settings: Settings) -> Outcome {
-  claim if result is not :relearned { identical(@scale, old @scale) }
-  claim if result is :relearned { not far.is_empty() }
-  claim if result is :corrected { far.is_empty() }
+// `far` is the earlier anchors that are far enough from this one to learn the scale from. If there
+// are none, the bias may still be learned from `baseline`.
+pub fn Filter.add_anchor(
+  edit self,
+  seen: Level,
+  far: [Mark],
+  baseline: Mark?,
+  settings: Settings,
+) -> Outcome {
+  claim if result is not :capacity_learned { identical(@scale, old @scale) }
+  claim if result is :capacity_learned { not far.is_empty() }
+  claim if result is :corrected | :bias_learned { far.is_empty() }
 
-  earlier = far.min_by(mark => @relative_noise(mark, seen, settings)) else {
-    @correct(seen, learns_drift: true)
-    return :corrected
+  outcome: Outcome = if not @is_plausible(@evidence_of(seen)) {
+    :surprising
+  } else if far.min_by(mark => @scale_noise(mark, seen, settings)) is some(earlier) {
+    @learn_scale(earlier, seen, settings)
+  } else if baseline is some(earlier) {
+    @learn_bias(earlier, seen, settings)
+  } else {
+    :corrected
   }
 
-  if not @relearn(evidence_between(earlier, seen, settings), settings) {
+  if outcome is :surprising {
     @set_level(seen)
-    return :surprising
+    @doubt(settings)
+  } else {
+    @correct_level(seen)
   }
 
-  // The drift has already learned all that this anchor has to tell.
-  @correct(seen, learns_drift: false)
-  :relearned
+  outcome
 }
 
-// Replaces the level, and keeps what's known of the scale and the drift.
+// Replaces the level, and keeps what's known of the scale and the bias.
 pub fn Filter.set_level(edit self, seen: Level) {
-  claim identical(@scale, old @scale) and identical(@drift, old @drift)
-
   @level = seen.percent
   @spread = @spread.after(error => [0.0, error[1], error[2]])
-  @spread.add([seen.error, 0.0, 0.0])
+  @spread.add(scaled(only_level, seen.error))
 }
 
-// How poor a measure of the scale a pair of anchors is. Old ones suffer from the unknown drift.
-fn Filter.relative_noise(self, earlier: Mark, seen: Level, settings: Settings) -> F64 {
-  evidence = evidence_between(earlier, seen, settings)
-  drift_variance = @spread.variance(only_drift) * earlier.since.hours.powi(2)
-  (evidence.variance + drift_variance).sqrt() / evidence.value.abs()
+fn Filter.correct_level(edit self, seen: Level) {
+  best_error = min(@level_error(), seen.error)
+  evidence = @evidence_of(seen)
+  @apply(evidence, scaled(only_level, @best_gain(evidence)[0]))
+
+  // A table or a switch makes the same error each time, so repeated anchors don't average it out.
+  @raise_error(only_level, best_error)
 }
 
-// Only the pair's own levels count, so the anchors between them can't skew the scale.
-fn evidence_between(earlier: Mark, seen: Level, settings: Settings) -> Evidence {
+// How poor a measure of the scale a pair of anchors is. Old ones suffer from the unknown bias.
+fn Filter.scale_noise(self, earlier: Mark, seen: Level, settings: Settings) -> F64 {
+  variance = @evidence_between(earlier, seen, settings).variance + @bias_variance(earlier.since)
+  variance.sqrt() / (seen.percent - earlier.level.percent).abs()
+}
+
+// The variance that the unknown bias adds to the level over a stretch.
+fn Filter.bias_variance(self, stretch: Stretch) -> F64 {
+  @spread.variance(@sensitivity(0.0, stretch.hours))
+}
+
+fn Filter.learn_scale(edit self, earlier: Mark, seen: Level, settings: Settings) -> Outcome {
+  evidence = @evidence_between(earlier, seen, settings)
+  gain = @best_gain(evidence)
+  scale = @scale + gain[1] * evidence.surprise
+  factor = settings.max_capacity_factor
+  if not (@is_plausible(evidence) and 1.0 / factor <= scale <= factor) { return :surprising }
+
+  @scale = scale
+  @apply(evidence, gain)
+  :capacity_learned
+}
+
+fn Filter.learn_bias(edit self, earlier: Mark, seen: Level, settings: Settings) -> Outcome {
+  // The scale is only blamed in proportion to the change that was seen. From full to full there's
+  // none, and all that the sensor counted is its bias, whatever the capacity is.
+  weights = @sensitivity(seen.percent - earlier.level.percent, earlier.since.hours)
+  evidence = Evidence { ..@evidence_between(earlier, seen, settings), weights }
+
+  // Until the bias could show above the noise, it's better to let the stretch grow.
+  if @bias_variance(earlier.since) < evidence.variance { return :corrected }
+  if not @is_plausible(evidence) { return :surprising }
+
+  gain = @best_gain(evidence)
+  @apply(evidence, [gain[0], 0.0, gain[2]])
+  :bias_learned
+}
+
+// One surprise may be a glitch, but a run of them means that the store or the sensor isn't what the
+// filter thinks. So each one makes it less sure, until it's able to learn the truth.
+fn Filter.doubt(edit self, settings: Settings) {
+  @widen(only_scale, first_scale_error(settings), settings.max_capacity_factor)
+  @widen(only_bias, first_bias_error(settings), first_bias_error(settings) * max_bias_doubt)
+}
+
+// Doubles one number's error, to no less than `least`, and no further than `most`.
+fn Filter.widen(edit self, number: Vector, least: F64, most: F64) {
+  @raise_error(number, (2.0 * @spread.variance(number).sqrt()).clamp(least, most))
+}
+
+fn Filter.raise_error(edit self, number: Vector, error: F64) {
+  missing = error.powi(2) - @spread.variance(number)
+  if missing > 0.0 { @spread.add(scaled(number, missing.sqrt())) }
+}
+
+// A measurement, in points of level.
+data Evidence {
+  // What was seen, less what was expected.
+  surprise: F64,
+  // How much of that an error in each number would cause.
+  weights: Vector,
+  // The measurement's own noise, which is never 0.
+  variance: F64,
+}
+
+fn Filter.evidence_of(self, seen: Level) -> Evidence {
+  Evidence { surprise: seen.percent - @level, weights: only_level, variance: seen.error.powi(2) }
+}
+
+// Only the pair's own levels count, and not those of the anchors between them.
+fn Filter.evidence_between(self, earlier: Mark, seen: Level, settings: Settings) -> Evidence {
+  expected = @change_over(earlier.since)
   anchors_variance = earlier.level.error.powi(2) + seen.error.powi(2)
   Evidence {
-    weights: weights_of(earlier.since),
-    value: seen.percent - earlier.level.percent,
+    surprise: seen.percent - earlier.level.percent - expected,
+    weights: @sensitivity(expected, earlier.since.hours),
     variance: anchors_variance + flow_variance(earlier.since, settings),
   }
 }
 
-// Corrects all three numbers. Returns false, and changes nothing, if the scale would be absurd.
-fn Filter.relearn(edit self, evidence: Evidence, settings: Settings) -> Bool {
-  gain = @best_gain(evidence)
-  surprise = @surprise(evidence)
-  scale = @scale + gain[1] * surprise
-  factor = settings.max_capacity_factor
-  if not (1.0 / factor <= scale <= factor) { return false }
-
-  @level += gain[0] * surprise
-  @scale = scale
-  @drift += gain[2] * surprise
-  @narrow(evidence, gain)
-  true
-}
-
-// Corrects the level by one anchor, and leaves the scale alone.
-fn Filter.correct(edit self, seen: Level, learns_drift: Bool) {
-  claim identical(@scale, old @scale)
-
-  best_error = min(@level_error(), seen.error)
-  evidence = evidence_of(seen)
-  best_gain = @best_gain(evidence)
-  gain = [best_gain[0], 0.0, if learns_drift { best_gain[2] } else { 0.0 }]
-  surprise = @surprise(evidence)
-  @level += gain[0] * surprise
-  @drift += gain[2] * surprise
-  @narrow(evidence, gain)
-
-  // A table or a switch makes the same error each time, so repeated anchors don't average it out.
-  averaged_out = best_error.powi(2) - @spread.variance(only_level)
-  if averaged_out > 0.0 { @spread.add([averaged_out.sqrt(), 0.0, 0.0]) }
-}
-
-// A measurement of a weighted sum of the three numbers. Its variance is never 0.
-data Evidence { weights: Vector, value: F64, variance: F64 }
-
-fn evidence_of(seen: Level) -> Evidence {
-  Evidence { weights: only_level, value: seen.percent, variance: seen.error.powi(2) }
-}
-
-fn Filter.surprise(self, evidence: Evidence) -> F64 { evidence.value - @expected(evidence.weights) }
-
 fn Filter.surprise_variance(self, evidence: Evidence) -> F64 {
   @spread.variance(evidence.weights) + evidence.variance
+}
+
+fn Filter.is_plausible(self, evidence: Evidence) -> Bool {
+  evidence.surprise.abs() <= max_surprise * @surprise_variance(evidence).sqrt()
 }
 
 // How far each number should move for each point of surprise.
@@ -181,9 +238,11 @@ fn Filter.best_gain(self, evidence: Evidence) -> Vector {
   scaled(@spread.covariances(evidence.weights), 1.0 / @surprise_variance(evidence))
 }
 
-// Updates the uncertainty for a correction with this gain. This is Joseph's form, which is right
-// for any gain, and so for one that leaves a number alone.
-fn Filter.narrow(edit self, evidence: Evidence, gain: Vector) {
+// Moves the level and the bias by a gain. Only learn_scale moves the scale. The uncertainty is
+// updated in Joseph's form, which is right for any gain, and so for one that leaves a number alone.
+fn Filter.apply(edit self, evidence: Evidence, gain: Vector) {
+  @level += gain[0] * evidence.surprise
+  @bias += gain[2] * evidence.surprise
   @spread = @spread.after(error => sum(error, scaled(gain, -dot(evidence.weights, error))))
   @spread.add(scaled(gain, evidence.variance.sqrt()))
 }
