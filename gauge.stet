@@ -7,6 +7,7 @@
 pub module
 
 import ./src/anchor as anchors { level_of }
+import ./src/display { Direction, Step, direction_of, follow }
 import ./src/filter { Filter }
 import ./src/history { History }
 import ./src/settings as configuration
@@ -47,6 +48,8 @@ pub type Gauge {
   pub readonly totals: Totals,
   // The best estimate of the level, and its uncertainty.
   pub readonly estimate: Level,
+  // The percentage to show. It absorbs corrections gradually, and never moves against the flow.
+  pub readonly display: Percent,
   filter: Filter,
   history: History,
 }
@@ -73,7 +76,14 @@ pub fn Gauge.new(settings: Settings, start: Anchor?) -> Gauge {
   estimate = if start is some(anchor) { level_of(anchor, settings) } else { unknown_level }
   var history = History.new()
   if start is not none { history.add_anchor(estimate) }
-  Gauge { settings, totals: Totals {}, estimate, filter: Filter.new(estimate, settings), history }
+  Gauge {
+    settings,
+    totals: Totals {},
+    estimate,
+    display: estimate.percent,
+    filter: Filter.new(estimate, settings),
+    history,
+  }
 }
 
 // Records the amount that a meter counted over the time since the previous flow. Record idle time
@@ -83,8 +93,11 @@ pub fn Gauge.add_amount(edit self, amount: Int, over: Duration) fails FlowError 
   claim if succeeds { @totals.follows(old @totals, amount * parts_per_unit) }
   claim if fails { identical(self, old self) }
   claim @estimate.error >= old @estimate.error
+  claim if amount < 0 { @display <= old @display }
+  claim if amount > 0 { @display >= old @display }
+  claim if succeeds { @has_moved_gradually(old self, over) }
 
-  @add_flow(i128(amount) * parts_per_unit, over)
+  @add_flow(i128(amount) * parts_per_unit, direction_of(amount), over)
 }
 
 // Records the average rate, in units per hour, over the time since the previous flow.
@@ -93,11 +106,14 @@ pub fn Gauge.add_rate(edit self, per_hour: Int, over: Duration) fails FlowError 
   claim if succeeds { @totals.follows(old @totals, per_hour * over.micros()) }
   claim if fails { identical(self, old self) }
   claim @estimate.error >= old @estimate.error
+  claim if per_hour < 0 { @display <= old @display }
+  claim if per_hour > 0 { @display >= old @display }
+  claim if succeeds { @has_moved_gradually(old self, over) }
 
-  @add_flow(i128(per_hour) * over.micros(), over)
+  @add_flow(i128(per_hour) * over.micros(), direction_of(per_hour), over)
 }
 
-fn Gauge.add_flow(edit self, parts: i128, over: Duration) fails FlowError {
+fn Gauge.add_flow(edit self, parts: i128, direction: Direction, over: Duration) fails FlowError {
   require -(1 << 124) <= parts <= 1 << 124
 
   if over < 0s { fail :negative_duration }
@@ -107,18 +123,33 @@ fn Gauge.add_flow(edit self, parts: i128, over: Duration) fails FlowError {
   @filter.advance(stretch, @settings)
   @history.add_flow(stretch)
 
+  from = @estimate.percent
+
   // The estimate is counted apart from the filter's level. A store holds no more than all, so
   // after an overshoot the estimate has to leave the end as soon as the flow turns around. The
   // filter also expects a round trip to cancel its error, which it doesn't if it touched an end.
   @estimate = Level {
-    percent: (@estimate.percent + @filter.change_over(stretch)).clamp(0.0, 100.0),
+    percent: (from + @filter.change_over(stretch)).clamp(0.0, 100.0),
     error: @filter.level_error().clamp(@estimate.error, 100.0),
   }
+
+  slack = min(@settings.display_speed * (over.float_seconds() / 60.0), 100.0)
+  @display = follow(@display, Step { direction, from, to: @estimate.percent }, slack)
+}
+
+// Whether the display moved by no more than twice what the estimate did, plus its speed's worth.
+spec fn Gauge.has_moved_gradually(self, earlier: Gauge, over: Duration) -> Bool {
+  minutes = over.float_seconds() / 60.0
+  limit = 2.0 * (@estimate.percent - earlier.estimate.percent).abs()
+    + min(@settings.display_speed * minutes, 100.0)
+
+  earlier.display - limit <= @display <= earlier.display + limit
 }
 
 // Corrects the gauge at a moment when the level is known. That moment is the end of the latest
-// flow, so record the flow up to now first.
+// flow, so record the flow up to now first. The display doesn't move until the flows that follow.
 pub fn Gauge.add_anchor(edit self, anchor: Anchor) -> Outcome {
+  claim @display == old @display
   claim if anchor is :full { @estimate.percent == 100.0 }
   claim if anchor is :empty { @estimate.percent == 0.0 }
 

@@ -27,6 +27,8 @@ pub data Settings {
   min_span: Span = 40.0,
   // No capacity is believed that's more than this many times larger or smaller than the nominal.
   max_capacity_factor: Factor = 10.0,
+  // How many points a minute the display may move to absorb a correction, on top of the flow.
+  display_speed: Percent = 1.0,
 }
 
 // Converts an amount to a percentage of the nominal capacity.

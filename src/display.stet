@@ -1,0 +1,58 @@
+// The percentage that people see, which follows the estimate without ever surprising them.
+
+import ./settings { Percent }
+
+// Which way the sensor says that the contents are moving.
+pub type Direction = inward | outward | still
+
+pub fn direction_of(flow: Int) -> Direction {
+  if flow > 0 { :inward } else if flow < 0 { :outward } else { :still }
+}
+
+// While it's catching up, the display moves this many times as fast as the flow.
+const catch_up_speed = 2.0
+
+// While it's ahead, it moves at no more than this share of the flow's speed. If it stopped, the
+// gauge would look stuck.
+const waiting_speed = 0.5
+
+// One step of the estimate, which a flow moved from `from` to `to`.
+pub data Step { direction: Direction, from: Percent, to: Percent }
+
+// `slack` is how many points the display may move for the time that has passed, on top of the flow.
+pub fn follow(shown: Percent, step: Step, slack: Percent) -> Percent {
+  // So the result is proved to be a Percent, and not just checked.
+  claim never panics
+  claim if step.direction is :outward { result <= shown }
+  claim if step.direction is :inward { result >= shown }
+
+  spec limit = 2.0 * (step.to - step.from).abs() + slack
+  claim shown - limit <= result <= shown + limit
+
+  moved = (step.to - step.from).abs()
+  reach = catch_up_speed * moved + slack
+  lowest = if step.direction is :inward { shown } else { max(shown - reach, 0.0) }
+  highest = if step.direction is :outward { shown } else { min(shown + reach, 100.0) }
+
+  goal = if step.direction is :outward and step.to < step.from {
+    min(step.to, shown - least_step(moved, shown, step.from))
+  } else if step.direction is :inward and step.to > step.from {
+    max(step.to, shown + least_step(moved, 100.0 - shown, 100.0 - step.from))
+  } else {
+    step.to
+  }
+
+  prove goal == goal
+  prove 0.0 <= lowest <= shown <= highest <= 100.0
+  goal.clamp(lowest, highest)
+}
+
+// How far the display moves even if it's ahead of the estimate. The rooms are how far each is from
+// the end that they're heading for. It slows as its room runs out, so it never gets there first.
+fn least_step(moved: F64, room: F64, estimate_room: F64) -> F64 {
+  require 0.0 <= moved <= estimate_room, 0.0 <= room <= 100.0, 0.0 < estimate_room <= 100.0
+
+  claim result >= 0.0
+
+  (moved / estimate_room) * room * waiting_speed
+}
