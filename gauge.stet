@@ -59,8 +59,9 @@ pub type Gauge {
   claim every method except [add_amount, add_rate, add_flow] { @totals == old @totals }
 
   // Nothing but an anchor changes the capacity, or is remembered as an anchor.
-  claim every method except [add_anchor] {
-    identical(@capacity(), (old self).capacity()) and identical(@history.marks, old @history.marks)
+  claim every method except [add_anchor] { identical(@capacity(), (old self).capacity()) }
+  claim every method except [add_anchor, set_level] {
+    identical(@history.marks, old @history.marks)
   }
 
 // The mean and standard deviation of a level that's as likely to be anywhere.
@@ -181,6 +182,22 @@ pub fn Gauge.add_anchor(edit self, anchor: Anchor) -> Outcome {
   percent = if anchor is :near(_) { @filter.level.clamp(0.0, 100.0) } else { seen.percent }
   @estimate = Level { percent, error: min(@filter.level_error(), 100.0) }
   outcome
+}
+
+// Records that the contents changed without passing the sensor, as in a refill by hand, an overflow
+// or a gap in the readings. That's a real change and not a correction, so the display shows it at
+// once, and nothing is learned across it.
+pub fn Gauge.set_level(edit self, anchor: Anchor) {
+  claim @estimate.percent == anchor.percent() and @display == anchor.percent()
+  claim identical(@bias(), (old self).bias())
+  claim every mark in @history.marks { mark.level.percent == anchor.percent() }
+
+  seen = level_of(anchor, @settings)
+  @filter.set_level(seen)
+  @history = History.new()
+  @history.add_anchor(seen)
+  @estimate = seen
+  @display = seen.percent
 }
 
 // The best estimate of the capacity, in the sensor's units.

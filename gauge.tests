@@ -354,3 +354,20 @@ test "the display waits when the bias outweighs a trickle the other way" {
   gauge.add_rate(1, over: 10h)
   expect gauge.estimate.percent < estimate - 0.5 and gauge.display == shown
 }
+
+test "a refill that the sensor can't see is shown at once, and isn't learned from" {
+  var softener = Gauge.new(tank, :full)
+  for _ in 0..5 {
+    softener.add_amount(-600, over: 24h)
+    softener.set_level(:full)
+    expect softener.display == 100.0 and softener.estimate == Level { percent: 100.0, error: 0.5 }
+  }
+
+  expect softener.capacity() == 1000.0 and softener.bias() == 0.0
+  expect softener.totals == Totals { outflow: Total { units: 3000 } }
+
+  // It still starts a span.
+  softener.add_amount(-800, over: 24h)
+  expect softener.add_anchor(:empty) == :capacity_learned
+  expect is_near(softener.capacity(), 800.0, 10.0)
+}
