@@ -10,25 +10,33 @@ import ./src/anchor as anchors { level_of }
 import ./src/display { Direction, Step, direction_of, follow }
 import ./src/filter { Filter }
 import ./src/history { History }
+import ./src/resting_table
 import ./src/settings as configuration
 import ./src/stretch { Stretch }
 import ./src/total { parts_per_unit }
 
-pub type Factor = configuration.Factor
-
-pub type Span = configuration.Span
-
-pub type Magnitude = configuration.Magnitude
-
-pub type Capacity = configuration.Capacity
-
+// What a gauge is given.
+pub type Settings = configuration.Settings
 pub type Anchor = anchors.Anchor
 pub type Level = anchors.Level
+
+// What it gives back.
 pub type Outcome = filter.Outcome
-pub type Percent = configuration.Percent
-pub type Settings = configuration.Settings
-pub type Total = total.Total
 pub type Totals = total.Totals
+pub type Total = total.Total
+
+// Anchors from resting readings.
+pub type RestingTable = resting_table.RestingTable
+pub type Point = resting_table.Point
+pub type TableError = resting_table.TableError
+
+// Numbers with ranges. Check one from outside with `of`, as in `Percent.of(x)`.
+pub type Capacity = configuration.Capacity
+pub type Factor = configuration.Factor
+pub type Magnitude = configuration.Magnitude
+pub type Percent = configuration.Percent
+pub type Reading = resting_table.Reading
+pub type Span = configuration.Span
 
 // Why a flow was refused.
 pub type FlowError = negative_duration | total_too_large

@@ -1,0 +1,74 @@
+fn table_of(pairs: [(Reading, Percent)], reading_error: Magnitude = 0.0) -> RestingTable {
+  points = pairs.map(((reading, percent)) => Point { reading, percent })
+  RestingTable.new(points, reading_error, table_error: 0.0)
+}
+
+fn near(percent: Percent, error: Percent) -> Anchor { :near(Level { percent, error }) }
+
+// In millivolts, with a plateau in the middle.
+const cell: [(Reading, Percent); 4] = [
+  (3000.0, 0.0),
+  (3256.0, 16.0),
+  (3320.0, 80.0),
+  (3640.0, 100.0),
+]
+
+test "a reading is interpolated between its neighbors" {
+  cell_table = table_of(cell)
+  expect cell_table.anchor(3000.0) == near(0.0, 0.0)
+  expect cell_table.anchor(3128.0) == near(8.0, 0.0)
+  expect cell_table.anchor(3256.0) == near(16.0, 0.0)
+  expect cell_table.anchor(3640.0) == near(100.0, 0.0)
+}
+
+test "a reading on the plateau is trusted less" {
+  cell_table = table_of(cell, reading_error: 8.0)
+  expect cell_table.anchor(3128.0) == near(8.0, 0.5)
+  expect cell_table.anchor(3288.0) == near(48.0, 8.0)
+  expect cell_table.anchor(3256.0) == near(16.0, 8.0)
+}
+
+test "the table's own error is added" {
+  points = [Point { reading: 0.0, percent: 0.0 }, Point { reading: 128.0, percent: 64.0 }]
+  expect RestingTable.new(points, 6.0, table_error: 4.0).anchor(32.0) == near(16.0, 5.0)
+}
+
+test "the level may fall as the reading rises, as with the distance down to a surface" {
+  expect table_of([(220.0, 0.0), (20.0, 100.0)]).anchor(70.0) == near(75.0, 0.0)
+}
+
+test "a reading outside the table is refused, unless its error explains that" {
+  cell_table = table_of(cell, reading_error: 8.0)
+  expect cell_table.anchor(3648.0) == near(100.0, 0.0)
+  expect cell_table.anchor(2992.0) == near(0.0, 0.0)
+  reading = each(0.0, 2991.0, 3649.0, F64.infinity(), 0.0 / 0.0)
+  expect cell_table.anchor(reading) fails :outside_table
+}
+
+expect table_of([]) fails :too_few_points
+expect table_of([(1.0, 50.0)]) fails :too_few_points
+expect table_of([(1.0, 0.0), (1.0, 100.0)]) fails :not_monotonic
+expect table_of([(1.0, 50.0), (2.0, 50.0)]) fails :not_monotonic
+expect table_of([(1.0, 0.0), (2.0, 60.0), (3.0, 50.0)]) fails :not_monotonic
+
+test "a higher reading in a rising table never gives a lower level" (
+  readings: [Reading; 4],
+  percents: [Percent; 4],
+  sought: List<Reading>,
+  reading_error: Magnitude,
+) {
+  (xs, ys) = (readings.sorted_by(x => x), percents.sorted_by(y => y))
+  points = List.filled_by(4, i => Point { reading: xs[i], percent: ys[i] })
+  rising = RestingTable.new(points, reading_error) catch :not_monotonic {
+    expect ys[0] == ys[3] or xs[0] == xs[1] or xs[1] == xs[2] or xs[2] == xs[3]
+    return
+  }
+
+  var previous = ys[0]
+  for reading in (sought + xs).sorted_by(x => x) {
+    if not (xs[0] <= reading <= xs[3]) { continue }
+    percent = rising.anchor(reading).percent()
+    expect previous <= percent <= ys[3]
+    previous = percent
+  }
+}
