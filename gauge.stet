@@ -162,15 +162,19 @@ pub fn Gauge.add_anchor(edit self, anchor: Anchor) -> Outcome {
   claim if anchor is :full { @estimate.percent == 100.0 }
   claim if anchor is :empty { @estimate.percent == 0.0 }
 
-  // The capacity changes only if an earlier anchor is far enough from this one, and such an anchor
-  // isn't overlooked.
-  spec has_far_anchor = any mark in old @history.marks {
-    (mark.level.percent - anchor.percent()).abs() >= (old @settings).min_span
+  // The capacity changes only if an earlier anchor is far enough from this one.
+  claim if result is not :capacity_learned { identical(@capacity(), (old self).capacity()) }
+  claim if result is :capacity_learned {
+    any mark in old @history.marks { @is_far(mark.level.percent, anchor.percent()) }
   }
 
-  claim if result is not :capacity_learned { identical(@capacity(), (old self).capacity()) }
-  claim if result is :capacity_learned { has_far_anchor }
-  claim if result is :corrected | :bias_learned { not has_far_anchor }
+  // Such an anchor isn't overlooked, unless it's being kept for a better partner than this.
+  claim if result is :corrected | :bias_learned {
+    every mark in old @history.marks {
+      not @is_far(mark.level.percent, anchor.percent())
+        or level_of(anchor, @settings).error > mark.max_partner_error
+    }
+  }
 
   // This anchor is remembered, and no level is made up.
   claim @history.has(anchor.percent())
@@ -179,11 +183,15 @@ pub fn Gauge.add_anchor(edit self, anchor: Anchor) -> Outcome {
   }
 
   seen = level_of(anchor, @settings)
-  far = @history.far_from(seen.percent, @settings.min_span)
+  far = @history.far_from(seen, @settings.min_span)
   outcome = @filter.add_anchor(seen, far, @history.baseline_until_now(), @settings)
 
-  // Flow that the capacity was learned from, or that's in doubt, isn't used again.
-  if outcome is :capacity_learned | :surprising { @history = History.new() }
+  match outcome {
+    :corrected | :bias_learned => {}
+    :capacity_learned => @history.use_up(seen.error)
+    :surprising => @history = History.new()  // The flow since every earlier anchor is in doubt.
+  }
+
   @history.add_anchor(seen, has_used_baseline: outcome is :bias_learned)
 
   // Full and empty are what 100 and 0 mean, so they aren't weighed against the count.
@@ -191,6 +199,8 @@ pub fn Gauge.add_anchor(edit self, anchor: Anchor) -> Outcome {
   @estimate = Level { percent, error: min(@filter.level_error(), 100.0) }
   outcome
 }
+
+spec fn Gauge.is_far(self, a: Percent, b: Percent) -> Bool { (a - b).abs() >= @settings.min_span }
 
 // Records that the contents changed without passing the sensor, as in a refill by hand, an overflow
 // or a gap in the readings. That's a real change and not a correction, so the display shows it at

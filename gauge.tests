@@ -371,3 +371,13 @@ test "a refill that the sensor can't see is shown at once, and isn't learned fro
   expect softener.add_anchor(:empty) == :capacity_learned
   expect is_near(softener.capacity(), 800.0, 10.0)
 }
+
+test "after a vague anchor, a span is used again only by a much better one" {
+  var gauge = Gauge.new(tank, :full)
+  gauge.add_amount(-400, over: 10m)
+  expect gauge.add_anchor(near(40.0, 12.0)) == :capacity_learned  // It's really at 50.
+  expect gauge.add_anchor(near(40.0, 12.0)) == :corrected
+  gauge.add_amount(-400, over: 10m)
+  expect gauge.add_anchor(:empty) == :capacity_learned
+  expect is_near(gauge.capacity(), 800.0, 2.0)
+}

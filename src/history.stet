@@ -1,9 +1,18 @@
-// The anchors since the capacity was last relearned, and the flow since each of them.
+// The anchors that can still be learned from, and the flow since each of them.
 
 import ./anchor { Level }
+import ./settings { Percent }
 import ./stretch { Stretch }
 
-pub data Mark { level: Level, since: Stretch }
+pub data Mark {
+  level: Level,
+  since: Stretch,
+  // Once the capacity has been learned from this flow, only a much better anchor can use it again.
+  max_partner_error: Percent = 100.0,
+}
+
+// An anchor is much better than another if its error is less than this share of the other's.
+const much_better = 0.5
 
 // It keeps the latest anchor at each whole percent, so there are at most 101.
 pub type History {
@@ -43,19 +52,35 @@ pub fn History.add_anchor(edit self, level: Level, has_used_baseline: Bool = fal
 
   // The older the baseline is, the more it shows, so only a much better anchor takes its place.
   @baseline = match @baseline_until_now() {
-    some(kept) if not has_used_baseline and kept.level.error <= 2.0 * level.error => kept
+    some(kept) if not has_used_baseline and level.error >= much_better * kept.level.error => kept
     else => latest
   }
 
   @since_latest = Stretch {}
 }
 
-// The anchors that are at least `span` points from a level, each with all the flow since it.
-pub fn History.far_from(self, percent: F64, span: F64) -> List<Mark> {
-  claim result.is_empty()
-    == every mark in @marks { not ((mark.level.percent - percent).abs() >= span) }
+// Forgets the flow that the capacity has just been learned from, by an anchor with this error. Much
+// better anchors are kept, or a vague reading half way down would waste a run from full to empty.
+pub fn History.use_up(edit self, error: Percent) {
+  claim every mark in @marks { (old self).has(mark.level.percent) }
 
-  @marks_until_now(mark => (mark.level.percent - percent).abs() >= span)
+  limit = much_better * error
+  @marks = @marks
+    .filter(mark => mark.level.error < limit)
+    .map(mark => Mark { ..mark, max_partner_error: min(mark.max_partner_error, limit) })
+
+  @baseline = none
+}
+
+// The anchors at least `span` points away that one can be paired with, and all the flow since each.
+pub fn History.far_from(self, level: Level, span: F64) -> List<Mark> {
+  claim result.is_empty() == every mark in @marks {
+    not ((mark.level.percent - level.percent).abs() >= span) or level.error > mark.max_partner_error
+  }
+
+  @marks_until_now(mark => {
+    (mark.level.percent - level.percent).abs() >= span and level.error <= mark.max_partner_error
+  })
 }
 
 pub fn History.baseline_until_now(self) -> Mark? { @baseline.map(mark => @until_now(mark)) }
