@@ -6,6 +6,7 @@
 
 pub module
 
+import bytes { Bytes }
 import ./src/anchor as anchors { level_of }
 import ./src/display { Direction, Step, direction_of, follow }
 import ./src/filter { Filter }
@@ -71,6 +72,9 @@ pub type Gauge {
   claim every method except [add_anchor, set_level] {
     identical(@history.marks, old @history.marks)
   }
+
+// So that a gauge can be saved, and carry on after a restart with all that it has learned.
+pub Gauge is Bytes { is_saved = true }
 
 // The mean and standard deviation of a level that's as likely to be anywhere.
 const unknown_level = Level { percent: 50.0, error: 29.0 }

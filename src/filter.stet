@@ -9,6 +9,7 @@
 // A flow adds `scale * (flow - bias * hours)` to the level. One anchor corrects only the level. The
 // scale and the bias are learned from pairs of anchors, and the flow between them.
 
+import bytes { Bytes }
 import ./anchor { Level }
 import ./history { Mark }
 import ./settings { Settings, percent_of_nominal }
@@ -37,6 +38,8 @@ pub type Filter {
   pub readonly bias: F64,
   spread: Spread,
 }
+
+pub Filter is Bytes
 
 pub fn Filter.new(start: Level, settings: Settings) -> Filter {
   spread = Spread.of([

@@ -1,5 +1,6 @@
 // The anchors that can still be learned from, and the flow since each of them.
 
+import bytes { Bytes }
 import ./anchor { Level }
 import ./settings { Percent }
 import ./stretch { Stretch }
@@ -22,6 +23,8 @@ pub type History {
   baseline: Mark? = none,
   since_latest: Stretch = Stretch {},
 }
+
+pub History is Bytes
 
 pub fn History.new() -> History {
   claim result.marks.is_empty()

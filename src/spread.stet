@@ -3,6 +3,8 @@
 // It's kept as a square root of their covariance matrix. Every variance is then a sum of squares,
 // which rounding can't make negative, however different the sizes of the errors are.
 
+import bytes { Bytes }
+
 pub type Vector = [F64; 3]
 
 pub fn dot(a: Vector, b: Vector) -> F64 { a[0] * b[0] + a[1] * b[1] + a[2] * b[2] }
@@ -14,6 +16,8 @@ pub fn sum(a: Vector, b: Vector) -> Vector { [a[0] + b[0], a[1] + b[1], a[2] + b
 // Each source is an independent error, given as how far one standard deviation of it moves each
 // number. Source i leaves the numbers before i alone, which `add` relies on.
 pub type Spread { sources: [Vector; 3] }
+
+pub Spread is Bytes
 
 pub fn Spread.of(sources: [Vector]) -> Spread {
   var spread = Spread { sources: [[0.0; 3]; 3] }

@@ -1,6 +1,7 @@
 // The rules in NOTES.md, checked through the public calls on any sequence of them. Since the gauge
 // panics on a number that isn't one, this also looks for input that breaks the filter's arithmetic.
 
+import bytes
 import gauge { Anchor, Gauge, Percent, Settings, Total }
 
 type Call =
@@ -9,6 +10,7 @@ type Call =
   | everyday_amount(i16, u16)  // Over so many minutes.
   | anchor(Anchor)
   | set_level(Anchor)
+  | restart
 
 // What the caller has supplied. Totals are in units per hour times microseconds.
 data Record { inflow: i128 = 0, outflow: i128 = 0, anchors: List<Percent> = [] }
@@ -74,6 +76,11 @@ fn check_calls(settings: Settings, start: Anchor?, calls: [Call]) {
       :set_level(anchor) => {
         gauge.set_level(anchor)
         record.anchors = [percent_of(anchor)]
+      }
+      :restart => {
+        restored = bytes.try_decode<Gauge>(bytes.encode(gauge)) else panic("it didn't read back")
+        expect restored == gauge
+        gauge = restored
       }
     }
 
