@@ -12,5 +12,18 @@
 3. A correction never makes the display jump. It's absorbed as time passes and contents flow.
 4. The capacity changes only when two of my anchors are far enough apart in level.
 5. The inflow and outflow totals are exactly what I supplied, whatever has been corrected since.
-6. The gauge never gets surer of the level without an anchor.
+6. The gauge never gets surer of the level from flow alone.
 7. A flow that's refused changes nothing.
+
+## Other rules
+- An unknown start shows as 50%, give or take 29, and isn't an anchor. The first anchor after it is absorbed like any other correction.
+- The estimate stops at 0 and 100, and leaves the end as soon as the flow turns around.
+- Full and empty set the estimate to exactly 100 and 0. Any other anchor is weighed against the count.
+- Repeating an anchor makes the gauge no surer than that anchor is. An anchor's error is at least 0.001 points.
+- An anchor that's over four standard deviations from what the flow predicts, or that would put the capacity out of its range, is surprising. It sets the estimate, teaches nothing, and makes the gauge forget earlier anchors and doubt what it has learned, so that a lasting change is learned from later ones.
+- Of the earlier anchors that are far enough away, the capacity is learned from the one that measures it best. Only the latest at each whole percent is remembered.
+- After the capacity is relearned, earlier anchors are forgotten. Those with under half the new one's error are kept, for a later anchor that's also that good.
+- The bias is learned from close anchors too, once enough time has passed for it to show above their errors.
+- The capacity is expected to wander by `capacity_error` in four years or 1,000 full cycles, and the bias by `bias_error` in a year, so learning never stops.
+- With no flow, the display may move either way. If it's ahead of the estimate during a flow, it slows down but doesn't stop.
+- A table needs two or more points, with distinct readings and a level that only rises or only falls. A reading that's past its ends by more than the reading's error is refused, and not taken for empty or full.
