@@ -42,7 +42,7 @@ pub fn follow(shown: Percent, step: Step, slack: Percent) -> Percent {
     step.to
   }
 
-  prove goal == goal
+  prove goal == goal  // It isn't NaN.
   prove 0.0 <= lowest <= shown <= highest <= 100.0
   goal.clamp(lowest, highest)
 }
