@@ -381,3 +381,71 @@ test "after a vague anchor, a span is used again only by a much better one" {
   expect gauge.add_anchor(:empty) == :capacity_learned
   expect is_near(gauge.capacity(), 800.0, 2.0)
 }
+
+test "a reading that agrees leaves the estimate alone, though the count ran past full" {
+  var gauge = Gauge.new(Settings { capacity: 3000 }, :full)
+  gauge.add_rate(3, over: 168h)
+  gauge.add_amount(-900, over: 1h)
+  expect is_near(gauge.estimate.percent, 70.0)
+
+  expect gauge.add_anchor(near(70.0, 15.0)) == :bias_learned
+  expect is_near(gauge.estimate.percent, 70.0) and 1.0 <= gauge.bias() <= 3.0
+
+  gauge.add_amount(0, over: 1h)
+  expect 69.8 <= gauge.estimate.percent <= 70.0 and 69.8 <= gauge.display <= 70.0
+}
+
+test "a lower reading lowers the estimate, though the count ran past full" {
+  var gauge = Gauge.new(tank, none)
+  gauge.add_amount(850, over: 5h)
+  gauge.add_amount(-300, over: 1h)
+  expect is_near(gauge.estimate.percent, 70.0) and is_near(gauge.estimate.error, 33.6, 0.1)
+  _ = gauge.add_anchor(near(60.0, 25.0))
+  expect 62.0 <= gauge.estimate.percent <= 65.0
+}
+
+test "a reading isn't overshot after the count ran past empty, and that flow is learned from" {
+  var gauge = Gauge.new(tank, :full)
+  gauge.add_amount(-1200, over: 5h)
+  gauge.add_amount(120, over: 1h)
+  expect is_near(gauge.estimate.percent, 12.0)
+  expect gauge.add_anchor(near(10.0, 15.0)) == :capacity_learned
+  expect 10.0 <= gauge.estimate.percent <= 11.0 and 1100.0 <= gauge.capacity() <= 1250.0
+}
+
+test "a restored gauge weighs a reading against its estimate, and again if it's repeated" {
+  var saved = Gauge.new(tank, near(50.0))
+  saved.add_amount(700, over: 1h)
+  saved.add_amount(-200, over: 1h)
+  var gauge = bytes.try_decode<Gauge>(bytes.encode(saved)) else panic("it didn't read back")
+  expect is_near(gauge.estimate.percent, 80.0)
+  for _ in 0..2 {
+    _ = gauge.add_anchor(near(80.0, 10.0))
+    expect is_near(gauge.estimate.percent, 80.0)
+  }
+}
+
+test "a reading that agrees leaves the estimate alone, though it teaches the capacity" {
+  var gauge = Gauge.new(tank, :full)
+  gauge.add_amount(-200, over: 1h)
+  expect gauge.add_anchor(near(70.0)) == :corrected
+  gauge.add_amount(-300, over: 1h)
+  before = gauge.estimate.percent
+  expect gauge.add_anchor(near(before, 5.0)) == :capacity_learned
+  expect gauge.estimate.percent == before
+}
+
+test "the capacity is learned from flow that was counted while the estimate stood at 0" {
+  var gauge = Gauge.new(tank, :full)
+  gauge.add_amount(-1200, over: 5h)
+  _ = gauge.add_anchor(:empty)
+  expect gauge.estimate.percent == 0.0 and 1195.0 <= gauge.capacity() <= 1205.0
+}
+
+test "the bias is learned from flow that was counted while the estimate stood at 100" {
+  var gauge = Gauge.new(Settings { capacity: 3000 }, :full)
+  gauge.add_rate(3, over: 168h)
+  _ = gauge.add_anchor(:full)
+  expect gauge.estimate.percent == 100.0
+  expect 2.95 <= gauge.bias() <= 3.0 and gauge.capacity() == 3000.0
+}
