@@ -7,7 +7,7 @@
 pub module
 
 import bytes { Bytes }
-import ./src/anchor as anchors { level_of }
+import ./src/anchor as anchors { favors_surer, is_between, level_of }
 import ./src/display { Direction, Step, direction_of, follow }
 import ./src/filter { Filter }
 import ./src/history { History }
@@ -165,6 +165,13 @@ pub fn Gauge.add_anchor(edit self, anchor: Anchor) -> Outcome {
   claim @display == old @display
   claim if anchor is :full { @estimate.percent == 100.0 }
   claim if anchor is :empty { @estimate.percent == 0.0 }
+  claim if result is :surprising { @estimate.percent == anchor.percent() }
+
+  // The estimate never moves away from the anchor, or past it.
+  claim is_between(@estimate.percent, old @estimate.percent, anchor.percent())
+  claim if anchor is :near(_) and result is not :surprising {
+    favors_surer(@estimate.percent, old @estimate, level_of(anchor, @settings))
+  }
 
   // The capacity changes only if an earlier anchor is far enough from this one.
   claim if result is not :capacity_learned { identical(@capacity(), (old self).capacity()) }

@@ -26,3 +26,13 @@ pub fn level_of(anchor: Anchor, settings: Settings) -> Level {
   error = if anchor is :near(level) { level.error } else { settings.end_error }
   Level { percent: anchor.percent(), error: max(error, least_error) }
 }
+
+pub spec fn is_between(percent: Percent, a: Percent, b: Percent) -> Bool {
+  a <= percent <= b or b <= percent <= a
+}
+
+// Whether a percentage is at least as near to the surer of two levels, give or take rounding.
+pub spec fn favors_surer(percent: Percent, a: Level, b: Level) -> Bool {
+  (from_a, from_b) = ((percent - a.percent).abs(), (percent - b.percent).abs())
+  (a.error > b.error or from_a <= from_b + 1e-9) and (b.error > a.error or from_b <= from_a + 1e-9)
+}

@@ -52,8 +52,19 @@ fn check_flow(edit gauge: Gauge, edit record: Record, flow: Int, over: Duration,
 
 fn check_anchor(edit gauge: Gauge, edit record: Record, anchor: Anchor) {
   before = copy gauge
-  _ = gauge.add_anchor(anchor)
+  outcome = gauge.add_anchor(anchor)
   expect gauge.display == before.display
+
+  (from, to, now) = (before.estimate.percent, percent_of(anchor), gauge.estimate.percent)
+  expect min(from, to) <= now <= max(from, to)
+  if anchor is :near(level) and outcome is not :surprising {
+    // Each pulls on the estimate in inverse proportion to its variance.
+    (held, pulled) = (before.estimate.error.powi(-2), max(level.error, 0.001).powi(-2))
+    expect (now - (from * held + to * pulled) / (held + pulled)).abs() <= 1e-9
+  } else {
+    expect now == to
+  }
+
   if gauge.capacity() != before.capacity() {
     span = gauge.settings.min_span
     expect record.anchors.any(earlier => (earlier - percent_of(anchor)).abs() >= span)
