@@ -36,7 +36,7 @@ Amounts are whole numbers, so choose a unit that's small enough, such as µAh or
 | `Gauge.new(settings, start)` | Starts at an anchor, or at `none` if the level is unknown. |
 | `add_amount(amount, over)` | Records what a meter counted. |
 | `add_rate(per_hour, over)` | Records an average rate. Fractions of a unit are kept. |
-| `add_anchor(anchor)` | Corrects the estimate, as of the end of the latest flow. It returns `:corrected`, `:bias_learned`, `:capacity_learned` or `:surprising`. |
+| `add_anchor(anchor)` | Corrects the estimate, as of the end of the latest flow, by weighing the anchor against it. It returns `:corrected`, `:bias_learned`, `:capacity_learned` or `:surprising`. |
 | `set_level(anchor)` | Records a change that bypassed the sensor: a refill by hand, a regeneration, an overflow or a gap in the readings. The display moves at once, and nothing is learned across it. |
 | `display` | The percentage to show. |
 | `estimate.percent`, `estimate.error` | The best estimate, and one standard deviation of it, in points. |
@@ -61,6 +61,7 @@ Use `set_level`, and not `add_anchor`, for as long as a full store overflows or 
 
 ## What's proved
 - No outflow raises the display, and no inflow lowers it. It's always between 0 and 100.
+- An anchor never moves the estimate away from its own level, or past it, so one that agrees leaves it where it is. Full, empty and a surprising anchor set it outright. Any other leaves it at least as near to the surer of the two, give or take rounding.
 - An anchor doesn't move the display. A flow moves it by at most twice what it moves the estimate, plus `display_speed` for its duration. `set_level` is exempt, and shows its level at once.
 - The capacity changes only at an anchor that's at least `min_span` from an earlier one, given since the last `set_level` or by it.
 - Each flow adds exactly its amount to the total for its direction, and no other call changes the totals.
@@ -69,5 +70,5 @@ Use `set_level`, and not `add_anchor`, for as long as a full store overflows or 
 
 ## What's only tested or checked
 - That the estimate, its uncertainty, the capacity and the bias are close to the truth is tested on simulated stores. So is what a surprising anchor does.
-- That the display catches up with the estimate, that tables are read correctly, and that a saved gauge reads back are tested by examples and generated inputs.
+- That an anchor and the estimate are weighed exactly by their errors, that the display catches up with the estimate, that tables are read correctly, and that a saved gauge reads back are tested by examples and generated inputs.
 - That the filter's floating-point arithmetic always gives a number is checked on every call, which would panic otherwise. No generated input has made it.

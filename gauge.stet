@@ -7,7 +7,7 @@
 pub module
 
 import bytes { Bytes }
-import ./src/anchor as anchors { favors_surer, is_between, level_of }
+import ./src/anchor as anchors { favors_surer, is_between, level_of, weigh }
 import ./src/display { Direction, Step, direction_of, follow }
 import ./src/filter { Filter }
 import ./src/history { History }
@@ -194,8 +194,9 @@ pub fn Gauge.add_anchor(edit self, anchor: Anchor) -> Outcome {
   }
 
   seen = level_of(anchor, @settings)
+  weighed = weigh(@estimate, seen)
   far = @history.far_from(seen, @settings.min_span)
-  outcome = @filter.add_anchor(seen, far, @history.baseline_until_now(), @settings)
+  outcome = @filter.add_anchor(seen, weighed, far, @history.baseline_until_now(), @settings)
 
   match outcome {
     :corrected | :bias_learned => {}
@@ -205,8 +206,9 @@ pub fn Gauge.add_anchor(edit self, anchor: Anchor) -> Outcome {
 
   @history.add_anchor(seen, has_used_baseline: outcome is :bias_learned)
 
-  // Full and empty are what 100 and 0 mean, so they aren't weighed against the count.
-  percent = if anchor is :near(_) { @filter.level.clamp(0.0, 100.0) } else { seen.percent }
+  // Full and empty are what 100 and 0 mean, and a surprise puts the estimate itself in doubt.
+  is_outright = anchor is :full | :empty or outcome is :surprising
+  percent = if is_outright { seen.percent } else { weighed.percent }
   @estimate = Level { percent, error: min(@filter.level_error(), 100.0) }
   outcome
 }

@@ -449,3 +449,33 @@ test "the bias is learned from flow that was counted while the estimate stood at
   expect gauge.estimate.percent == 100.0
   expect 2.95 <= gauge.bias() <= 3.0 and gauge.capacity() == 3000.0
 }
+
+test "a vague reading doesn't make the gauge sure, after a round trip that touched an end" {
+  var gauge = Gauge.new(tank, near(50.0))
+  gauge.add_amount(700, over: 1h)
+  gauge.add_amount(-700, over: 1h)
+  expect is_near(gauge.estimate.percent, 30.0) and is_near(gauge.estimate.error, 14.0, 0.1)
+
+  // The flow cancels out, but the estimate still lacks the 20 points that were counted past full.
+  _ = gauge.add_anchor(near(30.0, 25.0))
+  expect is_near(gauge.estimate.percent, 30.0) and is_near(gauge.estimate.error, 12.3, 0.1)
+  expect gauge.add_anchor(near(50.0)) == :corrected and is_near(gauge.estimate.percent, 50.0, 0.2)
+}
+
+test "after a reading, the next is judged from the new estimate, and not from an old overshoot" {
+  var gauge = Gauge.new(tank, near(50.0))
+  gauge.add_amount(700, over: 1h)
+  gauge.add_amount(-500, over: 1h)
+  expect gauge.add_anchor(near(50.0, 4.0)) == :corrected
+  expect gauge.add_anchor(near(42.0)) == :corrected
+}
+
+// It started at 50, give or take 1, and then counted 700 in and 200 out.
+const saved_by_first_version: [u8] = embed "tests/saved_by_first_version.bin"
+
+test "a gauge that the first version saved carries on from its estimate" {
+  var gauge = bytes.try_decode<Gauge>(saved_by_first_version) else panic("it didn't read back")
+  expect is_near(gauge.estimate.percent, 80.0)
+  _ = gauge.add_anchor(near(80.0, 10.0))
+  expect is_near(gauge.estimate.percent, 80.0)
+}

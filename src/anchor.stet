@@ -27,6 +27,22 @@ pub fn level_of(anchor: Anchor, settings: Settings) -> Level {
   Level { percent: anchor.percent(), error: max(error, least_error) }
 }
 
+// Combines an estimate with a level that was seen, taking their errors to be independent.
+pub fn weigh(estimate: Level, seen: Level) -> Level {
+  require seen.error >= least_error
+
+  claim is_between(result.percent, estimate.percent, seen.percent)
+  claim favors_surer(result.percent, estimate, seen)
+
+  variance = estimate.error * estimate.error
+  share = variance / (variance + seen.error * seen.error)
+  percent = estimate.percent + share * (seen.percent - estimate.percent)
+
+  // With a share of nearly 1, rounding alone can carry it just past the level that was seen.
+  (low, high) = (min(estimate.percent, seen.percent), max(estimate.percent, seen.percent))
+  Level { percent: percent.clamp(low, high), error: seen.error * share.sqrt() }
+}
+
 pub spec fn is_between(percent: Percent, a: Percent, b: Percent) -> Bool {
   a <= percent <= b or b <= percent <= a
 }

@@ -2,7 +2,8 @@
 //
 // It estimates these three numbers, in this order:
 // - level, in percent of the real capacity. It isn't kept between 0 and 100, since an overshoot is
-//   part of the error that the next anchor has to explain.
+//   part of the error that the next anchor has to explain. So it only serves to tell whether an
+//   anchor is surprising, and the gauge's estimate is never taken from it.
 // - scale, which is the nominal capacity divided by the real one.
 // - bias, in percent of the nominal capacity per hour.
 //
@@ -32,12 +33,7 @@ const only_level: Vector = [1.0, 0.0, 0.0]
 const only_scale: Vector = [0.0, 1.0, 0.0]
 const only_bias: Vector = [0.0, 0.0, 1.0]
 
-pub type Filter {
-  pub readonly level: F64,
-  pub readonly scale: F64,
-  pub readonly bias: F64,
-  spread: Spread,
-}
+pub type Filter { level: F64, pub readonly scale: F64, pub readonly bias: F64, spread: Spread }
 
 pub Filter is Bytes
 
@@ -99,11 +95,13 @@ pub type Outcome =
   // The flow can't explain the anchor, so nothing was learned from it.
   | surprising
 
+// `weighed` is the anchor combined with the gauge's estimate, which the level carries on from.
 // `far` is the earlier anchors that are far enough from this one to learn the scale from. If there
 // are none, the bias may still be learned from `baseline`.
 pub fn Filter.add_anchor(
   edit self,
   seen: Level,
+  weighed: Level,
   far: [Mark],
   baseline: Mark?,
   settings: Settings,
@@ -126,7 +124,7 @@ pub fn Filter.add_anchor(
     @set_level(seen)
     @doubt(settings)
   } else {
-    @correct_level(seen)
+    @correct_level(seen, weighed)
   }
 
   outcome
@@ -139,13 +137,17 @@ pub fn Filter.set_level(edit self, seen: Level) {
   @spread.add(scaled(only_level, seen.error))
 }
 
-fn Filter.correct_level(edit self, seen: Level) {
+fn Filter.correct_level(edit self, seen: Level, weighed: Level) {
   best_error = min(@level_error(), seen.error)
   evidence = @evidence_of(seen)
   @apply(evidence, scaled(only_level, @best_gain(evidence)[0]))
+  @level = weighed.percent
 
   // A table or a switch makes the same error each time, so repeated anchors don't average it out.
   @raise_error(only_level, best_error)
+
+  // The filter may have been surer of its own level than the gauge was of the estimate.
+  @raise_error(only_level, weighed.error)
 }
 
 // How poor a measure of the scale a pair of anchors is. Old ones suffer from the unknown bias.
@@ -241,10 +243,10 @@ fn Filter.best_gain(self, evidence: Evidence) -> Vector {
   scaled(@spread.covariances(evidence.weights), 1.0 / @surprise_variance(evidence))
 }
 
-// Moves the level and the bias by a gain. Only learn_scale moves the scale. The uncertainty is
-// updated in Joseph's form, which is right for any gain, and so for one that leaves a number alone.
+// Moves the bias by a gain, and updates the uncertainty of all three numbers. That's done in
+// Joseph's form, which is right for any gain, and so for one that leaves a number alone. The scale
+// is moved by learn_scale, and the level by correct_level, so that an anchor moves it only once.
 fn Filter.apply(edit self, evidence: Evidence, gain: Vector) {
-  @level += gain[0] * evidence.surprise
   @bias += gain[2] * evidence.surprise
   @spread = @spread.after(error => sum(error, scaled(gain, -dot(evidence.weights, error))))
   @spread.add(scaled(gain, evidence.variance.sqrt()))
