@@ -1,0 +1,50 @@
+// Measures how noisy readings and `min_span` affect the capacity, to keep README.md true of that.
+
+import gauge { Gauge, Level, Percent, Settings, Span }
+import random
+
+const nominal = 100_000
+const default_span = Settings { capacity: nominal }.min_span
+const advised_span = 55.0
+
+// A store that's moved to a level from 10 to 90 every 12 hours, and then read with a normal error.
+data Trial {
+  error: Percent,
+  span: Span = default_span,
+  capacity: F64 = F64(nominal),
+  bias: F64 = 0.0,
+  moves: Int = 300,
+}
+
+// How low the capacity comes out, in percent.
+fn Trial.shortfall(self, seed: Int) -> F64 {
+  var rng = random.new(seed), percent = 100.0
+  var gauge = Gauge.new(Settings { capacity: nominal, min_span: @span }, :full)
+  for _ in 0..@moves {
+    next = 10.0 + 80.0 * rng.float()
+    counted = (next - percent) / 100.0 * @capacity + @bias * 12.0
+    gauge.add_amount(counted.round().to_int() else panic("the amount is small"), over: 12h)
+    percent = next
+
+    reading = (percent + @error * rng.normal()).clamp(0.0, 100.0)
+    _ = gauge.add_anchor(:near(Level { percent: reading, error: @error }))
+  }
+
+  100.0 * (1.0 - gauge.capacity() / @capacity)
+}
+
+fn Trial.shortfalls(self, stores: Int) -> List<F64> {
+  List.filled_by(stores, seed => @shortfall(seed))
+}
+
+fn mean(xs: [F64]) -> F64 { xs.sum() / F64(xs.size) }
+
+// It's judged by each store's miss, since a span could mend the mean and scatter the stores.
+test "the advised span brings the capacity closer than the default does" {
+  set_time_limit(120s)
+  (capacity, bias) = each((F64(nominal), 0.0), (80_000.0, 150.0), (120_000.0, -150.0))
+  trial = Trial { error: each(4.0, 8.0), capacity, bias }
+  advised = Trial { ..trial, span: advised_span }.shortfalls(stores: 50)
+  default = trial.shortfalls(stores: 50)
+  expect mean(advised.map(miss => miss * miss)) < mean(default.map(miss => miss * miss))
+}
