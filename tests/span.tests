@@ -6,6 +6,7 @@ import random
 const nominal = 100_000
 const default_span = Settings { capacity: nominal }.min_span
 const advised_span = 55.0
+const readme: Str = embed "../README.md"
 
 // A store that's moved to a level from 10 to 90 every 12 hours, and then read with a normal error.
 data Trial {
@@ -13,14 +14,13 @@ data Trial {
   span: Span = default_span,
   capacity: F64 = F64(nominal),
   bias: F64 = 0.0,
-  moves: Int = 300,
 }
 
 // How low the capacity comes out, in percent.
 fn Trial.shortfall(self, seed: Int) -> F64 {
   var rng = random.new(seed), percent = 100.0
   var gauge = Gauge.new(Settings { capacity: nominal, min_span: @span }, :full)
-  for _ in 0..@moves {
+  for _ in 0..300 {
     next = 10.0 + 80.0 * rng.float()
     counted = (next - percent) / 100.0 * @capacity + @bias * 12.0
     gauge.add_amount(counted.round().to_int() else panic("the amount is small"), over: 12h)
@@ -38,6 +38,20 @@ fn Trial.shortfalls(self, stores: Int) -> List<F64> {
 }
 
 fn mean(xs: [F64]) -> F64 { xs.sum() / F64(xs.size) }
+
+test "the README gives the shortfall that's measured at each error and span" {
+  set_time_limit(120s)
+  error = each(2.0, 4.0, 8.0)
+  var row = "| {error} points |"
+  for span in [20.0, 40.0, 55.0, 70.0] {
+    row.add(" {mean(Trial { error, span }.shortfalls(stores: 200)).to_fixed(1)}% |")
+  }
+
+  expect readme.lines().first_where(line => line.starts_with("| {error} points")) == row
+}
+
+expect readme.contains("| Reading's error | Span 20 | Span 40 | Span 55 | Span 70 |")
+expect readme.contains("set `min_span` to {advised_span}.")
 
 // It's judged by each store's miss, since a span could mend the mean and scatter the stores.
 test "the advised span brings the capacity closer than the default does" {
