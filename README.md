@@ -55,9 +55,22 @@ Use `set_level`, and not `add_anchor`, for as long as a full store overflows or 
 | `bias_error` | 0.1% of the capacity | How large the bias may be, in units per hour. Use 0 for a meter that can't count when nothing flows. |
 | `flow_error` | 1% | The random error in measuring one capacity's worth. |
 | `end_error` | 0.5 points | How much full and empty vary. |
-| `min_span` | 40 points | How far apart two anchors must be for the capacity to be relearned. If your anchors are several points out, widen it, or the capacity tends to come out low. |
+| `min_span` | 40 points | How far apart two anchors must be for the capacity to be relearned. If your readings are noisy, see below. |
 | `max_capacity_factor` | 10 | The capacity stays within this factor of the nominal. |
 | `display_speed` | 1 point a minute | How fast the display absorbs a correction, on top of the flow. |
+
+## Noisy readings make the capacity come out low
+If your only anchors are readings that are several points out, don't expect an exact capacity. A pair is likelier to reach `min_span` when its errors push it apart, and then the store seems smaller than it is. This is how low the capacity came out, as the mean of 200 simulated stores:
+
+| Reading's error | Span 20 | Span 40 | Span 55 | Span 70 |
+|-|-|-|-|-|
+| 2 points | 0.3% | 0.6% | 0.8% | 1.8% |
+| 4 points | 1.3% | 2.1% | 3.3% | 5.7% |
+| 8 points | 4.1% | 7.4% | 10.3% | 14.7% |
+
+Each store had a perfect sensor and exactly its nominal capacity. It made 300 moves of 12 hours, each to a level drawn evenly from 10 to 90, and each followed by a reading with a normal error that was stated truthfully. A single store may be a few percent to either side of the mean.
+
+A wider span makes it worse. If your readings are 4 to 8 points out, set `min_span` to 20. That cuts the shortfall by about two fifths, but doesn't remove it. It also brought the capacity closer for stores that were 20% off their nominal and had a biased sensor. All of this was measured with errors that are independent from one reading to the next, and not with a table that's consistently wrong.
 
 ## What's proved
 - No outflow raises the display, and no inflow lowers it. It's always between 0 and 100.
@@ -69,6 +82,7 @@ Use `set_level`, and not `add_anchor`, for as long as a full store overflows or 
 - A flow is refused only for the two reasons above, and then it changes nothing.
 
 ## What's only tested or checked
-- That the estimate, its uncertainty, the capacity and the bias are close to the truth is tested on simulated stores. So is what a surprising anchor does.
+- That the estimate, its uncertainty, the capacity and the bias are close to the truth is tested on simulated stores. So are the figures and the advice on noisy readings.
+- Which anchors are surprising, and what the gauge learns after one, is tested by examples.
 - That an anchor and the estimate are weighed exactly by their errors, that the display catches up with the estimate, that tables are read correctly, and that a saved gauge reads back are tested by examples and generated inputs.
 - That the filter's floating-point arithmetic always gives a number is checked on every call, which would panic otherwise. No generated input has made it.

@@ -5,7 +5,7 @@ import random
 
 const nominal = 100_000
 const default_span = Settings { capacity: nominal }.min_span
-const advised_span = 55.0
+const advised_span = 20.0
 const readme: Str = embed "../README.md"
 
 // A store that's moved to a level from 10 to 90 every 12 hours, and then read with a normal error.
