@@ -67,8 +67,9 @@ pub type Gauge {
   // Nothing but a flow touches the totals.
   claim every method except [add_amount, add_rate, add_flow] { @totals == old @totals }
 
-  // Nothing but an anchor changes the capacity, or is remembered as an anchor.
+  // Nothing but an anchor changes the capacity or the bias, or is remembered as an anchor.
   claim every method except [add_anchor] { identical(@capacity(), (old self).capacity()) }
+  claim every method except [add_anchor] { identical(@bias(), (old self).bias()) }
   claim every method except [add_anchor, set_level] {
     identical(@history.marks, old @history.marks)
   }
@@ -81,7 +82,17 @@ const unknown_level = Level { percent: 50.0, error: 29.0 }
 
 // Pass none as the start if nothing is known of the level yet.
 pub fn Gauge.new(settings: Settings, start: Anchor?) -> Gauge {
+  claim identical(result.settings, settings)
   claim result.totals.inflow.in_parts() == 0 and result.totals.outflow.in_parts() == 0
+  claim result.capacity() == F64(settings.capacity) and result.bias() == 0.0
+
+  claim result.display == result.estimate.percent
+  claim if start is some(anchor) {
+    result.estimate == level_of(anchor, settings) and result.history.has(anchor.percent())
+  } else {
+    result.estimate.percent == 50.0 and result.estimate.error == 29.0
+  }
+
   claim every mark in result.history.marks {
     start is some(anchor) and mark.level.percent == anchor.percent()
   }
@@ -173,6 +184,8 @@ pub fn Gauge.add_anchor(edit self, anchor: Anchor) -> Outcome {
     favors_surer(@estimate.percent, old @estimate, level_of(anchor, @settings))
   }
 
+  claim if result is :corrected | :surprising { identical(@bias(), (old self).bias()) }
+
   // The capacity changes only if an earlier anchor is far enough from this one.
   claim if result is not :capacity_learned { identical(@capacity(), (old self).capacity()) }
   claim if result is :capacity_learned {
@@ -220,7 +233,8 @@ spec fn Gauge.is_far(self, a: Percent, b: Percent) -> Bool { (a - b).abs() >= @s
 // once, and nothing is learned across it.
 pub fn Gauge.set_level(edit self, anchor: Anchor) {
   claim @estimate.percent == anchor.percent() and @display == anchor.percent()
-  claim identical(@bias(), (old self).bias())
+  claim @estimate == level_of(anchor, @settings)
+  claim @history.has(anchor.percent())
   claim every mark in @history.marks { mark.level.percent == anchor.percent() }
 
   seen = level_of(anchor, @settings)

@@ -23,6 +23,10 @@ pub fn Anchor.percent(self) -> Percent {
 const least_error = 0.001
 
 pub fn level_of(anchor: Anchor, settings: Settings) -> Level {
+  claim result.percent == anchor.percent()
+  claim if anchor is :full | :empty { result.error == max(settings.end_error, 0.001) }
+  claim if anchor is :near(level) { result.error == max(level.error, 0.001) }
+
   error = if anchor is :near(level) { level.error } else { settings.end_error }
   Level { percent: anchor.percent(), error: max(error, least_error) }
 }

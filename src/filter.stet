@@ -107,6 +107,7 @@ pub fn Filter.add_anchor(
   settings: Settings,
 ) -> Outcome {
   claim if result is not :capacity_learned { identical(@scale, old @scale) }
+  claim if result is :corrected | :surprising { identical(@bias, old @bias) }
   claim if result is :capacity_learned { not far.is_empty() }
   claim if result is :corrected | :bias_learned { far.is_empty() }
 
@@ -140,7 +141,7 @@ pub fn Filter.set_level(edit self, seen: Level) {
 fn Filter.correct_level(edit self, seen: Level, weighed: Level) {
   best_error = min(@level_error(), seen.error)
   evidence = @evidence_of(seen)
-  @apply(evidence, scaled(only_level, @best_gain(evidence)[0]))
+  @update_spread(evidence, scaled(only_level, @best_gain(evidence)[0]))
   @level = weighed.percent
 
   // A table or a switch makes the same error each time, so repeated anchors don't average it out.
@@ -169,7 +170,8 @@ fn Filter.learn_scale(edit self, earlier: Mark, seen: Level, settings: Settings)
   if not (@is_plausible(evidence) and 1.0 / factor <= scale <= factor) { return :surprising }
 
   @scale = scale
-  @apply(evidence, gain)
+  @bias += gain[2] * evidence.surprise
+  @update_spread(evidence, gain)
   :capacity_learned
 }
 
@@ -184,7 +186,8 @@ fn Filter.learn_bias(edit self, earlier: Mark, seen: Level, settings: Settings) 
   if not @is_plausible(evidence) { return :surprising }
 
   gain = @best_gain(evidence)
-  @apply(evidence, [gain[0], 0.0, gain[2]])
+  @bias += gain[2] * evidence.surprise
+  @update_spread(evidence, [gain[0], 0.0, gain[2]])
   :bias_learned
 }
 
@@ -243,11 +246,10 @@ fn Filter.best_gain(self, evidence: Evidence) -> Vector {
   scaled(@spread.covariances(evidence.weights), 1.0 / @surprise_variance(evidence))
 }
 
-// Moves the bias by a gain, and updates the uncertainty of all three numbers. That's done in
-// Joseph's form, which is right for any gain, and so for one that leaves a number alone. The scale
-// is moved by learn_scale, and the level by correct_level, so that an anchor moves it only once.
-fn Filter.apply(edit self, evidence: Evidence, gain: Vector) {
-  @bias += gain[2] * evidence.surprise
+// Updates the uncertainty of all three numbers for a gain. That's done in Joseph's form, which is
+// right for any gain, and so for one that leaves a number alone. The caller moves the numbers, and
+// only correct_level moves the level, so that an anchor moves it only once.
+fn Filter.update_spread(edit self, evidence: Evidence, gain: Vector) {
   @spread = @spread.after(error => sum(error, scaled(gain, -dot(evidence.weights, error))))
   @spread.add(scaled(gain, evidence.variance.sqrt()))
 }
