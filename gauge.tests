@@ -479,3 +479,17 @@ test "a gauge that the first version saved carries on from its estimate" {
   _ = gauge.add_anchor(near(80.0, 10.0))
   expect is_near(gauge.estimate.percent, 80.0)
 }
+
+// Saved before errors had a limit. It learned from 800 out between full and empty, and then counted
+// 2^62 in.
+const saved_with_huge_error: [u8] = embed "tests/saved_with_huge_error.bin"
+
+test "a gauge that was saved with an error past the limit carries on" {
+  var gauge = bytes.try_decode<Gauge>(saved_with_huge_error) else panic("it didn't read back")
+  expect gauge.totals.inflow.units == 1 << 62 and is_near(gauge.capacity(), 800.0, 5.0)
+  expect gauge.estimate == Level { percent: 100.0, error: 100.0 }
+
+  _ = gauge.add_anchor(:full)
+  gauge.add_amount(-80, over: 1m)
+  expect is_near(gauge.estimate.percent, 90.0, 0.1)
+}

@@ -3,6 +3,7 @@
 // It's kept as a square root of their covariance matrix. Every variance is then a sum of squares,
 // which rounding can't make negative, however different the sizes of the errors are.
 
+import arrays
 import bytes { Bytes }
 
 pub type Vector = [F64; 3]
@@ -13,13 +14,48 @@ pub fn scaled(a: Vector, factor: F64) -> Vector { [a[0] * factor, a[1] * factor,
 
 pub fn sum(a: Vector, b: Vector) -> Vector { [a[0] + b[0], a[1] + b[1], a[2] + b[2]] }
 
+// An error this large says that nothing is known, so a larger one is held here. That keeps the
+// arithmetic from overflowing, however long a gauge goes without an anchor.
+const max_error = 1e12
+
+fn limited(a: Vector) -> Vector {
+  claim if is_number(a) { is_within(result, max_error) }
+  claim if is_within(a, max_error) { identical(result, a) }
+
+  arrays.map(a, x => x.clamp(-max_error, max_error))
+}
+
+// Whether none of the three is NaN.
+fn is_number(a: Vector) -> Bool { a[0] == a[0] and a[1] == a[1] and a[2] == a[2] }
+
+pub fn is_within(a: Vector, limit: F64) -> Bool {
+  -limit <= a[0] <= limit and -limit <= a[1] <= limit and -limit <= a[2] <= limit
+}
+
 // Each source is an independent error, given as how far one standard deviation of it moves each
 // number. Source i leaves the numbers before i alone, which `add` relies on.
 pub type Spread { sources: [Vector; 3] }
+  claim every source in @sources { is_within(source, max_error) }
+
+// Earlier versions saved errors of any size, so a reader limits them, and only refuses a NaN.
+type SavedSpread { sources: [Vector; 3] }
+  claim every source in @sources { is_number(source) }
+
+pub SavedSpread is Bytes
+
+pub Spread is StandIn {
+  fn stand_in(self) -> SavedSpread { SavedSpread { sources: @sources } }
+
+  fn from_stand_in(take saved: SavedSpread) -> Spread? {
+    Spread { sources: arrays.map(saved.sources, source => limited(source)) }
+  }
+}
 
 pub Spread is Bytes
 
 pub fn Spread.of(sources: [Vector]) -> Spread {
+  require every source in sources { is_number(source) }
+
   var spread = Spread { sources: [[0.0; 3]; 3] }
   for source in sources { spread.add(source) }
   spread
@@ -27,16 +63,43 @@ pub fn Spread.of(sources: [Vector]) -> Spread {
 
 // Adds an independent error, by Givens rotations that fold it into the three that are kept.
 pub fn Spread.add(edit self, source: Vector) {
-  var rest = source
+  require is_number(source)
+
+  claim never panics
+
+  var rest = limited(source)
   for i in 0..3 {
+    invariant is_within(rest, max_error)
+
     if rest[i] == 0.0 { continue }
     kept = @sources[i]
-    length = kept[i].hypot(rest[i])
-    (cosine, sine) = (kept[i] / length, rest[i] / length)
-    @sources[i] = sum(scaled(kept, cosine), scaled(rest, sine))
-    rest = sum(scaled(rest, cosine), scaled(kept, -sine))
+    (cosine, sine) = unit_vector(kept[i], rest[i])
+    @sources[i] = combined(kept, cosine, rest, sine)
+    rest = combined(rest, cosine, kept, -sine)
     rest[i] = 0.0
   }
+}
+
+fn combined(a: Vector, a_share: F64, b: Vector, b_share: F64) -> Vector {
+  require is_within(a, max_error), is_within(b, max_error)
+  require -2.0 <= a_share <= 2.0, -2.0 <= b_share <= 2.0
+
+  claim is_within(result, max_error)
+
+  limited(sum(scaled(a, a_share), scaled(b, b_share)))
+}
+
+// The two are divided by the larger first, so that their squares can't both round to 0.
+fn unit_vector(a: F64, b: F64) -> (F64, F64) {
+  require -max_error <= a <= max_error, -max_error <= b <= max_error, b != 0.0
+
+  claim -2.0 <= result.0 <= 2.0 and -2.0 <= result.1 <= 2.0
+
+  (x, y) = if a.abs() > b.abs() { (1.0, b / a) } else { (a / b, 1.0) }
+  prove x.abs() <= 1.0 and y.abs() <= 1.0
+  length = (x * x + y * y).sqrt()
+  prove 0.9 <= length <= 1.5
+  (x / length, y / length)
 }
 
 // The uncertainty that's left after a linear change to the three numbers.
@@ -46,9 +109,10 @@ pub fn Spread.after(self, change: fn(Vector) -> Vector) -> Spread {
 
 // The variance of a weighted sum of the three numbers.
 pub fn Spread.variance(self, weights: Vector) -> F64 {
-  var variance = 0.0
-  for source in @sources { variance += dot(source, weights).powi(2) }
-  variance
+  claim if is_within(weights, 1.0) { 0.0 <= result <= 1e26 }
+
+  moved = arrays.map(@sources, source => dot(source, weights))
+  dot(moved, moved)
 }
 
 // The covariance of each number with a weighted sum of the three.

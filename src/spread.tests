@@ -19,3 +19,18 @@ test "a change carries one number's error into another" {
   changed = spread.after(error => [error[0] + 2.0 * error[1], error[1], error[2]])
   expect changed.variance([1.0, 0.0, 0.0]) == 25.0
 }
+
+test "an error that would overflow is held at the limit" {
+  var spread = Spread.of([[1.0, 2.0, 3.0]])
+  for _ in 0..100 {
+    spread = spread.after(error => scaled(error, 1e100))
+    spread.add([F64.infinity(), 0.0, -F64.infinity()])
+  }
+
+  expect spread.variance([1.0, 0.0, 0.0]) == 1e24
+}
+
+test "errors too small to square don't disturb the others" {
+  spread = Spread.of([[5e-324, 3.0, 0.0], [5e-324, 4.0, 0.0]])
+  expect (spread.variance([0.0, 1.0, 0.0]) - 25.0).abs() <= 1e-12
+}
