@@ -6,6 +6,8 @@
 
 pub module
 
+part proofs/gauge
+
 import bytes { Bytes }
 import ./src/anchor as anchors { favors_surer, is_between, level_of, weigh }
 import ./src/display { Direction, Step, direction_of, follow }
@@ -62,6 +64,9 @@ pub type Gauge {
   filter: Filter,
   history: History,
 }
+  // The capacity is within its factor of the nominal. Saved bytes that break this are refused.
+  claim 1.0 / @settings.max_capacity_factor <= @filter.scale <= @settings.max_capacity_factor
+
   claim every method { identical(@settings, old @settings) }
 
   // Nothing but a flow touches the totals.
@@ -82,6 +87,7 @@ const unknown_level = Level { percent: 50.0, error: 29.0 }
 
 // Pass none as the start if nothing is known of the level yet.
 pub fn Gauge.new(settings: Settings, start: Anchor?) -> Gauge {
+  claim never panics
   claim identical(result.settings, settings)
   claim result.totals.inflow.in_parts() == 0 and result.totals.outflow.in_parts() == 0
   claim result.capacity() == F64(settings.capacity) and result.bias() == 0.0
@@ -113,6 +119,7 @@ pub fn Gauge.new(settings: Settings, start: Anchor?) -> Gauge {
 // Records the amount that a meter counted over the time since the previous flow. Record idle time
 // too, as an amount of 0.
 pub fn Gauge.add_amount(edit self, amount: Int, over: Duration) fails FlowError {
+  claim never panics
   claim succeeds == (over >= 0s and (old @totals).has_room_for(amount * parts_per_unit))
   claim if succeeds { @totals.follows(old @totals, amount * parts_per_unit) }
   claim if fails { identical(self, old self) }
@@ -121,11 +128,13 @@ pub fn Gauge.add_amount(edit self, amount: Int, over: Duration) fails FlowError 
   claim if amount > 0 { @display >= old @display }
   claim if succeeds { @has_moved_gradually(old self, over) }
 
-  @add_flow(i128(amount) * parts_per_unit, direction_of(amount), over)
+  proof int_as_float(amount)
+  @add_flow(i128(amount) * parts_per_unit, F64(amount), direction_of(amount), over)
 }
 
 // Records the average rate, in units per hour, over the time since the previous flow.
 pub fn Gauge.add_rate(edit self, per_hour: Int, over: Duration) fails FlowError {
+  claim never panics
   claim succeeds == (over >= 0s and (old @totals).has_room_for(per_hour * over.micros()))
   claim if succeeds { @totals.follows(old @totals, per_hour * over.micros()) }
   claim if fails { identical(self, old self) }
@@ -134,16 +143,21 @@ pub fn Gauge.add_rate(edit self, per_hour: Int, over: Duration) fails FlowError 
   claim if per_hour > 0 { @display >= old @display }
   claim if succeeds { @has_moved_gradually(old self, over) }
 
-  @add_flow(i128(per_hour) * over.micros(), direction_of(per_hour), over)
+  proof int_as_float(per_hour)
+  amount = F64(per_hour) * (over.float_seconds() / 3600.0)
+  @add_flow(i128(per_hour) * over.micros(), amount, direction_of(per_hour), over)
 }
 
-fn Gauge.add_flow(edit self, parts: i128, direction: Direction, over: Duration) fails FlowError {
+// `parts` is the flow exactly, for the totals, and `amount` is the same flow in units.
+fn Gauge.add_flow(edit self, parts: i128, amount: F64, direction: Direction, over: Duration)
+    fails FlowError {
   require -(1 << 124) <= parts <= 1 << 124
+  proved require -1e29 <= amount <= 1e29
 
   if over < 0s { fail :negative_duration }
   @totals = total.with_flow(@totals, parts) else fail :total_too_large
 
-  stretch = Stretch.of(F64(parts) / F64(parts_per_unit), over, @settings)
+  stretch = Stretch.of(amount, over, @settings)
   @filter.advance(stretch, @settings)
   @history.add_flow(stretch)
 
@@ -232,6 +246,7 @@ spec fn Gauge.is_far(self, a: Percent, b: Percent) -> Bool { (a - b).abs() >= @s
 // or a gap in the readings. That's a real change and not a correction, so the display shows it at
 // once, and nothing is learned across it.
 pub fn Gauge.set_level(edit self, anchor: Anchor) {
+  claim never panics
   claim @estimate.percent == anchor.percent() and @display == anchor.percent()
   claim @estimate == level_of(anchor, @settings)
   claim @history.has(anchor.percent())

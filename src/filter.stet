@@ -29,11 +29,16 @@ const max_surprise = 4.0
 // Surprises widen the bias's error to at most this many times its setting.
 const max_bias_doubt = 10.0
 
+// No sensor can report more: it's over 2^63 units each microsecond, for a capacity of 1.
+const max_bias = 4e30
+
 const only_level: Vector = [1.0, 0.0, 0.0]
 const only_scale: Vector = [0.0, 1.0, 0.0]
 const only_bias: Vector = [0.0, 0.0, 1.0]
 
 pub type Filter { level: F64, pub readonly scale: F64, pub readonly bias: F64, spread: Spread }
+  claim 0.001 <= @scale <= 1000.0
+  claim -max_bias <= @bias <= max_bias
 
 pub Filter is Bytes
 
@@ -53,7 +58,11 @@ fn first_bias_error(settings: Settings) -> F64 {
   if settings.bias_error is some(error) { percent_of_nominal(settings, error) } else { 0.1 }
 }
 
-pub fn Filter.level_error(self) -> F64 { @spread.variance(only_level).sqrt() }
+pub fn Filter.level_error(self) -> F64 {
+  claim result >= 0.0
+
+  @spread.variance(only_level).sqrt()
+}
 
 // How many points a stretch of flow is thought to move the level.
 pub fn Filter.change_over(self, stretch: Stretch) -> F64 {
@@ -68,6 +77,11 @@ fn Filter.sensitivity(self, change: F64, hours: F64) -> Vector {
 // Adds a stretch of flow to the level. Variances grow in proportion to flow and to time, so the
 // uncertainty hardly depends on how often the sensor is read.
 pub fn Filter.advance(edit self, stretch: Stretch, settings: Settings) {
+  proved require stretch.is_one_flow()
+
+  claim never panics
+  claim identical(@scale, old @scale) and identical(@bias, old @bias)
+
   wear = stretch.hours / wear_hours + stretch.both_ways / 100.0 / wear_capacities
   aging = stretch.hours / sensor_aging_hours
   @spread.add(scaled(only_scale, first_scale_error(settings) * wear.sqrt()))
@@ -81,7 +95,7 @@ pub fn Filter.advance(edit self, stretch: Stretch, settings: Settings) {
 }
 
 fn flow_variance(stretch: Stretch, settings: Settings) -> F64 {
-  settings.flow_error.powi(2) * stretch.both_ways / 100.0
+  settings.flow_error * settings.flow_error * stretch.both_ways / 100.0
 }
 
 // What came of an anchor. The level is corrected in every case.
@@ -108,6 +122,10 @@ pub fn Filter.add_anchor(
 ) -> Outcome {
   claim if result is not :capacity_learned { identical(@scale, old @scale) }
   claim if result is :corrected | :surprising { identical(@bias, old @bias) }
+  claim if result is :capacity_learned {
+    1.0 / settings.max_capacity_factor <= @scale <= settings.max_capacity_factor
+  }
+
   claim if result is :capacity_learned { not far.is_empty() }
   claim if result is :corrected | :bias_learned { far.is_empty() }
 
@@ -166,11 +184,13 @@ fn Filter.learn_scale(edit self, earlier: Mark, seen: Level, settings: Settings)
   evidence = @evidence_between(earlier, seen, settings)
   gain = @best_gain(evidence)
   scale = @scale + gain[1] * evidence.surprise
+  bias = @bias + gain[2] * evidence.surprise
   factor = settings.max_capacity_factor
-  if not (@is_plausible(evidence) and 1.0 / factor <= scale <= factor) { return :surprising }
+  is_in_range = 1.0 / factor <= scale <= factor and -max_bias <= bias <= max_bias
+  if not (@is_plausible(evidence) and is_in_range) { return :surprising }
 
   @scale = scale
-  @bias += gain[2] * evidence.surprise
+  @bias = bias
   @update_spread(evidence, gain)
   :capacity_learned
 }
@@ -183,10 +203,12 @@ fn Filter.learn_bias(edit self, earlier: Mark, seen: Level, settings: Settings) 
 
   // Until the bias could show above the noise, it's better to let the stretch grow.
   if @bias_variance(earlier.since) < evidence.variance { return :corrected }
-  if not @is_plausible(evidence) { return :surprising }
 
   gain = @best_gain(evidence)
-  @bias += gain[2] * evidence.surprise
+  bias = @bias + gain[2] * evidence.surprise
+  if not (@is_plausible(evidence) and -max_bias <= bias <= max_bias) { return :surprising }
+
+  @bias = bias
   @update_spread(evidence, [gain[0], 0.0, gain[2]])
   :bias_learned
 }
