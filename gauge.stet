@@ -82,6 +82,11 @@ pub type Gauge {
 // So that a gauge can be saved, and carry on after a restart with all that it has learned.
 pub Gauge is Bytes { is_saved = true }
 
+pub proof fn reads_back(gauge: Gauge) {
+  claim bytes.try_decode<Gauge>(bytes.encode(gauge)) is some(restored)
+    and identical(restored, gauge)
+}
+
 // The mean and standard deviation of a level that's as likely to be anywhere.
 const unknown_level = Level { percent: 50.0, error: 29.0 }
 

@@ -14,7 +14,7 @@ import bytes { Bytes }
 import ./anchor { Level }
 import ./history { Mark }
 import ./settings { Settings, percent_of_nominal }
-import ./spread { Spread, Vector, dot, scaled, sum }
+import ./spread { Spread, Vector, dot, is_within, scaled, sum }
 import ./stretch { Stretch }
 
 // Stores wear and sensors age. Each is expected to wander by as much as its setting's error in this
@@ -37,6 +37,7 @@ const only_scale: Vector = [0.0, 1.0, 0.0]
 const only_bias: Vector = [0.0, 0.0, 1.0]
 
 pub type Filter { level: F64, pub readonly scale: F64, pub readonly bias: F64, spread: Spread }
+  claim @level == @level  // It isn't NaN.
   claim 0.001 <= @scale <= 1000.0
   claim -max_bias <= @bias <= max_bias
 
@@ -88,7 +89,9 @@ pub fn Filter.advance(edit self, stretch: Stretch, settings: Settings) {
   @spread.add(scaled(only_bias, first_bias_error(settings) * aging.sqrt()))
 
   change = @change_over(stretch)
+  prove -2e43 <= change <= 2e43
   weights = @sensitivity(change, stretch.hours)
+  prove is_within(weights, 2e46)
   @level += change
   @spread = @spread.after(error => [error[0] + dot(weights, error), error[1], error[2]])
   @spread.add(scaled(only_level, flow_variance(stretch, settings).sqrt()))

@@ -3,7 +3,7 @@
 import bytes { Bytes }
 import ./anchor { Level }
 import ./settings { Percent }
-import ./stretch { Stretch }
+import ./stretch { Stretch, empty_stretch }
 
 pub data Mark {
   level: Level,
@@ -21,7 +21,7 @@ pub type History {
   pub readonly marks: List<Mark> = [],
   // The anchor that the bias will next be learned from.
   baseline: Mark? = none,
-  since_latest: Stretch = Stretch {},
+  since_latest: Stretch = empty_stretch,
 }
 
 pub History is Bytes
@@ -50,7 +50,7 @@ pub fn History.add_anchor(edit self, level: Level, has_used_baseline: Bool = fal
   }
 
   @marks = @marks_until_now(mark => mark.level.percent.floor() != level.percent.floor())
-  latest = Mark { level, since: Stretch {} }
+  latest = Mark { level, since: empty_stretch }
   @marks.push(latest)
 
   // The older the baseline is, the more it shows, so only a much better anchor takes its place.
@@ -59,7 +59,7 @@ pub fn History.add_anchor(edit self, level: Level, has_used_baseline: Bool = fal
     else => latest
   }
 
-  @since_latest = Stretch {}
+  @since_latest = empty_stretch
 }
 
 // Forgets the flow that the capacity has just been learned from, by an anchor with this error. Much

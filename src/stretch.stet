@@ -1,7 +1,21 @@
+import bytes { Bytes }
 import ./settings { Settings, percent_of_nominal }
 
+// Flows can't add up to this, since rounding loses each one long before. Damaged bytes can hold
+// more, and are refused, because the filter's arithmetic could overflow on it.
+const max_sum = 1e50
+
 // What the sensor reported over some time. Amounts are in percent of the nominal capacity.
-pub data Stretch { net: F64 = 0.0, both_ways: F64 = 0.0, hours: F64 = 0.0 }
+pub type Stretch {
+  pub readonly net: F64 = 0.0,
+  pub readonly both_ways: F64 = 0.0,
+  pub readonly hours: F64 = 0.0,
+}
+  claim -max_sum <= @net <= max_sum and 0.0 <= @both_ways <= max_sum and 0.0 <= @hours <= max_sum
+
+pub Stretch is Bytes
+
+pub const empty_stretch = Stretch {}
 
 // Whether it's no larger than an Int's worth of rate, over the longest Duration, could make it.
 pub spec fn Stretch.is_one_flow(self) -> Bool {
@@ -19,8 +33,8 @@ pub fn Stretch.of(amount: F64, over: Duration, settings: Settings) -> Stretch {
 
 pub fn Stretch.then(self, next: Stretch) -> Stretch {
   Stretch {
-    net: @net + next.net,
-    both_ways: @both_ways + next.both_ways,
-    hours: @hours + next.hours,
+    net: (@net + next.net).clamp(-max_sum, max_sum),
+    both_ways: min(@both_ways + next.both_ways, max_sum),
+    hours: min(@hours + next.hours, max_sum),
   }
 }

@@ -2,7 +2,7 @@
 // panics on a number that isn't one, this also looks for input that breaks the filter's arithmetic.
 
 import bytes
-import gauge { Anchor, Gauge, Percent, Settings, Total }
+import gauge { Anchor, Gauge, Level, Percent, Settings, Total }
 
 type Call =
   | amount(Int, Duration)
@@ -74,8 +74,13 @@ fn check_anchor(edit gauge: Gauge, edit record: Record, anchor: Anchor) {
 }
 
 fn check_calls(settings: Settings, start: Anchor?, calls: [Call]) {
-  var gauge = Gauge.new(settings, start), record = Record {}
+  var record = Record {}
   if start is some(anchor) { record.anchors.push(percent_of(anchor)) }
+  carry_on(Gauge.new(settings, start), record, calls)
+}
+
+fn carry_on(take gauge: Gauge, take record: Record, calls: [Call]) {
+  settings = gauge.settings
   for call in calls {
     match call {
       :amount(amount, over) => check_flow(edit gauge, edit record, amount, over, is_rate: false)
@@ -117,4 +122,91 @@ test "the rules hold when the same calls are made over and over" (
   calls: [Call; 5],
 ) {
   check_calls(settings, none, List.filled_by(500, i => calls[i % 5]))
+}
+
+fn near(percent: Percent, error: Percent) -> Anchor { :near(Level { percent, error }) }
+
+// It has learned a capacity and a bias, remembers two anchors, and is absorbing a correction.
+fn saved_in_use() -> List<u8> {
+  var gauge = Gauge.new(Settings { capacity: 1000, bias_error: 2.0 }, :full)
+  gauge.add_rate(-80, over: 10h)
+  _ = gauge.add_anchor(:empty)
+  gauge.add_amount(200, over: 10h)
+  _ = gauge.add_anchor(near(22.0, 2.0))
+  gauge.add_rate(100, over: 1m)
+  bytes.encode(gauge)
+}
+
+test "saved bytes that are cut off, or that run on, are refused" {
+  saved = saved_in_use()
+  expect bytes.try_decode<Gauge>(saved) is not none
+  for size in 0..saved.size { expect bytes.try_decode<Gauge>(saved[..size]) is none }
+  expect bytes.try_decode<Gauge>(saved + [0]) is none
+}
+
+// With no checksum, damage can leave a gauge that's wrong but possible. It still keeps the rules.
+fn check_damaged(damaged: [u8], calls: [Call]) {
+  gauge = bytes.try_decode<Gauge>(damaged) else return
+  expect bytes.try_decode<Gauge>(bytes.encode(gauge)) == gauge  // So it holds no NaN.
+
+  // The damage may have moved its anchors anywhere.
+  anchors: List<Percent> = [0.0, 100.0]
+  totals = gauge.totals
+  record = Record { inflow: exact(totals.inflow), outflow: exact(totals.outflow), anchors }
+  carry_on(gauge, record, calls)
+}
+
+// The first anchor is paired with a saved one, for the capacity or for the bias.
+fn check_damaged_in_use(damaged: [u8]) {
+  later: List<Call> = [:amount(-800, 5h), :anchor(:empty), :amount(0, 1h), :restart]
+  check_damaged(damaged, [Call.amount(600, 5h), :anchor(:full)] + later)
+  check_damaged(damaged, [Call.rate(1, 100h), :anchor(near(30.0, 1.0))] + later)
+}
+
+test "a gauge with any one bit flipped is refused, or keeps the rules" {
+  saved = saved_in_use()
+  for at, byte in saved {
+    for bit in 0..8 {
+      var damaged = copy saved
+      damaged[at] = byte ^ (1 << bit)
+      check_damaged_in_use(damaged)
+    }
+  }
+}
+
+fn with_float(saved: [u8], at: Size, float: F64) -> List<u8> {
+  concat([saved[..at], float.bits().le_bytes(), saved[at + 8..]])
+}
+
+test "a gauge with an extreme float written anywhere is refused, or keeps the rules" {
+  size = each(0.0, 5e-324, 1e-200, 1.0, 1e12, 1e30, 1e100, 1e200, 1e308, F64.infinity(), 0.0 / 0.0)
+  float = size * each(1.0, -1.0)
+  saved = saved_in_use()
+  for at in 0..=saved.size - 8 { check_damaged_in_use(with_float(saved, at, float)) }
+}
+
+fn find_floats(saved: [u8]) -> List<Size> {
+  var places = List<Size>()
+  for at in 0..=saved.size - 8 {
+    if bytes.try_decode<Gauge>(with_float(saved, at, 1.5)) is not none { places.push(at) }
+  }
+
+  places
+}
+
+const float_places = find_floats(saved_in_use())
+
+expect float_places.size >= 35
+
+test "a gauge with several floats overwritten is refused, or keeps the rules" (
+  damage: [(u8, F64); 3],
+  calls: List<Call>,
+) {
+  var saved = saved_in_use()
+  for (choice, float) in damage {
+    saved = with_float(saved, float_places[choice % float_places.size], float)
+  }
+
+  check_damaged_in_use(saved)
+  check_damaged(saved, calls)
 }
