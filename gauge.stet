@@ -129,6 +129,7 @@ pub fn Gauge.add_amount(edit self, amount: Int, over: Duration) fails FlowError 
   claim if succeeds { @totals.follows(old @totals, amount * parts_per_unit) }
   claim if fails { identical(self, old self) }
   claim @estimate.error >= old @estimate.error
+  claim if succeeds { @has_counted(old self, F64(amount), over) }
   claim if amount < 0 { @display <= old @display }
   claim if amount > 0 { @display >= old @display }
   claim if succeeds { @has_moved_gradually(old self, over) }
@@ -144,6 +145,7 @@ pub fn Gauge.add_rate(edit self, per_hour: Int, over: Duration) fails FlowError 
   claim if succeeds { @totals.follows(old @totals, per_hour * over.micros()) }
   claim if fails { identical(self, old self) }
   claim @estimate.error >= old @estimate.error
+  claim if succeeds { @has_counted(old self, F64(per_hour) * in_hours(over), over) }
   claim if per_hour < 0 { @display <= old @display }
   claim if per_hour > 0 { @display >= old @display }
   claim if succeeds { @has_moved_gradually(old self, over) }
@@ -159,6 +161,8 @@ fn Gauge.add_flow(edit self, parts: i128, amount: F64, direction: Direction, ove
   require -(1 << 124) <= parts <= 1 << 124
   proved require -1e29 <= amount <= 1e29
 
+  claim if succeeds { @has_counted(old self, amount, over) }
+
   if over < 0s { fail :negative_duration }
   @totals = total.with_flow(@totals, parts) else fail :total_too_large
 
@@ -167,6 +171,9 @@ fn Gauge.add_flow(edit self, parts: i128, amount: F64, direction: Direction, ove
   @history.add_flow(stretch)
 
   from = @estimate.percent
+  proof int_as_float(@settings.capacity)
+  spec nominal = F64(@settings.capacity)
+  proof count_in_units(from, amount, stretch.hours, nominal, @filter.scale, @filter.bias)
 
   // The estimate is counted apart from the filter's level. A store holds no more than all, so
   // after an overshoot the estimate has to leave the end as soon as the flow turns around. The
@@ -178,6 +185,17 @@ fn Gauge.add_flow(edit self, parts: i128, amount: F64, direction: Direction, ove
 
   slack = min(@settings.display_speed * (over.float_seconds() / 60.0), 100.0)
   @display = follow(@display, Step { direction, from, to: @estimate.percent }, slack)
+}
+
+spec fn in_hours(over: Duration) -> F64 { over.float_seconds() / 3600.0 }
+
+// Whether the estimate moved by the amount less the bias, as a share of the capacity, until it
+// reached an end. That's give or take rounding.
+spec fn Gauge.has_counted(self, earlier: Gauge, amount: F64, over: Duration) -> Bool {
+  flow = 100.0 * amount / earlier.capacity()
+  offset = 100.0 * earlier.bias() * in_hours(over) / earlier.capacity()
+  counted = (earlier.estimate.percent + (flow - offset)).clamp(0.0, 100.0)
+  (@estimate.percent - counted).abs() <= 1e-12 * (1.0 + flow.abs() + offset.abs())
 }
 
 // Whether the display moved by no more than twice what the estimate did, plus its speed's worth.
@@ -266,7 +284,14 @@ pub fn Gauge.set_level(edit self, anchor: Anchor) {
 }
 
 // The best estimate of the capacity, in the sensor's units.
-pub fn Gauge.capacity(self) -> F64 { F64(@settings.capacity) / @filter.scale }
+pub fn Gauge.capacity(self) -> F64 {
+  // It's within its factor of the nominal, give or take rounding.
+  spec factor = @settings.max_capacity_factor * (1.0 + 1e-12)
+  claim F64(@settings.capacity) / factor <= result <= F64(@settings.capacity) * factor
+
+  proof int_as_float(@settings.capacity)
+  F64(@settings.capacity) / @filter.scale
+}
 
 // The best estimate of what the store holds, in the sensor's units.
 pub fn Gauge.contents(self) -> F64 { @capacity() * @estimate.percent / 100.0 }
