@@ -10,7 +10,7 @@ part proofs/gauge
 
 import bytes { Bytes }
 import ./src/anchor as anchors { favors_surer, is_between, level_of, weigh }
-import ./src/display { Direction, Step, direction_of, follow }
+import ./src/display { Direction, Step, closes_in, direction_of, follow, keeps_moving }
 import ./src/filter { Filter }
 import ./src/history { History }
 import ./src/resting_table
@@ -132,6 +132,7 @@ pub fn Gauge.add_amount(edit self, amount: Int, over: Duration) fails FlowError 
   claim if succeeds { @has_counted(old self, F64(amount), over) }
   claim if amount < 0 { @display <= old @display }
   claim if amount > 0 { @display >= old @display }
+  claim if succeeds { @is_catching_up(old self, direction_of(amount), over) }
   claim if succeeds { @has_moved_gradually(old self, over) }
 
   proof int_as_float(amount)
@@ -148,6 +149,7 @@ pub fn Gauge.add_rate(edit self, per_hour: Int, over: Duration) fails FlowError 
   claim if succeeds { @has_counted(old self, F64(per_hour) * in_hours(over), over) }
   claim if per_hour < 0 { @display <= old @display }
   claim if per_hour > 0 { @display >= old @display }
+  claim if succeeds { @is_catching_up(old self, direction_of(per_hour), over) }
   claim if succeeds { @has_moved_gradually(old self, over) }
 
   proof int_as_float(per_hour)
@@ -205,6 +207,14 @@ spec fn Gauge.has_moved_gradually(self, earlier: Gauge, over: Duration) -> Bool 
     + min(@settings.display_speed * minutes, 100.0)
 
   earlier.display - limit <= @display <= earlier.display + limit
+}
+
+// Whether the display absorbed its share of any correction, and went with the flow.
+spec fn Gauge.is_catching_up(self, earlier: Gauge, direction: Direction, over: Duration) -> Bool {
+  step = Step { direction, from: earlier.estimate.percent, to: @estimate.percent }
+  slack = min(@settings.display_speed * (over.float_seconds() / 60.0), 100.0)
+  closes_in(earlier.display, @display, step, slack)
+    and keeps_moving(earlier.display, @display, step)
 }
 
 // Corrects the gauge at a moment when the level is known. That moment is the end of the latest
