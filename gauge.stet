@@ -9,7 +9,9 @@ pub module
 part proofs/gauge
 
 import bytes { Bytes }
-import ./src/anchor as anchors { favors_surer, is_between, level_of, weigh }
+import ./src/anchor as anchors {
+  favors_surer, is_between, level_of, weigh, weighed_error, weighed_percent,
+}
 import ./src/display { Direction, Step, closes_in, direction_of, follow, keeps_moving }
 import ./src/filter { Filter }
 import ./src/history { History }
@@ -227,9 +229,16 @@ pub fn Gauge.add_anchor(edit self, anchor: Anchor) -> Outcome {
 
   // The estimate never moves away from the anchor, or past it.
   claim is_between(@estimate.percent, old @estimate.percent, anchor.percent())
+  spec given = level_of(anchor, old @settings)
   claim if anchor is :near(_) and result is not :surprising {
-    favors_surer(@estimate.percent, old @estimate, level_of(anchor, @settings))
+    favors_surer(@estimate.percent, old @estimate, given)
+      and (@estimate.percent - weighed_percent(old @estimate, given)).abs() <= 1e-9
   }
+
+  // The gauge is no surer than the two together allow, and no less sure than the anchor alone.
+  claim weighed_error(old @estimate, given) - 1e-9 <= @estimate.error <= given.error
+  claim @estimate.error >= 0.7 * min(old @estimate.error, given.error) - 1e-9
+  claim if result is :surprising { @estimate == given }
 
   claim if result is :corrected | :surprising { identical(@bias(), (old self).bias()) }
 
@@ -255,6 +264,7 @@ pub fn Gauge.add_anchor(edit self, anchor: Anchor) -> Outcome {
 
   seen = level_of(anchor, @settings)
   weighed = weigh(@estimate, seen)
+  prove weighed_error(old @estimate, given) - 1e-9 <= weighed.error <= given.error
   far = @history.far_from(seen, @settings.min_span)
   outcome = @filter.add_anchor(seen, weighed, far, @history.baseline_until_now(), @settings)
 
@@ -266,10 +276,17 @@ pub fn Gauge.add_anchor(edit self, anchor: Anchor) -> Outcome {
 
   @history.add_anchor(seen, has_used_baseline: outcome is :bias_learned)
 
-  // Full and empty are what 100 and 0 mean, and a surprise puts the estimate itself in doubt.
-  is_outright = anchor is :full | :empty or outcome is :surprising
-  percent = if is_outright { seen.percent } else { weighed.percent }
-  @estimate = Level { percent, error: min(@filter.level_error(), 100.0) }
+  // A surprise puts the estimate itself in doubt, and full and empty are what 100 and 0 mean.
+  @estimate = if outcome is :surprising {
+    seen
+  } else {
+    Level {
+      percent: if anchor is :near(_) { weighed.percent } else { seen.percent },
+      // The filter's error is already between these, but for rounding.
+      error: @filter.level_error().clamp(weighed.error, seen.error),
+    }
+  }
+
   outcome
 }
 

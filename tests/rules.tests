@@ -58,12 +58,17 @@ fn check_anchor(edit gauge: Gauge, edit record: Record, anchor: Anchor) {
   (from, to, now) = (before.estimate.percent, percent_of(anchor), gauge.estimate.percent)
   expect min(from, to) <= now <= max(from, to)
   if anchor is :near(level) and outcome is not :surprising {
-    // Each pulls on the estimate in inverse proportion to its variance.
-    (held, pulled) = (before.estimate.error.powi(-2), max(level.error, 0.001).powi(-2))
+    // Each pulls on the estimate in proportion to the other's variance.
+    (held, pulled) = (max(level.error, 0.001).powi(2), before.estimate.error.powi(2))
     expect (now - (from * held + to * pulled) / (held + pulled)).abs() <= 1e-9
   } else {
     expect now == to
   }
+
+  // The same anchor again tells the gauge nothing new.
+  var repeated = copy gauge
+  _ = repeated.add_anchor(anchor)
+  expect repeated.estimate.error >= gauge.estimate.error * (1.0 - 1e-6)
 
   if gauge.capacity() != before.capacity() {
     span = gauge.settings.min_span
