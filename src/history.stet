@@ -67,9 +67,9 @@ pub fn History.add_anchor(edit self, level: Level, has_used_baseline: Bool = fal
 pub fn History.use_up(edit self, error: Percent) {
   claim every mark in @marks { (old self).has(mark.level.percent) }
 
-  limit = much_better * error
+  limit = (much_better * error).nextafter(0.0)  // The largest error that's much better.
   @marks = @marks
-    .filter(mark => mark.level.error < limit)
+    .filter(mark => mark.level.error <= limit)
     .map(mark => Mark { ..mark, max_partner_error: min(mark.max_partner_error, limit) })
 
   @baseline = none

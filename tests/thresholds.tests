@@ -1,0 +1,186 @@
+// The thresholds and rates in NOTES.md, each tried just to either side of its edge.
+
+import gauge { Anchor, Gauge, Level, Outcome, Percent, Settings }
+
+// A unit is a tenth of a point. Each test turns on only the errors that it's about.
+const exact = Settings { capacity: 1000, capacity_error: 0.0, bias_error: 0.0, flow_error: 0.0 }
+const uncertain = Settings { ..exact, capacity_error: 20.0, bias_error: 1.0 }
+const year = 365 * 24h
+
+fn near(percent: Percent, error: Percent) -> Anchor { :near(Level { percent, error }) }
+
+fn is_close(found: F64, expected: F64) -> Bool { (found / expected - 1.0).abs() <= 1e-5 }
+
+fn outcome_of(gauge: Gauge, anchor: Anchor) -> Outcome {
+  var tried = copy gauge
+  tried.add_anchor(anchor)
+}
+
+test "an anchor is surprising past four standard deviations of its own error and the gauge's" {
+  sign = each(-1.0, 1.0)
+  gauge = Gauge.new(exact, near(50.0, 3.0))
+  expect outcome_of(gauge, near(50.0 + sign * 20.0, 4.0)) == :corrected
+  expect outcome_of(gauge, near(50.0 + sign * 20.001, 4.0)) == :surprising
+}
+
+test "the error that flow has added counts toward those four" {
+  var gauge = Gauge.new(Settings { ..exact, flow_error: 2.0 }, near(50.0, 1.0))
+  gauge.add_amount(500, over: 1h)
+  gauge.add_amount(-500, over: 1h)
+
+  // The variances are 1 for the start, 4 for the flow and 4 for this anchor.
+  expect outcome_of(gauge, near(61.999, 2.0)) == :corrected
+  expect outcome_of(gauge, near(62.001, 2.0)) == :surprising
+}
+
+test "an anchor is judged by the error that the one before it left" {
+  var gauge = Gauge.new(exact, near(50.0, 12.0))
+  _ = gauge.add_anchor(near(50.0, 3.0))
+  expect is_close(gauge.estimate.error, 3.0)
+  expect outcome_of(gauge, near(69.999, 4.0)) == :corrected
+  expect outcome_of(gauge, near(70.001, 4.0)) == :surprising
+}
+
+test "a pair for the capacity is surprising past four too, though no single step was" {
+  var gauge = Gauge.new(Settings { ..exact, min_span: 30.0 }, near(80.0, 6.0))
+  expect gauge.add_anchor(near(60.0, 8.0)) == :corrected
+  expect outcome_of(gauge, near(40.001, 8.0)) == :capacity_learned
+  expect outcome_of(gauge, near(39.999, 8.0)) == :surprising
+}
+
+// The bias's error after so long with no anchor, in points an hour, when it starts at 0.1.
+fn aged_error(hours: F64) -> F64 { 0.1 * (1.0 + hours / 8760.0).sqrt() }
+
+test "so is a pair for the bias" {
+  var gauge = Gauge.new(Settings { ..exact, bias_error: 1.0 }, near(50.0, 1.0))
+  expect gauge.add_anchor(near(55.0, 1.0)) == :corrected
+  gauge.add_amount(0, over: 20h)
+
+  edge = 50.0 + 4.0 * (2.0 + (20.0 * aged_error(20.0)).powi(2)).sqrt()
+  expect outcome_of(gauge, near(edge - 0.001, 1.0)) == :bias_learned
+  expect outcome_of(gauge, near(edge + 0.001, 1.0)) == :surprising
+}
+
+test "the bias is learned once it could show above the two anchors' errors" {
+  // Their errors come to 5 points, which the bias's reaches after 49.86 hours.
+  (minutes, outcome) = each((2991, Outcome.corrected), (2992, Outcome.bias_learned))
+  var gauge = Gauge.new(Settings { ..exact, bias_error: 1.0 }, near(50.0, 3.0))
+  gauge.add_amount(0, over: minutes * 1m)
+  expect gauge.add_anchor(near(50.0, 4.0)) == outcome
+}
+
+test "the wait for the bias starts again only at an anchor with under half the error" {
+  (error, outcome) = each((1.5, Outcome.bias_learned), (1.499, Outcome.corrected))
+  var gauge = Gauge.new(Settings { ..exact, bias_error: 1.0 }, near(50.0, 3.0))
+  gauge.add_amount(0, over: 30h)
+  expect gauge.add_anchor(near(50.0, error)) == :corrected
+  gauge.add_amount(0, over: 30h)
+  expect gauge.add_anchor(near(50.0, 4.0)) == outcome
+}
+
+test "a capacity just inside its factor is learned, and one just outside is surprising" {
+  (amount, outcome) = each(
+    (1999, Outcome.capacity_learned),
+    (2001, Outcome.surprising),
+    (501, Outcome.capacity_learned),
+    (499, Outcome.surprising),
+  )
+
+  settings = Settings { ..exact, capacity_error: 100.0, end_error: 0.0, max_capacity_factor: 2.0 }
+  var gauge = Gauge.new(settings, :full)
+  gauge.add_amount(-amount, over: 1h)
+  expect gauge.add_anchor(:empty) == outcome
+  expect is_close(gauge.capacity(), if outcome is :surprising { 1000.0 } else { F64(amount) })
+}
+
+// It has learned its capacity from 90 down to 45, where the anchor's error was 4.
+fn after_vague_pair(first_error: Percent) -> Gauge {
+  var gauge = Gauge.new(uncertain, near(90.0, first_error))
+  gauge.add_amount(-450, over: 1m)
+  expect gauge.add_anchor(near(45.0, 4.0)) == :capacity_learned
+  gauge
+}
+
+test "an earlier anchor is kept only if it has under half the error of the one that used it" {
+  expect outcome_of(after_vague_pair(1.999), near(45.0, 1.0)) == :capacity_learned
+  expect outcome_of(after_vague_pair(2.0), near(45.0, 1.0)) == :corrected
+}
+
+test "a kept anchor is used again only by one that also has under half that error" {
+  expect outcome_of(after_vague_pair(0.5), near(45.0, 1.999)) == :capacity_learned
+  expect outcome_of(after_vague_pair(0.5), near(45.0, 2.0)) == :corrected
+}
+
+test "only the latest anchor at each whole percent is remembered" {
+  (latest, outcome) = each((90.0, Outcome.corrected), (89.999, Outcome.capacity_learned))
+  var gauge = Gauge.new(uncertain, near(90.999, 1.0))
+  _ = gauge.add_anchor(near(latest, 1.0))
+  gauge.add_amount(-400, over: 1m)
+  expect gauge.add_anchor(near(50.5, 1.0)) == outcome
+}
+
+// How unsure a gauge is of its capacity, in percent, going by the error that a quick flow adds.
+fn capacity_doubt(gauge: Gauge) -> F64 {
+  var tried = copy gauge
+  tried.set_level(near(50.0, 0.0))
+  tried.add_amount(10, over: 0s)
+  100.0 * (tried.estimate.error.powi(2) - 1e-6).sqrt()
+}
+
+// How unsure it is of its bias, in units per hour, going by the error that idle time adds.
+fn bias_doubt(gauge: Gauge) -> F64 {
+  var tried = copy gauge
+  tried.set_level(near(50.0, 0.0))
+  tried.add_amount(0, over: 6m)
+  100.0 * (tried.estimate.error.powi(2) - 1e-6).sqrt()
+}
+
+test "a new gauge is as unsure as its settings say" {
+  gauge = Gauge.new(Settings { ..exact, capacity_error: 7.0, bias_error: 3.0 }, :full)
+  expect is_close(capacity_doubt(gauge), 7.0) and is_close(bias_doubt(gauge), 3.0)
+}
+
+// Independent errors add as their squares, so one more of the same size makes it sqrt(2) times.
+test "the capacity is expected to wander by its error in four years" {
+  var gauge = Gauge.new(uncertain, :full)
+  for _ in 0..48 { gauge.add_amount(0, over: year / 12) }
+  expect is_close(capacity_doubt(gauge), 20.0 * F64(2.0).sqrt())
+}
+
+test "or in 1,000 full cycles" {
+  var gauge = Gauge.new(uncertain, :full)
+  for _ in 0..1000 {
+    gauge.add_amount(-1000, over: 0s)
+    gauge.add_amount(1000, over: 0s)
+  }
+
+  expect is_close(capacity_doubt(gauge), 20.0 * F64(2.0).sqrt())
+  expect is_close(bias_doubt(gauge), 1.0)
+}
+
+test "the bias is expected to wander by its error in a year" {
+  var gauge = Gauge.new(uncertain, :full)
+  for _ in 0..12 { gauge.add_amount(0, over: year / 12) }
+  expect is_close(bias_doubt(gauge), F64(2.0).sqrt())
+}
+
+test "each surprise doubles the doubt of the capacity and of the bias, up to a limit" {
+  var gauge = Gauge.new(uncertain, :full)
+  doubts = [(40.0, 2.0), (80.0, 4.0), (160.0, 8.0), (320.0, 10.0), (640.0, 10.0), (1000.0, 10.0)]
+  for i, (capacity, bias) in doubts {
+    expect gauge.add_anchor(if i % 2 == 0 { :empty } else { :full }) == :surprising
+    expect is_close(capacity_doubt(gauge), capacity) and is_close(bias_doubt(gauge), bias)
+  }
+}
+
+test "one surprise makes a gauge that had learned as unsure as a new one" {
+  var gauge = Gauge.new(uncertain, :full)
+  gauge.add_amount(0, over: 100h)
+  expect gauge.add_anchor(:full) == :bias_learned
+  gauge.add_amount(-1000, over: 1h)
+  expect gauge.add_anchor(:empty) == :capacity_learned
+  expect capacity_doubt(gauge) < 1.0 and bias_doubt(gauge) < 0.1
+
+  expect gauge.add_anchor(:full) == :surprising
+  expect is_close(capacity_doubt(gauge), 20.0) and is_close(bias_doubt(gauge), 1.0)
+}
