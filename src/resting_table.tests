@@ -1,3 +1,5 @@
+import random
+
 fn table_of(pairs: [(Reading, Percent)], reading_error: Magnitude = 0.0) -> RestingTable {
   points = pairs.map(((reading, percent)) => Point { reading, percent })
   RestingTable.new(points, reading_error, table_error: 0.0)
@@ -26,11 +28,13 @@ test "a reading on the plateau is trusted less" {
   expect cell_table.anchor(3128.0) == near(8.0, 0.5)
   expect cell_table.anchor(3288.0) == near(48.0, 8.0)
   expect cell_table.anchor(3256.0) == near(16.0, 8.0)
+  expect cell_table.anchor(3320.0) == near(80.0, 8.0)
 }
 
 test "the table's own error is added" {
   points = [Point { reading: 0.0, percent: 0.0 }, Point { reading: 128.0, percent: 64.0 }]
   expect RestingTable.new(points, 6.0, table_error: 4.0).anchor(32.0) == near(16.0, 5.0)
+  expect RestingTable.new(points, 0.0).anchor(32.0) == near(16.0, 1.0)
 }
 
 test "the level may fall as the reading rises, as with the distance down to a surface" {
@@ -70,5 +74,66 @@ test "a higher reading in a rising table never gives a lower level" (
     percent = rising.anchor(reading).percent()
     expect previous <= percent <= ys[3]
     previous = percent
+  }
+}
+
+// The level at a reading, from the nearest point on each side of it.
+fn plain_percent(points: [Point], reading: F64) -> F64 {
+  below = points.filter(point => point.reading <= reading).max_by(point => point.reading)
+  above = points.filter(point => point.reading > reading).min_by(point => point.reading)
+  match (below, above) {
+    (some(a), some(b)) => {
+      (a.percent * (b.reading - reading) + b.percent * (reading - a.reading))
+        / (b.reading - a.reading)
+    }
+    (some(end), none) | (none, some(end)) => end.percent
+    (none, none) => panic("a table has points")
+  }
+}
+
+type Rise = u8 where it <= 30
+
+test "a table agrees with a plain search, whichever way it runs and in any order" (
+  steps: [(u8, Rise); 3],
+  falls: Bool,
+  seed: u8,
+  sought: u16,
+  reading_error: u8,
+) {
+  var points = List<Point>(), reading = 100.0, percent = 5.0
+  for (gap, rise) in [(u8(0), u8(0))] + steps.map(((gap, rise)) => (gap, u8(rise))) {
+    reading += F64(gap) + 1.0
+    percent += F64(rise)
+    points.push(Point { reading, percent: if falls { 100.0 - percent } else { percent } })
+  }
+
+  var rng = random.new(seed)
+  rng.shuffle(edit points)
+  (at, error) = (F64(sought % 900), F64(reading_error))
+  if percent == 5.0 {
+    expect RestingTable.new(points, error) fails :not_monotonic
+  } else if not (101.0 - error <= at <= reading + error) {
+    expect RestingTable.new(points, error).anchor(at) fails :outside_table
+  } else {
+    expected = plain_percent(points, at)
+    shift = max(
+      (plain_percent(points, at - error) - expected).abs(),
+      (plain_percent(points, at + error) - expected).abs(),
+    )
+
+    :near(found) = RestingTable.new(points, error).anchor(at) else panic("it's a reading")
+    expect (found.percent - expected).abs() <= 1e-9
+    expect (found.error - (shift * shift + 1.0).sqrt()).abs() <= 1e-9
+  }
+}
+
+test "a table that's accepted can look up each of its own points" (
+  points: List<Point>,
+  reading_error: Magnitude,
+  table_error: Percent,
+) {
+  accepted = RestingTable.new(points, reading_error, table_error) catch _ { return }
+  for point in points {
+    expect accepted.anchor(point.reading).percent() == point.percent
   }
 }
