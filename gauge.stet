@@ -74,6 +74,9 @@ pub type Gauge {
   // Nothing but a flow touches the totals.
   claim every method except [add_amount, add_rate, add_flow] { @totals == old @totals }
 
+  // Nothing but a flow or a real change of level moves the display.
+  claim every method except [add_amount, add_rate, add_flow, set_level] { @display == old @display }
+
   // Nothing but an anchor changes the capacity or the bias, or is remembered as an anchor.
   claim every method except [add_anchor] { identical(@capacity(), (old self).capacity()) }
   claim every method except [add_anchor] { identical(@bias(), (old self).bias()) }

@@ -77,6 +77,7 @@ pub fn History.use_up(edit self, error: Percent) {
 
 // The anchors at least `span` points away that one can be paired with, and all the flow since each.
 pub fn History.far_from(self, level: Level, span: F64) -> List<Mark> {
+  claim every mark in result { (mark.level.percent - level.percent).abs() >= span }
   claim result.is_empty() == every mark in @marks {
     not ((mark.level.percent - level.percent).abs() >= span) or level.error > mark.max_partner_error
   }

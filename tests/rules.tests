@@ -215,3 +215,8 @@ test "a gauge with several floats overwritten is refused, or keeps the rules" (
   check_damaged_in_use(saved)
   check_damaged(saved, calls)
 }
+
+// Its private fields are generated too, so this tries whatever a reader would accept.
+test "a gauge in any state keeps the rules" (gauge: Gauge, calls: List<Call>) {
+  check_damaged(bytes.encode(gauge), calls)
+}

@@ -184,3 +184,14 @@ test "one surprise makes a gauge that had learned as unsure as a new one" {
   expect gauge.add_anchor(:full) == :surprising
   expect is_close(capacity_doubt(gauge), 20.0) and is_close(bias_doubt(gauge), 1.0)
 }
+
+test "flow that was counted past full counts toward a surprise" {
+  (amount, outcome) = each((699, Outcome.corrected), (701, Outcome.surprising))
+  var gauge = Gauge.new(exact, near(50.0, 3.0))
+  gauge.add_amount(amount, over: 1h)
+  gauge.add_amount(-400, over: 1h)
+
+  // The reading agrees with the estimate, but the flow predicts about 20 points more.
+  expect is_close(gauge.estimate.percent, 60.0)
+  expect gauge.add_anchor(near(60.0, 4.0)) == outcome
+}
