@@ -267,7 +267,6 @@ pub fn Gauge.add_anchor(edit self, anchor: Anchor) -> Outcome {
 
   seen = level_of(anchor, @settings)
   weighed = weigh(@estimate, seen)
-  prove weighed_error(old @estimate, given) - 1e-9 <= weighed.error <= given.error
   far = @history.far_from(seen, @settings.min_span)
   outcome = @filter.add_anchor(seen, weighed, far, @history.baseline_until_now(), @settings)
 

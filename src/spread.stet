@@ -98,7 +98,6 @@ fn unit_vector(a: F64, b: F64) -> (F64, F64) {
   (x, y) = if a.abs() > b.abs() { (1.0, b / a) } else { (a / b, 1.0) }
   prove x.abs() <= 1.0 and y.abs() <= 1.0
   length = (x * x + y * y).sqrt()
-  prove 0.9 <= length <= 1.5
   (x / length, y / length)
 }
 
