@@ -42,7 +42,7 @@ Amounts are whole numbers, so choose a unit that's small enough, such as µAh or
 | `estimate.percent`, `estimate.error` | The best estimate, and one standard deviation of it, in points. |
 | `capacity()`, `contents()`, `bias()` | What has been learned, in your units. The bias is what the sensor reports per hour when nothing flows. |
 | `totals.inflow`, `totals.outflow` | The raw totals, as whole `units` and leftover `parts`. |
-| `bytes.encode(gauge)`, `bytes.try_decode<Gauge>(saved)` | Save and restore a gauge. The bytes have no checksum. |
+| `bytes.encode(gauge)`, `bytes.try_decode<Gauge>(saved)` | Save and restore a gauge. Bytes that are cut off or hold an impossible number give `none`. They have no checksum, so other damage can restore a gauge with wrong numbers, including its totals. |
 
 An anchor is `:full`, `:empty`, `:near(Level { percent, error })`, or a reading that a `RestingTable` has looked up. A flow fails only if its duration is negative, or its total would reach 2^63 units.
 
@@ -73,16 +73,23 @@ Each store had a perfect sensor and exactly its nominal capacity. It made 300 mo
 A wider span makes it worse. If your readings are 4 to 8 points out, set `min_span` to 20. That cuts the shortfall by about two fifths, but doesn't remove it. It also brought the capacity closer for stores that were 20% off their nominal and had a biased sensor. All of this was measured with errors that are independent from one reading to the next, and not with a table that's consistently wrong.
 
 ## What's proved
+These hold for every gauge, whether it's new or restored. Where they give a number, that's give or take rounding.
+
+- A new gauge keeps the settings given, and shows its start, or 50 if there's none. It has the nominal capacity, no bias and totals of 0.
+- A flow moves the estimate by its amount less the bias, as a share of the capacity, and stops at 0 and 100. It never lowers the uncertainty.
 - No outflow raises the display, and no inflow lowers it. It's always between 0 and 100.
-- An anchor never moves the estimate away from its own level, or past it, so one that agrees leaves it where it is. Full, empty and a surprising anchor set it outright. Any other leaves it at least as near to the surer of the two, give or take rounding.
 - An anchor doesn't move the display. A flow moves it by at most twice what it moves the estimate, plus `display_speed` for its duration. `set_level` is exempt, and shows its level at once.
-- The capacity changes only at an anchor that's at least `min_span` from an earlier one, given since the last `set_level` or by it.
+- The display absorbs a correction. Each flow narrows the gap to the estimate by as much as the estimate moved, plus `display_speed` for its duration, until none is left. If the display is ahead in the flow's direction, the gap narrows by at least half the estimate's move, and the display goes on moving for as long as the estimate does. It may wait while a bias moves the estimate against the flow.
+- An anchor never moves the estimate away from its own level, or past it, so one that agrees leaves it where it is. Full, empty and a surprising anchor set it outright. Any other is weighed against it, each in inverse proportion to the square of its error.
+- After an anchor, the estimate's error is no less than that weighing gives, and no more than the anchor's own.
+- The capacity changes only at an anchor that's at least `min_span` from an earlier one, given since the last `set_level` or by it. It stays within `max_capacity_factor` of the nominal. The bias changes only at an anchor that returns `:bias_learned` or `:capacity_learned`.
 - Each flow adds exactly its amount to the total for its direction, and no other call changes the totals.
-- A flow never lowers the uncertainty.
-- A flow is refused only for the two reasons above, and then it changes nothing.
+- A flow is refused only for the two reasons above, and then it changes nothing. No flow panics, and nor does `Gauge.new` or `set_level`.
+- A saved gauge reads back exactly as it was.
 
 ## What's only tested or checked
-- That the estimate, its uncertainty, the capacity and the bias are close to the truth is tested on simulated stores. So are the figures and the advice on noisy readings.
-- Which anchors are surprising, and what the gauge learns after one, is tested by examples.
-- That an anchor and the estimate are weighed exactly by their errors, that the display catches up with the estimate, that tables are read correctly, and that a saved gauge reads back are tested by examples and generated inputs.
-- That the filter's floating-point arithmetic always gives a number is checked on every call, which would panic otherwise. No generated input has made it.
+- The proofs don't say what the gauge learns, or how fast its uncertainty grows. That the estimate, its uncertainty, the capacity and the bias are close to the truth is tested on simulated stores. So are the figures and the advice on noisy readings.
+- Which anchors are surprising, which are remembered, and the rates of wear and aging are tested by examples, with each threshold tried at its edge. That repeating an anchor makes the gauge no surer is tested by generated inputs.
+- Nothing about a `RestingTable` is proved. It's tested by examples, and against a plain search.
+- That the arithmetic of `add_anchor` always gives a number is checked on every call, which would panic otherwise. No generated input has made it, from any state that a reader accepts.
+- That cut-off bytes are refused, and that damaged ones are refused or keep the rules, is tested on one saved gauge. So is reading what earlier versions saved, on two.
