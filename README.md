@@ -73,13 +73,13 @@ Each store had a perfect sensor and exactly its nominal capacity. It made 300 mo
 A wider span makes it worse. If your readings are 4 to 8 points out, set `min_span` to 20. That cuts the shortfall by about two fifths, but doesn't remove it. It also brought the capacity closer for stores that were 20% off their nominal and had a biased sensor. All of this was measured with errors that are independent from one reading to the next, and not with a table that's consistently wrong.
 
 ## What's proved
-These hold for every gauge, whether it's new or restored. Where they give a number, that's give or take rounding.
+These hold for any settings and any calls. Where they give a number, that's give or take rounding.
 
 - A new gauge keeps the settings given, and shows its start, or 50 if there's none. It has the nominal capacity, no bias and totals of 0.
 - A flow moves the estimate by its amount less the bias, as a share of the capacity, and stops at 0 and 100. It never lowers the uncertainty.
 - No outflow raises the display, and no inflow lowers it. It's always between 0 and 100.
 - An anchor doesn't move the display. A flow moves it by at most twice what it moves the estimate, plus `display_speed` for its duration. `set_level` is exempt, and shows its level at once.
-- The display absorbs a correction. Each flow narrows the gap to the estimate by as much as the estimate moved, plus `display_speed` for its duration, until none is left. If the display is ahead in the flow's direction, the gap narrows by at least half the estimate's move, and the display goes on moving for as long as the estimate does. It may wait while a bias moves the estimate against the flow.
+- The display absorbs a correction. Each flow narrows the gap to the estimate by as much as the estimate moved, plus `display_speed` for its duration, until none is left. If the display is ahead in the flow's direction, the gap narrows by at least half the estimate's move, and the display goes on moving with the estimate, unless it's already at the end. It may wait while a bias moves the estimate against the flow.
 - An anchor never moves the estimate away from its own level, or past it, so one that agrees leaves it where it is. Full, empty and a surprising anchor set it outright. Any other is weighed against it, each in inverse proportion to the square of its error.
 - After an anchor, the estimate's error is no less than that weighing gives, and no more than the anchor's own.
 - The capacity changes only at an anchor that's at least `min_span` from an earlier one, given since the last `set_level` or by it. It stays within `max_capacity_factor` of the nominal. The bias changes only at an anchor that returns `:bias_learned` or `:capacity_learned`.

@@ -3,7 +3,6 @@
 // It's kept as a square root of their covariance matrix. Every variance is then a sum of squares,
 // which rounding can't make negative, however different the sizes of the errors are.
 
-import arrays
 import bytes { Bytes }
 
 pub type Vector = [F64; 3]
@@ -22,7 +21,8 @@ fn limited(a: Vector) -> Vector {
   claim if is_number(a) { is_within(result, max_error) }
   claim if is_within(a, max_error) { identical(result, a) }
 
-  arrays.map(a, x => x.clamp(-max_error, max_error))
+  (low, high) = (-max_error, max_error)
+  [a[0].clamp(low, high), a[1].clamp(low, high), a[2].clamp(low, high)]
 }
 
 // Whether none of the three is NaN.
@@ -47,7 +47,8 @@ pub Spread is StandIn {
   fn stand_in(self) -> SavedSpread { SavedSpread { sources: @sources } }
 
   fn from_stand_in(take saved: SavedSpread) -> Spread? {
-    Spread { sources: arrays.map(saved.sources, source => limited(source)) }
+    sources = saved.sources
+    Spread { sources: [limited(sources[0]), limited(sources[1]), limited(sources[2])] }
   }
 }
 
@@ -110,8 +111,16 @@ pub fn Spread.after(self, change: fn(Vector) -> Vector) -> Spread {
 pub fn Spread.variance(self, weights: Vector) -> F64 {
   claim if is_within(weights, 1.0) { 0.0 <= result <= 1e26 }
 
-  moved = arrays.map(@sources, source => dot(source, weights))
-  dot(moved, moved)
+  squared_dot(@sources[0], weights)
+    + squared_dot(@sources[1], weights)
+    + squared_dot(@sources[2], weights)
+}
+
+fn squared_dot(source: Vector, weights: Vector) -> F64 {
+  claim if is_within(source, max_error) and is_within(weights, 1.0) { 0.0 <= result <= 1e25 }
+
+  moved = dot(source, weights)
+  moved * moved
 }
 
 // The covariance of each number with a weighted sum of the three.
