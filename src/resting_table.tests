@@ -31,6 +31,12 @@ test "a reading on the plateau is trusted less" {
   expect cell_table.anchor(3320.0) == near(80.0, 8.0)
 }
 
+test "a reading that noise has carried off the plateau isn't taken as precise" {
+  // The cell is at 48%, which is 3288 mV, and it's read two standard deviations low.
+  :near(level) = table_of(cell, reading_error: 32.0).anchor(3224.0) else panic("it's a reading")
+  expect level.percent == 14.0 and 48.0 - level.percent <= 2.0 * level.error
+}
+
 test "the table's own error is added" {
   points = [Point { reading: 0.0, percent: 0.0 }, Point { reading: 128.0, percent: 64.0 }]
   expect RestingTable.new(points, 6.0, table_error: 4.0).anchor(32.0) == near(16.0, 5.0)
