@@ -99,13 +99,8 @@ fn plain_percent(points: [Point], reading: F64) -> F64 {
 
 type Rise = u8 where it <= 30
 
-test "a table agrees with a plain search, whichever way it runs and in any order" (
-  steps: [(u8, Rise); 3],
-  falls: Bool,
-  seed: u8,
-  sought: u16,
-  reading_error: u8,
-) {
+// Four points, from a reading of 101. Each step gives the gap to the next one, and its rise.
+fn points_of(steps: [(u8, Rise); 3], falls: Bool) -> List<Point> {
   var points = List<Point>(), reading = 100.0, percent = 5.0
   for (gap, rise) in [(u8(0), u8(0))] + steps.map(((gap, rise)) => (gap, u8(rise))) {
     reading += F64(gap) + 1.0
@@ -113,12 +108,41 @@ test "a table agrees with a plain search, whichever way it runs and in any order
     points.push(Point { reading, percent: if falls { 100.0 - percent } else { percent } })
   }
 
-  var rng = random.new(seed)
+  points
+}
+
+// The gauge takes an anchor outright if it's over four of its errors out, so noise mustn't do that.
+test "a reading that's up to four errors out gives a level that's no more of its own errors out" (
+  steps: [(u8, Rise); 3],
+  falls: Bool,
+  reading_error: u8,
+) {
+  points = points_of(steps, falls)
+  noisy = RestingTable.new(points, F64(reading_error), table_error: 0.0) catch _ { return }
+  for truth in points {
+    for halves in -8..=8 {
+      errors = F64(halves) / 2.0
+      anchor = noisy.anchor(truth.reading + errors * F64(reading_error)) catch _ { continue }
+      :near(found) = anchor else panic("it's a reading")
+      expect (found.percent - truth.percent).abs() <= errors.abs().ceil() * found.error + 1e-9
+    }
+  }
+}
+
+test "a table agrees with a plain search, whichever way it runs and in any order" (
+  steps: [(u8, Rise); 3],
+  falls: Bool,
+  seed: u8,
+  sought: u16,
+  reading_error: u8,
+) {
+  var points = points_of(steps, falls), rng = random.new(seed)
+  (is_flat, highest) = (points[0].percent == points[3].percent, points[3].reading)
   rng.shuffle(edit points)
   (at, error) = (F64(sought % 900), F64(reading_error))
-  if percent == 5.0 {
+  if is_flat {
     expect RestingTable.new(points, error) fails :not_monotonic
-  } else if not (101.0 - error <= at <= reading + error) {
+  } else if not (101.0 - error <= at <= highest + error) {
     expect RestingTable.new(points, error).anchor(at) fails :outside_table
   } else {
     expected = plain_percent(points, at)
