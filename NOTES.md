@@ -30,3 +30,4 @@ None.
 - With no flow, the display may move either way. If it's ahead of the estimate during a flow, it slows down but doesn't stop.
 - A gauge that an earlier version saved still opens.
 - A table needs two or more points, with distinct readings and a level that only rises or only falls. A reading that's past its ends by more than the reading's error is refused, and not taken for empty or full.
+- A table's anchor has an error that covers the level at any reading up to four errors away, so one that's near a plateau counts for little, like one that's on it.

@@ -90,6 +90,6 @@ These hold for any settings and any calls. Where they give a number, that's give
 ## What's only tested or checked
 - The proofs don't say what the gauge learns, or how fast its uncertainty grows. That the estimate, its uncertainty, the capacity and the bias are close to the truth is tested on simulated stores. So are the figures and the advice on noisy readings.
 - Which anchors are surprising, which are remembered, and the rates of wear and aging are tested by examples, with each threshold tried at its edge. That repeating an anchor makes the gauge no surer is tested by generated inputs.
-- Nothing about a `RestingTable` is proved. It's tested by examples, and against a plain search.
+- Nothing about a `RestingTable` is proved. It's tested by examples, against a plain search, and for errors that cover the true level.
 - That the arithmetic of `add_anchor` always gives a number is checked on every call, which would panic otherwise. No generated input has made it, from any state that a reader accepts.
 - That cut-off bytes are refused, and that damaged ones are refused or keep the rules, is tested on one saved gauge. So is reading what earlier versions saved, on two.

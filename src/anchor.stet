@@ -21,6 +21,9 @@ pub fn Anchor.percent(self) -> Percent {
   }
 }
 
+// Evidence that's more standard deviations than this from what was expected isn't learned from.
+pub const max_surprise = 4
+
 // Anchors are weighed by their errors, and two that both had none couldn't be weighed at all.
 const least_error = 0.001
 

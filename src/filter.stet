@@ -11,7 +11,7 @@
 // scale and the bias are learned from pairs of anchors, and the flow between them.
 
 import bytes { Bytes }
-import ./anchor { Level }
+import ./anchor { Level, max_surprise }
 import ./history { Mark }
 import ./settings { Settings, percent_of_nominal }
 import ./spread { Spread, Vector, dot, is_within, scaled, sum }
@@ -22,9 +22,6 @@ import ./stretch { Stretch }
 const wear_hours = 4.0 * 365.0 * 24.0
 const wear_capacities = 2000.0
 const sensor_aging_hours = 365.0 * 24.0
-
-// Evidence that's more standard deviations than this from what was expected isn't learned from.
-const max_surprise = 4.0
 
 // Surprises widen the bias's error to at most this many times its setting.
 const max_bias_doubt = 10.0
@@ -263,7 +260,7 @@ fn Filter.surprise_variance(self, evidence: Evidence) -> F64 {
 }
 
 fn Filter.is_plausible(self, evidence: Evidence) -> Bool {
-  evidence.surprise.abs() <= max_surprise * @surprise_variance(evidence).sqrt()
+  evidence.surprise.abs() <= F64(max_surprise) * @surprise_variance(evidence).sqrt()
 }
 
 // How far each number should move for each point of surprise.

@@ -1,6 +1,6 @@
 // Turns a reading that's taken at rest, such as a battery's voltage, into an anchor.
 
-import ./anchor { Anchor, Level }
+import ./anchor { Anchor, Level, max_surprise }
 import ./settings { Magnitude, Percent }
 
 // The limit keeps differences between readings finite.
@@ -49,8 +49,8 @@ pub fn RestingTable.new(
   RestingTable { points: sorted, reading_error, table_error }
 }
 
-// Looks up a reading. Where the reading hardly changes with the level, as on a battery's plateau,
-// the anchor has a large error, so the gauge gives it little weight.
+// Looks up a reading. Where the reading hardly changes with the level, as on or near a battery's
+// plateau, the anchor has a large error, so the gauge gives it little weight.
 pub fn RestingTable.anchor(self, reading: F64) -> Anchor fails TableError {
   // A disconnected sensor often reads 0, which mustn't be taken for empty.
   lowest = @points[0].reading - @reading_error
@@ -58,9 +58,22 @@ pub fn RestingTable.anchor(self, reading: F64) -> Anchor fails TableError {
   if not (lowest <= reading <= highest) { fail :outside_table }
 
   percent = @percent_at(reading)
-  below = (@percent_at(reading - @reading_error) - percent).abs()
-  above = (@percent_at(reading + @reading_error) - percent).abs()
-  :near(Level { percent, error: min(max(below, above).hypot(@table_error), 100.0) })
+  :near(Level { percent, error: min(@noise_at(reading).hypot(@table_error), 100.0) })
+}
+
+// The most that the level moves for each error in a reading. Noise can carry a reading off a
+// plateau, so this looks as far to each side as an anchor can be out without being surprising.
+fn RestingTable.noise_at(self, reading: F64) -> F64 {
+  percent = @percent_at(reading)
+  var noise = 0.0
+  for errors in 1..=max_surprise {
+    reach = F64(errors) * @reading_error
+    below = (@percent_at(reading - reach) - percent).abs()
+    above = (@percent_at(reading + reach) - percent).abs()
+    noise = max(noise, max(below, above) / F64(errors))
+  }
+
+  noise
 }
 
 // Interpolates along a straight line, and gives the nearer end's level outside the table.

@@ -49,8 +49,8 @@ test "the level may fall as the reading rises, as with the distance down to a su
 
 test "a reading outside the table is refused, unless its error explains that" {
   cell_table = table_of(cell, reading_error: 8.0)
-  expect cell_table.anchor(3648.0) == near(100.0, 0.0)
-  expect cell_table.anchor(2992.0) == near(0.0, 0.0)
+  expect cell_table.anchor(3648.0) == near(100.0, 0.375)
+  expect cell_table.anchor(2992.0) == near(0.0, 0.375)
   reading = each(0.0, 2991.0, 3649.0, F64.infinity(), 0.0 / 0.0)
   expect cell_table.anchor(reading) fails :outside_table
 }
@@ -146,10 +146,11 @@ test "a table agrees with a plain search, whichever way it runs and in any order
     expect RestingTable.new(points, error).anchor(at) fails :outside_table
   } else {
     expected = plain_percent(points, at)
-    shift = max(
-      (plain_percent(points, at - error) - expected).abs(),
-      (plain_percent(points, at + error) - expected).abs(),
+    shifts = [-4.0, -3.0, -2.0, -1.0, 1.0, 2.0, 3.0, 4.0].map(
+      errors => ((plain_percent(points, at + errors * error) - expected) / errors).abs()
     )
+
+    shift = shifts.max_by(x => x) else panic("there are eight")
 
     :near(found) = RestingTable.new(points, error).anchor(at) else panic("it's a reading")
     expect (found.percent - expected).abs() <= 1e-9
