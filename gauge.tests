@@ -230,6 +230,18 @@ test "one false anchor spoils neither the capacity nor the bias" {
   expect gauge.capacity() == capacity and gauge.bias() == bias
 }
 
+test "nor does one that's near enough for the next anchor to be believed" {
+  var gauge = Gauge.new(tank, :full)
+  _ = cycle(edit gauge, 900, times: 10)
+  (capacity, bias) = (gauge.capacity(), gauge.bias())
+
+  gauge.add_amount(-450, over: 2h)
+  expect gauge.add_anchor(near(30.0)) == :surprising  // It's really at 50.
+  gauge.add_amount(450, over: 2h)
+  _ = gauge.add_anchor(:full)
+  expect gauge.capacity() == capacity and gauge.bias() == bias
+}
+
 test "a store that's suddenly smaller is believed the second time" {
   var gauge = Gauge.new(tank, :full)
   _ = cycle(edit gauge, 1000, times: 10)
