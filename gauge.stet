@@ -82,6 +82,7 @@ pub type Gauge {
   claim every method except [add_anchor] { identical(@bias(), (old self).bias()) }
   claim every method except [add_anchor, set_level] {
     identical(@history.marks, old @history.marks)
+      and @history.is_empty() == (old @history).is_empty()
   }
 
 // So that a gauge can be saved, and carry on after a restart with all that it has learned.
@@ -259,8 +260,12 @@ pub fn Gauge.add_anchor(edit self, anchor: Anchor) -> Outcome {
     }
   }
 
-  // This anchor is remembered, and no level is made up.
-  claim @history.has(anchor.percent())
+  // A surprising anchor may be false, so it leaves nothing for the next one to learn from.
+  claim if result is :surprising { @history.is_empty() }
+  claim if (old @history).is_empty() { result is :corrected | :surprising }
+
+  // Any other is remembered, and no level is made up.
+  claim if result is not :surprising { @history.has(anchor.percent()) }
   claim every mark in @history.marks {
     mark.level.percent == anchor.percent() or (old @history).has(mark.level.percent)
   }

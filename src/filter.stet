@@ -128,6 +128,7 @@ pub fn Filter.add_anchor(
 
   claim if result is :capacity_learned { not far.is_empty() }
   claim if result is :corrected | :bias_learned { far.is_empty() }
+  claim if result is :bias_learned { baseline is not none }
 
   outcome: Outcome = if not @is_plausible(@evidence_of(seen)) {
     :surprising

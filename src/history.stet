@@ -27,10 +27,13 @@ pub type History {
 pub History is Bytes
 
 pub fn History.new() -> History {
-  claim result.marks.is_empty()
+  claim result.is_empty()
 
   History {}
 }
+
+// Whether there's no anchor to learn from, for either the capacity or the bias.
+pub spec fn History.is_empty(self) -> Bool { @marks.is_empty() and @baseline is none }
 
 // Whether an anchor at this level is remembered.
 pub spec fn History.has(self, percent: F64) -> Bool {
@@ -38,7 +41,7 @@ pub spec fn History.has(self, percent: F64) -> Bool {
 }
 
 pub fn History.add_flow(edit self, stretch: Stretch) {
-  claim identical(@marks, old @marks)
+  claim identical(@marks, old @marks) and @is_empty() == (old self).is_empty()
 
   @since_latest = @since_latest.then(stretch)
 }

@@ -75,7 +75,13 @@ fn check_anchor(edit gauge: Gauge, edit record: Record, anchor: Anchor) {
     expect record.anchors.any(earlier => (earlier - percent_of(anchor)).abs() >= span)
   }
 
-  record.anchors.push(percent_of(anchor))
+  // Nothing is learned from a surprising anchor, or from one before it.
+  if record.anchors.is_empty() { expect gauge.bias() == before.bias() }
+  if outcome is :surprising {
+    record.anchors.clear()
+  } else {
+    record.anchors.push(percent_of(anchor))
+  }
 }
 
 fn check_calls(settings: Settings, start: Anchor?, calls: [Call]) {
