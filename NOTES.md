@@ -22,7 +22,7 @@ None.
 - After an anchor, the estimate's error is never less than that weighing gives, and never more than the anchor's own. After a surprising one, it's the anchor's own.
 - The capacity and the bias are learned from all the flow between two anchors, including what was counted while the estimate stood at 0 or 100. That flow also counts toward whether an anchor is surprising.
 - Repeating an anchor makes the gauge no surer than that anchor is. An anchor's error is at least 0.001 points.
-- An anchor that's over four standard deviations from what the flow predicts, or that would put the capacity out of its range, is surprising. It sets the estimate, teaches nothing, and makes the gauge forget earlier anchors and doubt what it has learned, so that a lasting change is learned from later ones. Each surprise doubles the capacity's error and the bias's, to no less than their settings. The bias's stops at ten times its setting, and the capacity's at `max_capacity_factor` times 100%.
+- An anchor that's over four standard deviations from what the flow predicts, or that would put the capacity out of its range, is surprising. It sets the estimate, teaches nothing, and makes the gauge forget earlier anchors and doubt what it has learned. It isn't remembered itself, since it may be false, so a lasting change is learned from two later ones. Each surprise doubles the capacity's error and the bias's, to no less than their settings. The bias's stops at ten times its setting, and the capacity's at `max_capacity_factor` times 100%.
 - Of the earlier anchors that are far enough away, the capacity is learned from the one that measures it best. Only the latest at each whole percent is remembered.
 - After the capacity is relearned, earlier anchors are forgotten. Those with under half the new one's error are kept, for a later anchor that also has under half that error.
 - The bias is learned from close anchors too, once enough time has passed for it to show above their errors. That wait starts again at an anchor with under half the earlier one's error.

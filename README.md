@@ -83,6 +83,7 @@ These hold for any settings and any calls. Where they give a number, that's give
 - An anchor never moves the estimate away from its own level, or past it, so one that agrees leaves it where it is. Full, empty and a surprising anchor set it outright. Any other is weighed against it, each in inverse proportion to the square of its error.
 - After an anchor, the estimate's error is no less than that weighing gives, and no more than the anchor's own.
 - The capacity changes only at an anchor that's at least `min_span` from an earlier one, given since the last `set_level` or by it. It stays within `max_capacity_factor` of the nominal. The bias changes only at an anchor that returns `:bias_learned` or `:capacity_learned`.
+- A surprising anchor teaches nothing, and leaves no anchor for the next one to learn from.
 - Each flow adds exactly its amount to the total for its direction, and no other call changes the totals.
 - A flow is refused only for the two reasons above, and then it changes nothing. No flow panics, and nor does `Gauge.new` or `set_level`.
 - A saved gauge reads back exactly as it was.

@@ -275,13 +275,13 @@ pub fn Gauge.add_anchor(edit self, anchor: Anchor) -> Outcome {
   far = @history.far_from(seen, @settings.min_span)
   outcome = @filter.add_anchor(seen, weighed, far, @history.baseline_until_now(), @settings)
 
-  match outcome {
-    :corrected | :bias_learned => {}
-    :capacity_learned => @history.use_up(seen.error)
-    :surprising => @history = History.new()  // The flow since every earlier anchor is in doubt.
+  if outcome is :surprising {
+    // This anchor is in doubt, and so is the flow since every earlier one.
+    @history = History.new()
+  } else {
+    if outcome is :capacity_learned { @history.use_up(seen.error) }
+    @history.add_anchor(seen, has_used_baseline: outcome is :bias_learned)
   }
-
-  @history.add_anchor(seen, has_used_baseline: outcome is :bias_learned)
 
   // A surprise puts the estimate itself in doubt, and full and empty are what 100 and 0 mean.
   @estimate = if outcome is :surprising {

@@ -230,7 +230,7 @@ test "one false anchor spoils neither the capacity nor the bias" {
   expect gauge.capacity() == capacity and gauge.bias() == bias
 }
 
-test "nor does one that's near enough for the next anchor to be believed" {
+test "a false anchor isn't learned from when the next one is believed" {
   var gauge = Gauge.new(tank, :full)
   _ = cycle(edit gauge, 900, times: 10)
   (capacity, bias) = (gauge.capacity(), gauge.bias())
@@ -242,10 +242,12 @@ test "nor does one that's near enough for the next anchor to be believed" {
   expect gauge.capacity() == capacity and gauge.bias() == bias
 }
 
-test "a store that's suddenly smaller is believed the second time" {
+test "a store that's suddenly smaller is believed the second time that it's emptied" {
   var gauge = Gauge.new(tank, :full)
   _ = cycle(edit gauge, 1000, times: 10)
-  expect cycle(edit gauge, 700, times: 1) == [:surprising, :capacity_learned]
+  expect cycle(edit gauge, 700, times: 1) == [:surprising, :corrected]
+  gauge.add_amount(-700, over: 5h)
+  expect gauge.add_anchor(:empty) == :capacity_learned
   expect is_near(gauge.capacity(), 700.0, 5.0)
 }
 
