@@ -91,6 +91,14 @@ test "full and empty set the estimate outright, and narrow its uncertainty" {
   expect gauge.totals.outflow == Total { units: 900 }
 }
 
+test "full is as vague as end_error says, and the next reading is judged from it" {
+  var gauge = Gauge.new(Settings { ..tank, end_error: 3.0 }, near(90.0))
+  expect gauge.add_anchor(:full) == :corrected
+  after_full = gauge.estimate
+  expect gauge.add_anchor(near(100.0)) == :corrected
+  expect after_full == Level { percent: 100.0, error: 3.0 }
+}
+
 test "repeating an anchor makes the gauge no surer" {
   var gauge = Gauge.new(tank, none)
   for _ in 0..1000 { _ = gauge.add_anchor(near(60.0, 2.0)) }
