@@ -103,7 +103,7 @@ pub fn Gauge.new(settings: Settings, start: Anchor?) -> Gauge {
   claim result.totals.inflow.in_parts() == 0 and result.totals.outflow.in_parts() == 0
   claim result.capacity() == F64(settings.capacity) and result.bias() == 0.0
 
-  claim result.display == result.estimate.percent
+  claim result.display == result.estimate.percent and result.filter.level == result.estimate.percent
   claim if start is some(anchor) {
     result.estimate == level_of(anchor, settings) and result.history.has(anchor.percent())
   } else {
@@ -242,7 +242,12 @@ pub fn Gauge.add_anchor(edit self, anchor: Anchor) -> Outcome {
   // The gauge is no surer than the two together allow, and no less sure than the anchor alone.
   claim weighed_error(old @estimate, given) - 1e-9 <= @estimate.error <= given.error
   claim @estimate.error >= 0.7 * min(old @estimate.error, given.error) - 1e-9
-  claim if result is :surprising { @estimate == given }
+
+  // An anchor that sets the estimate outright brings its own error with it.
+  claim if result is :surprising or anchor is :full | :empty { @estimate == given }
+
+  // The next anchor is judged from the level that the caller is given.
+  claim @filter.level == @estimate.percent
 
   claim if result is :corrected | :surprising { identical(@bias(), (old self).bias()) }
 
@@ -305,7 +310,7 @@ spec fn Gauge.is_far(self, a: Percent, b: Percent) -> Bool { (a - b).abs() >= @s
 pub fn Gauge.set_level(edit self, anchor: Anchor) {
   claim never panics
   claim @estimate.percent == anchor.percent() and @display == anchor.percent()
-  claim @estimate == level_of(anchor, @settings)
+  claim @estimate == level_of(anchor, @settings) and @filter.level == @estimate.percent
   claim @history.has(anchor.percent())
   claim every mark in @history.marks { mark.level.percent == anchor.percent() }
 

@@ -33,7 +33,12 @@ const only_level: Vector = [1.0, 0.0, 0.0]
 const only_scale: Vector = [0.0, 1.0, 0.0]
 const only_bias: Vector = [0.0, 0.0, 1.0]
 
-pub type Filter { level: F64, pub readonly scale: F64, pub readonly bias: F64, spread: Spread }
+pub type Filter {
+  pub readonly level: F64,
+  pub readonly scale: F64,
+  pub readonly bias: F64,
+  spread: Spread,
+}
   claim @level == @level  // It isn't NaN.
   claim 0.001 <= @scale <= 1000.0
   claim -max_bias <= @bias <= max_bias
