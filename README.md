@@ -80,7 +80,7 @@ These hold for any settings and any calls. Where they give a number, that's give
 - No outflow raises the display, and no inflow lowers it. It's always between 0 and 100.
 - An anchor doesn't move the display. A flow moves it by at most twice what it moves the estimate, plus `display_speed` for its duration. `set_level` is exempt, and shows its level at once.
 - The display absorbs a correction. Each flow narrows the gap to the estimate by as much as the estimate moved, plus `display_speed` for its duration, until none is left. If the display is ahead in the flow's direction, the gap narrows by at least half the estimate's move, and the display goes on moving with the estimate, unless it's already at the end. It may wait while a bias moves the estimate against the flow.
-- An anchor never moves the estimate away from its own level, or past it, so one that agrees leaves it where it is. Full, empty and a surprising anchor set it outright. Any other is weighed against it, each in inverse proportion to the square of its error.
+- An anchor never moves the estimate away from its own level, or past it, so one that agrees leaves it where it is. Full, empty and a surprising anchor set it outright, with their own error. Any other is weighed against it, each in inverse proportion to the square of its error.
 - After an anchor, the estimate's error is no less than that weighing gives, and no more than the anchor's own.
 - The capacity changes only at an anchor that's at least `min_span` from an earlier one, given since the last `set_level` or by it. It stays within `max_capacity_factor` of the nominal. The bias changes only at an anchor that returns `:bias_learned` or `:capacity_learned`.
 - A surprising anchor teaches nothing, and leaves no anchor for the next one to learn from.

@@ -278,7 +278,7 @@ pub fn Gauge.add_anchor(edit self, anchor: Anchor) -> Outcome {
   seen = level_of(anchor, @settings)
   weighed = weigh(@estimate, seen)
   far = @history.far_from(seen, @settings.min_span)
-  outcome = @filter.add_anchor(seen, weighed, far, @history.baseline_until_now(), @settings)
+  outcome = @filter.learn(seen, far, @history.baseline_until_now(), @settings)
 
   if outcome is :surprising {
     // This anchor is in doubt, and so is the flow since every earlier one.
@@ -289,14 +289,14 @@ pub fn Gauge.add_anchor(edit self, anchor: Anchor) -> Outcome {
   }
 
   // A surprise puts the estimate itself in doubt, and full and empty are what 100 and 0 mean.
-  @estimate = if outcome is :surprising {
-    seen
+  if outcome is :surprising or anchor is :full | :empty {
+    @filter.set_level(seen)
+    @estimate = seen
   } else {
-    Level {
-      percent: if anchor is :near(_) { weighed.percent } else { seen.percent },
-      // The filter's error is already between these, but for rounding.
-      error: @filter.level_error().clamp(weighed.error, seen.error),
-    }
+    @filter.correct_level(seen, weighed)
+
+    // The filter's error is already between these, but for rounding.
+    @estimate = Level { ..weighed, error: @filter.level_error().clamp(weighed.error, seen.error) }
   }
 
   outcome

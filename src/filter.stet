@@ -114,13 +114,12 @@ pub type Outcome =
   // The flow can't explain the anchor, so nothing was learned from it.
   | surprising
 
-// `weighed` is the anchor combined with the gauge's estimate, which the level carries on from.
+// Learns what it can from an anchor, and leaves the level to `set_level` or `correct_level`.
 // `far` is the earlier anchors that are far enough from this one to learn the scale from. If there
 // are none, the bias may still be learned from `baseline`.
-pub fn Filter.add_anchor(
+pub fn Filter.learn(
   edit self,
   seen: Level,
-  weighed: Level,
   far: [Mark],
   baseline: Mark?,
   settings: Settings,
@@ -145,13 +144,7 @@ pub fn Filter.add_anchor(
     :corrected
   }
 
-  if outcome is :surprising {
-    @set_level(seen)
-    @doubt(settings)
-  } else {
-    @correct_level(seen, weighed)
-  }
-
+  if outcome is :surprising { @doubt(settings) }
   outcome
 }
 
@@ -162,7 +155,8 @@ pub fn Filter.set_level(edit self, seen: Level) {
   @spread.add(scaled(only_level, seen.error))
 }
 
-fn Filter.correct_level(edit self, seen: Level, weighed: Level) {
+// `weighed` is the anchor combined with the gauge's estimate, which the level carries on from.
+pub fn Filter.correct_level(edit self, seen: Level, weighed: Level) {
   best_error = min(@level_error(), seen.error)
   evidence = @evidence_of(seen)
   @update_spread(evidence, scaled(only_level, @best_gain(evidence)[0]))
