@@ -105,6 +105,15 @@ test "repeating an anchor makes the gauge no surer" {
   expect is_near(gauge.estimate.percent, 60.0) and is_near(gauge.estimate.error, 2.0)
 }
 
+test "a repeated anchor makes the gauge no surer, though it teaches the bias" {
+  var gauge = Gauge.new(tank, near(60.0, 2.0))
+  gauge.add_amount(0, over: 28h)
+  expect gauge.add_anchor(near(60.0, 2.0)) == :corrected
+  gauge.add_amount(0, over: 20m)
+  expect gauge.add_anchor(near(60.0, 2.0)) == :bias_learned
+  expect is_near(gauge.estimate.error, 2.0)
+}
+
 test "anchors that have no error can be repeated" {
   var gauge = Gauge.new(tank, near(60.0, 0.0))
   _ = gauge.add_anchor(near(60.0, 0.0))
