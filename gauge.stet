@@ -9,9 +9,7 @@ pub module
 part proofs/gauge
 
 import bytes { Bytes }
-import ./src/anchor as anchors {
-  favors_surer, is_between, level_of, weigh, weighed_error, weighed_percent,
-}
+import ./src/anchor as anchors { favors_surer, is_between, level_of, weigh, weighed_percent }
 import ./src/display { Direction, Step, closes_in, direction_of, follow, keeps_moving }
 import ./src/filter { Filter }
 import ./src/history { History }
@@ -239,9 +237,8 @@ pub fn Gauge.add_anchor(edit self, anchor: Anchor) -> Outcome {
       and (@estimate.percent - weighed_percent(old @estimate, given)).abs() <= 1e-9
   }
 
-  // The gauge is no surer than the two together allow, and no less sure than the anchor alone.
-  claim weighed_error(old @estimate, given) - 1e-9 <= @estimate.error <= given.error
-  claim @estimate.error >= 0.7 * min(old @estimate.error, given.error) - 1e-9
+  // The gauge is no surer than the surer of the two, so repeating an anchor can't make it sure.
+  claim min(old @estimate.error, given.error) <= @estimate.error <= given.error
 
   // An anchor that sets the estimate outright brings its own error with it.
   claim if result is :surprising or anchor is :full | :empty { @estimate == given }
