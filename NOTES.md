@@ -19,7 +19,7 @@ None.
 - An unknown start shows as 50%, give or take 29, and isn't an anchor. The first anchor after it is absorbed like any other correction.
 - The estimate stops at 0 and 100, and leaves the end as soon as the flow turns around.
 - Full and empty set the estimate to exactly 100 and 0. Any other anchor that isn't surprising is weighed against the estimate and error that the gauge gave just before it, whatever it teaches. Each counts in inverse proportion to the square of its error.
-- After an anchor, the estimate's error is never less than that weighing gives, and never more than the anchor's own. After full, empty or a surprising one, it's the anchor's own.
+- After that weighing, the estimate's error is the smaller of the two. After full, empty or a surprising anchor, it's the anchor's own.
 - The capacity and the bias are learned from all the flow between two anchors, including what was counted while the estimate stood at 0 or 100. That flow also counts toward whether an anchor is surprising.
 - Repeating an anchor makes the gauge no surer than that anchor is. An anchor's error is at least 0.001 points.
 - An anchor that's over four standard deviations from what the flow predicts, or that would put the capacity out of its range, is surprising. It sets the estimate, teaches nothing, and makes the gauge forget earlier anchors and doubt what it has learned. It isn't remembered itself, since it may be false, so a lasting change is learned from two later ones. Each surprise doubles the capacity's error and the bias's, to no less than their settings. The bias's stops at ten times its setting, and the capacity's at `max_capacity_factor` times 100%.

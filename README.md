@@ -81,7 +81,7 @@ These hold for any settings and any calls. Where they give a number, that's give
 - An anchor doesn't move the display. A flow moves it by at most twice what it moves the estimate, plus `display_speed` for its duration. `set_level` is exempt, and shows its level at once.
 - The display absorbs a correction. Each flow narrows the gap to the estimate by as much as the estimate moved, plus `display_speed` for its duration, until none is left. If the display is ahead in the flow's direction, the gap narrows by at least half the estimate's move, and the display goes on moving with the estimate, unless it's already at the end. It may wait while a bias moves the estimate against the flow.
 - An anchor never moves the estimate away from its own level, or past it, so one that agrees leaves it where it is. Full, empty and a surprising anchor set it outright, with their own error. Any other is weighed against it, each in inverse proportion to the square of its error.
-- After an anchor, the estimate's error is no less than that weighing gives, and no more than the anchor's own.
+- After an anchor, the estimate's error is no more than the anchor's own, and no less than the smaller of that and what it was. So repeating an anchor makes the gauge no surer than that anchor is.
 - The capacity changes only at an anchor that's at least `min_span` from an earlier one, given since the last `set_level` or by it. It stays within `max_capacity_factor` of the nominal. The bias changes only at an anchor that returns `:bias_learned` or `:capacity_learned`.
 - A surprising anchor teaches nothing, and leaves no anchor for the next one to learn from.
 - Each flow adds exactly its amount to the total for its direction, and no other call changes the totals.
@@ -90,7 +90,7 @@ These hold for any settings and any calls. Where they give a number, that's give
 
 ## What's only tested or checked
 - The proofs don't say what the gauge learns, or how fast its uncertainty grows. That the estimate, its uncertainty, the capacity and the bias are close to the truth is tested on simulated stores. So are the figures and the advice on noisy readings.
-- Which anchors are surprising, which are remembered, and the rates of wear and aging are tested by examples, with each threshold tried at its edge. That repeating an anchor makes the gauge no surer is tested by generated inputs.
+- Which anchors are surprising, which are remembered, and the rates of wear and aging are tested by examples, with each threshold tried at its edge.
 - Nothing about a `RestingTable` is proved. It's tested by examples, against a plain search, and for errors that cover the true level.
 - That the arithmetic of `add_anchor` always gives a number is checked on every call, which would panic otherwise. No generated input has made it, from any state that a reader accepts.
 - That cut-off bytes are refused, and that damaged ones are refused or keep the rules, is tested on one saved gauge. So is reading what earlier versions saved, on two.

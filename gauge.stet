@@ -273,7 +273,6 @@ pub fn Gauge.add_anchor(edit self, anchor: Anchor) -> Outcome {
   }
 
   seen = level_of(anchor, @settings)
-  weighed = weigh(@estimate, seen)
   far = @history.far_from(seen, @settings.min_span)
   outcome = @filter.learn(seen, far, @history.baseline_until_now(), @settings)
 
@@ -287,13 +286,11 @@ pub fn Gauge.add_anchor(edit self, anchor: Anchor) -> Outcome {
 
   // A surprise puts the estimate itself in doubt, and full and empty are what 100 and 0 mean.
   if outcome is :surprising or anchor is :full | :empty {
-    @filter.set_level(seen)
     @estimate = seen
+    @filter.set_level(seen)
   } else {
-    @filter.correct_level(seen, weighed)
-
-    // The filter's error is already between these, but for rounding.
-    @estimate = Level { ..weighed, error: @filter.level_error().clamp(weighed.error, seen.error) }
+    @estimate = weigh(@estimate, seen)
+    @filter.correct_level(seen, @estimate)
   }
 
   outcome

@@ -489,7 +489,7 @@ test "a vague reading doesn't make the gauge sure, after a round trip that touch
 
   // The flow cancels out, but the estimate still lacks the 20 points that were counted past full.
   _ = gauge.add_anchor(near(30.0, 25.0))
-  expect is_near(gauge.estimate.percent, 30.0) and is_near(gauge.estimate.error, 12.3, 0.1)
+  expect is_near(gauge.estimate.percent, 30.0) and is_near(gauge.estimate.error, 14.0, 0.1)
   expect gauge.add_anchor(near(50.0)) == :corrected and is_near(gauge.estimate.percent, 50.0, 0.2)
 }
 

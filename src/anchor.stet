@@ -1,7 +1,5 @@
 // The moments when the level is known.
 
-part proofs/anchor
-
 import ./settings { Percent, Settings }
 
 // A level that was seen or looked up, and one standard deviation of its error, in points.
@@ -36,36 +34,29 @@ pub fn level_of(anchor: Anchor, settings: Settings) -> Level {
   Level { percent: anchor.percent(), error: max(error, least_error) }
 }
 
-// Combines an estimate with a level that was seen, taking their errors to be independent.
+// Combines an estimate with a level that was seen. A table or a switch makes the same error each
+// time, so repeated anchors don't average it out, and the result is only as sure as the surer one.
 pub fn weigh(estimate: Level, seen: Level) -> Level {
   require seen.error >= least_error
 
   claim is_between(result.percent, estimate.percent, seen.percent)
   claim favors_surer(result.percent, estimate, seen)
   claim (result.percent - weighed_percent(estimate, seen)).abs() <= 1e-9
-  claim weighed_error(estimate, seen) - 1e-9 <= result.error <= weighed_error(estimate, seen) + 1e-9
-  claim 0.7 * min(estimate.error, seen.error) - 1e-9 <= result.error <= seen.error
+  claim result.error == min(estimate.error, seen.error)
 
   variance = estimate.error * estimate.error
   share = variance / (variance + seen.error * seen.error)
   percent = estimate.percent + share * (seen.percent - estimate.percent)
 
-  proof weighed_errors_agree(estimate.error, seen.error)
-
   // With a share of nearly 1, rounding alone can carry it just past the level that was seen.
   (low, high) = (min(estimate.percent, seen.percent), max(estimate.percent, seen.percent))
-  Level { percent: percent.clamp(low, high), error: seen.error * share.sqrt() }
+  Level { percent: percent.clamp(low, high), error: min(estimate.error, seen.error) }
 }
 
 // The mean of two levels, each counted in inverse proportion to the square of its error.
 pub spec fn weighed_percent(a: Level, b: Level) -> F64 {
   (a_variance, b_variance) = (a.error * a.error, b.error * b.error)
   (a.percent * b_variance + b.percent * a_variance) / (a_variance + b_variance)
-}
-
-// The error of that mean.
-pub spec fn weighed_error(a: Level, b: Level) -> F64 {
-  a.error * b.error / (a.error * a.error + b.error * b.error).sqrt()
 }
 
 pub spec fn is_between(percent: Percent, a: Percent, b: Percent) -> Bool {

@@ -157,15 +157,9 @@ pub fn Filter.set_level(edit self, seen: Level) {
 
 // `weighed` is the anchor combined with the gauge's estimate, which the level carries on from.
 pub fn Filter.correct_level(edit self, seen: Level, weighed: Level) {
-  best_error = min(@level_error(), seen.error)
   evidence = @evidence_of(seen)
   @update_spread(evidence, scaled(only_level, @best_gain(evidence)[0]))
   @level = weighed.percent
-
-  // A table or a switch makes the same error each time, so repeated anchors don't average it out.
-  @raise_error(only_level, best_error)
-
-  // The filter may have been surer of its own level than the gauge was of the estimate.
   @raise_error(only_level, weighed.error)
 }
 
