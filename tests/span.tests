@@ -8,12 +8,16 @@ const default_span = Settings { capacity: nominal }.min_span
 const advised_span = 20.0
 const readme: Str = embed "../README.md"
 
-// A store that's moved to a level from 10 to 90 every 12 hours, and then read with a normal error.
+// A store that's moved to a level from `low` to `high` every 12 hours, and read with a normal
+// error.
 data Trial {
   error: Percent,
   span: Span = default_span,
   capacity: F64 = F64(nominal),
   bias: F64 = 0.0,
+  low: F64 = 10.0,
+  high: F64 = 90.0,
+  readings_per_move: Int = 1,
 }
 
 // How low the capacity comes out, in percent.
@@ -21,13 +25,17 @@ fn Trial.shortfall(self, seed: Int) -> F64 {
   var rng = random.new(seed), percent = 100.0
   var gauge = Gauge.new(Settings { capacity: nominal, min_span: @span }, :full)
   for _ in 0..300 {
-    next = 10.0 + 80.0 * rng.float()
-    counted = (next - percent) / 100.0 * @capacity + @bias * 12.0
-    gauge.add_amount(counted.round().to_int() else panic("the amount is small"), over: 12h)
-    percent = next
+    next = @low + (@high - @low) * rng.float()
+    step = (next - percent) / F64(@readings_per_move)
+    over = 12h / @readings_per_move
+    counted = step / 100.0 * @capacity + @bias * over.float_seconds() / 3600.0
+    for _ in 0..@readings_per_move {
+      gauge.add_amount(counted.round().to_int() else panic("the amount is small"), over)
+      percent += step
 
-    reading = (percent + @error * rng.normal()).clamp(0.0, 100.0)
-    _ = gauge.add_anchor(:near(Level { percent: reading, error: @error }))
+      reading = (percent + @error * rng.normal()).clamp(0.0, 100.0)
+      _ = gauge.add_anchor(:near(Level { percent: reading, error: @error }))
+    }
   }
 
   100.0 * (1.0 - gauge.capacity() / @capacity)
@@ -49,6 +57,25 @@ test "the README gives the shortfall that's measured at each error and span" {
 
   expect readme.lines().first_where(line => line.starts_with("| {error} points")) == row
 }
+
+test "the README gives the shortfall when the level moves less, or is read more often" {
+  set_time_limit(120s)
+  (low, high, readings_per_move) =
+    each((10.0, 90.0, 10), (30.0, 70.0, 1), (40.0, 60.0, 1), (45.0, 55.0, 1))
+
+  heading = "| {low} to {high} | {readings_per_move} |"
+  var row = copy heading
+  for (error, span) in [(4.0, 20.0), (4.0, 40.0), (8.0, 20.0), (8.0, 40.0)] {
+    trial = Trial { error, span, low, high, readings_per_move }
+    row.add(" {mean(trial.shortfalls(stores: 30)).to_fixed(0)}% |")
+  }
+
+  expect readme.lines().first_where(line => line.starts_with(heading)) == row
+}
+
+expect readme.contains(
+  "| 4 points, span 20 | 4 points, span 40 | 8 points, span 20 | 8 points, span 40 |"
+)
 
 expect readme.contains("| Reading's error | Span 20 | Span 40 | Span 55 | Span 70 |")
 expect readme.contains("set `min_span` to {advised_span}.")
