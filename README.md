@@ -60,7 +60,7 @@ Use `set_level`, and not `add_anchor`, for as long as a full store overflows or 
 | `display_speed` | 1 point a minute | How fast the display absorbs a correction, on top of the flow. |
 
 ## Noisy readings make the capacity come out low
-If your only anchors are readings that are several points out, don't expect an exact capacity. A pair is likelier to reach `min_span` when its errors push it apart, and then the store seems smaller than it is. This is how low the capacity came out, as the mean of 200 simulated stores:
+If your anchors are readings that are several points out, don't expect an exact capacity. A pair is likelier to reach `min_span` when its errors push it apart, and then the store seems smaller than it is. This is how low the capacity came out, as the mean of 200 simulated stores:
 
 | Reading's error | Span 20 | Span 40 | Span 55 | Span 70 |
 |-|-|-|-|-|
@@ -70,7 +70,21 @@ If your only anchors are readings that are several points out, don't expect an e
 
 Each store had a perfect sensor and exactly its nominal capacity. It made 300 moves of 12 hours, each to a level drawn evenly from 10 to 90, and each followed by a reading with a normal error that was stated truthfully. A single store may be a few percent to either side of the mean.
 
-A wider span makes it worse. If your readings are 4 to 8 points out, set `min_span` to 20. That cuts the shortfall by about two fifths, but doesn't remove it. It also brought the capacity closer for stores that were 20% off their nominal and had a biased sensor. All of this was measured with errors that are independent from one reading to the next, and not with a table that's consistently wrong.
+It's far worse if you read more often, or if the level moves less, since noise then makes most of the pairs. These are means of 30 such stores:
+
+| Levels | Readings per move | 4 points, span 20 | 4 points, span 40 | 8 points, span 20 | 8 points, span 40 |
+|-|-|-|-|-|-|
+| 10 to 90 | 10 | 22% | 17% | 41% | 39% |
+| 30 to 70 | 1 | 7% | 17% | 20% | 31% |
+| 40 to 60 | 1 | 27% | -1% | 37% | 26% |
+| 45 to 55 | 1 | 14% | -1% | 25% | 4% |
+
+So if your readings are 4 to 8 points out:
+- Give one reading for each rest, and don't poll. Each is also weighed anew, so a wrong reading that's repeated draws the estimate all the way to it, and `estimate.error` doesn't show that.
+- If you do that, and the level ranges over 40 points or more, set `min_span` to 20. From 10 to 90, that cuts the shortfall by about two fifths, and it also helped stores that were 20% off their nominal and had a biased sensor.
+- If the level stays within about 20 points, a narrow span does harm. Keep the default, or set `capacity_error` to 0 if you know the capacity.
+
+All of this was measured with errors that are independent from one reading to the next, and not with a table that's consistently wrong.
 
 ## What's proved
 These hold for any settings and any calls. Where they give a number, that's give or take rounding.
