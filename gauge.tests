@@ -152,6 +152,7 @@ test "the capacity is learned from one run from full to empty" {
   expect is_near(gauge.capacity(), 800.0, 5.0)
   gauge.add_amount(400, over: 1h)
   expect is_near(gauge.estimate.percent, 50.0, 0.5)
+  expect is_near(gauge.contents(), 400.0 - gauge.bias())
 }
 
 test "anchors have to be min_span apart to change the capacity" {
