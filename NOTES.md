@@ -1,7 +1,9 @@
 # Notes
 
 ## Open questions
-None.
+- **Should a repeated reading count again?** Today each one is weighed anew. A gauge at 50, give or take 1, that's told "58, give or take 8" each minute of a night's rest ends at 58, still give or take 1, and the next true anchor is surprising. The alternative is to count one reading for each rest, which makes an exception to the rule that every anchor is weighed.
+- **Should two anchors count as far apart when only their noise put them there?** Today their levels alone decide, so frequent or noisy readings make the capacity low, by tens of percent (see README.md). The alternative is to ask that the flow between them agree that they're far apart, so some pairs that teach today wouldn't.
+- **Should a saved gauge have a checksum?** Today it has none. Over half of all one-bit flips restore a gauge with a wrong number, and some change the totals. With one, they'd be refused, but earlier versions couldn't read a new save.
 
 ## Rules that must always hold
 1. The display never rises while I'm drawing from the store, and never falls while I'm filling it.
