@@ -69,6 +69,7 @@ fn check_anchor(edit gauge: Gauge, edit record: Record, anchor: Anchor) {
   var repeated = copy gauge
   _ = repeated.add_anchor(anchor)
   expect repeated.estimate.error >= gauge.estimate.error * (1.0 - 1e-6)
+  if anchor is :near(_) { expect repeated == gauge }
 
   if gauge.capacity() != before.capacity() {
     span = gauge.settings.min_span
@@ -136,6 +137,25 @@ test "the rules hold when the same calls are made over and over" (
 }
 
 fn near(percent: Percent, error: Percent) -> Anchor { :near(Level { percent, error }) }
+
+// Each poll is up to 255 seconds after the one before, and up to two errors from the first reading.
+test "a rest that's polled leaves any gauge as one reading would" (
+  start: Gauge,
+  first: Level,
+  polls: [(u8, i8); 20],
+) {
+  var once = copy start
+  once.add_amount(0, over: 24h)  // Any earlier rest is over.
+  _ = once.add_anchor(:near(first))
+  var polled = copy once
+  for (seconds, noise) in polls {
+    once.add_amount(0, over: Int(seconds) * 1s)
+    polled.add_amount(0, over: Int(seconds) * 1s)
+    percent = (first.percent + first.error * F64(noise) / 64.0).clamp(0.0, 100.0)
+    _ = polled.add_anchor(near(percent, first.error))
+    expect polled == once
+  }
+}
 
 // It has learned a capacity and a bias, remembers two anchors, and is absorbing a correction.
 fn saved_in_use() -> List<u8> {
