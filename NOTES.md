@@ -1,7 +1,6 @@
 # Notes
 
 ## Open questions
-- **Should a repeated reading count again?** Today each one is weighed anew. A gauge at 50, give or take 1, that's told "58, give or take 8" each minute of a night's rest ends at 58, still give or take 1, and the next true anchor is surprising. The alternative is to count one reading for each rest, which makes an exception to the rule that every anchor is weighed.
 - **Should two anchors count as far apart when only their noise put them there?** Today their levels alone decide, so frequent or noisy readings make the capacity low, by tens of percent (see README.md). The alternative is to ask that the flow between them agree that they're far apart, so some pairs that teach today wouldn't.
 - **Should a saved gauge have a checksum?** Today it has none. Over half of all one-bit flips restore a gauge with a wrong number, and some change the totals. With one, they'd be refused, but earlier versions couldn't read a new save.
 
@@ -14,22 +13,23 @@
 6. The gauge never gets surer of the level from flow alone.
 7. A flow that's refused changes nothing.
 8. An anchor never moves the estimate away from its own level, or past it.
+9. A repeat changes nothing, however often I give it. README.md says which readings are repeats.
 
 ## Other rules
 - Inflow and outflow, for the display, go by the sign that the caller supplied, and not by the flow less the learned bias. If a trickle is smaller than the bias and runs the other way, the display waits while the estimate moves.
 - The bias is a steady offset. A sensor that reads a fixed share too high can't be told from a larger store, so that error goes into the capacity.
 - An unknown start shows as 50%, give or take 29, and isn't an anchor. The first anchor after it is absorbed like any other correction.
 - The estimate stops at 0 and 100, and leaves the end as soon as the flow turns around.
-- Full and empty set the estimate to exactly 100 and 0. Any other anchor that isn't surprising is weighed against the estimate and error that the gauge gave just before it, whatever it teaches. Each counts in inverse proportion to the square of its error.
+- Full and empty set the estimate to exactly 100 and 0. Any other anchor that isn't surprising or a repeat is weighed against the estimate and error that the gauge gave just before it, whatever it teaches. Each counts in inverse proportion to the square of its error.
 - After that weighing, the estimate's error is the smaller of the two. After full, empty or a surprising anchor, it's the anchor's own.
 - The capacity and the bias are learned from all the flow between two anchors, including what was counted while the estimate stood at 0 or 100. That flow also counts toward whether an anchor is surprising.
-- Repeating an anchor makes the gauge no surer than that anchor is. An anchor's error is at least 0.001 points.
-- An anchor that's over four standard deviations from what the flow predicts, or that would put the capacity out of its range, is surprising. It sets the estimate, teaches nothing, and makes the gauge forget earlier anchors and doubt what it has learned. It isn't remembered itself, since it may be false, so a lasting change is learned from two later ones. Each surprise doubles the capacity's error and the bias's, to no less than their settings. The bias's stops at ten times its setting, and the capacity's at `max_capacity_factor` times 100%.
+- An anchor that counts again makes the gauge no surer than that anchor is. An anchor's error is at least 0.001 points, in the rule on repeats too.
+- Unless it's a repeat, an anchor that's over four standard deviations from what the flow predicts, or that would put the capacity out of its range, is surprising. It sets the estimate, teaches nothing, and makes the gauge forget earlier anchors and doubt what it has learned. It isn't remembered itself, since it may be false, so a lasting change is learned from two later ones. Each surprise doubles the capacity's error and the bias's, to no less than their settings. The bias's stops at ten times its setting, and the capacity's at `max_capacity_factor` times 100%.
 - Of the earlier anchors that are far enough away, the capacity is learned from the one that measures it best. Only the latest at each whole percent is remembered.
 - After the capacity is relearned, earlier anchors are forgotten. Those with under half the new one's error are kept, for a later anchor that also has under half that error.
 - The bias is learned from close anchors too, once enough time has passed for it to show above their errors. That wait starts again at an anchor with under half the earlier one's error.
 - The capacity is expected to wander by `capacity_error` in four years or 1,000 full cycles, and the bias by `bias_error` in a year, so learning never stops.
 - With no flow, the display may move either way. If it's ahead of the estimate during a flow, it slows down but doesn't stop.
-- A gauge that an earlier version saved still opens.
+- Saving and restoring makes no difference to what's a repeat. A gauge that an earlier version saved still opens, and its next reading counts.
 - A table needs two or more points, with distinct readings and a level that only rises or only falls. A reading that's past its ends by more than the reading's error is refused, and not taken for empty or full.
 - A table's anchor has an error that covers the level at any reading up to four errors away, so one that's near a plateau counts for little, like one that's on it.

@@ -36,7 +36,7 @@ Amounts are whole numbers, so choose a unit that's small enough, such as µAh or
 | `Gauge.new(settings, start)` | Starts at an anchor, or at `none` if the level is unknown. |
 | `add_amount(amount, over)` | Records what a meter counted. |
 | `add_rate(per_hour, over)` | Records an average rate. Fractions of a unit are kept. |
-| `add_anchor(anchor)` | Corrects the estimate, as of the end of the latest flow, by weighing the anchor against it. It returns `:corrected`, `:bias_learned`, `:capacity_learned` or `:surprising`. |
+| `add_anchor(anchor)` | Corrects the estimate, as of the end of the latest flow, by weighing the anchor against it. It returns `:corrected`, `:bias_learned`, `:capacity_learned`, `:surprising` or `:repeated`. |
 | `set_level(anchor)` | Records a change that bypassed the sensor: a refill by hand, a regeneration, an overflow or a gap in the readings. The display moves at once, and nothing is learned across it. |
 | `display` | The percentage to show. |
 | `estimate.percent`, `estimate.error` | The best estimate, and one standard deviation of it, in points. |
@@ -59,14 +59,24 @@ Use `set_level`, and not `add_anchor`, for as long as a full store overflows or 
 | `max_capacity_factor` | 10 | The capacity stays within this factor of the nominal. |
 | `display_speed` | 1 point a minute | How fast the display absorbs a correction, on top of the flow. |
 
+## The first reading of a rest is the one that counts
+So let the store settle before you give it. After that you may poll as often as you like, since a *repeat* changes nothing at all, and returns `:repeated`.
+
+A *reading* is a `:near` anchor that's given to `add_anchor`. It's a repeat when all of these hold:
+- The last anchor that counted was a reading, and no level has been set since. Every anchor counts, surprising or not, except a repeat.
+- The flows since that one have lasted less than 24 hours in all.
+- Their raw inflow plus outflow, in points of the learned capacity, is less than the new reading's error.
+- The new reading's error is at least half of that one's.
+- Their levels differ by no more than four times the new reading's error.
+
 ## Noisy readings make the capacity come out low
 If your anchors are readings that are several points out, don't expect an exact capacity. A pair is likelier to reach `min_span` when its errors push it apart, and then the store seems smaller than it is. This is how low the capacity came out, as the mean of 200 simulated stores:
 
 | Reading's error | Span 20 | Span 40 | Span 55 | Span 70 |
 |-|-|-|-|-|
-| 2 points | 0.3% | 0.6% | 0.8% | 1.8% |
-| 4 points | 1.3% | 2.1% | 3.3% | 5.7% |
-| 8 points | 4.1% | 7.4% | 10.3% | 14.7% |
+| 2 points | 0.2% | 0.5% | 0.8% | 1.8% |
+| 4 points | 0.9% | 1.8% | 3.0% | 5.5% |
+| 8 points | 3.1% | 6.4% | 9.5% | 14.1% |
 
 Each store had a perfect sensor and exactly its nominal capacity. It made 300 moves of 12 hours, each to a level drawn evenly from 10 to 90, and each followed by a reading with a normal error that was stated truthfully. A single store may be a few percent to either side of the mean.
 
@@ -74,13 +84,13 @@ It's far worse if you read more often, or if the level moves less, since noise t
 
 | Levels | Readings per move | 4 points, span 20 | 4 points, span 40 | 8 points, span 20 | 8 points, span 40 |
 |-|-|-|-|-|-|
-| 10 to 90 | 10 | 22% | 17% | 41% | 39% |
-| 30 to 70 | 1 | 7% | 17% | 20% | 31% |
-| 40 to 60 | 1 | 27% | -1% | 37% | 26% |
-| 45 to 55 | 1 | 14% | -1% | 25% | 4% |
+| 10 to 90 | 10 | 17% | 12% | 29% | 28% |
+| 30 to 70 | 1 | 7% | 16% | 18% | 30% |
+| 40 to 60 | 1 | 26% | -1% | 35% | 20% |
+| 45 to 55 | 1 | 9% | -1% | 13% | 2% |
 
 So if your readings are 4 to 8 points out:
-- Give one reading for each rest, and don't poll. Each is also weighed anew, so a wrong reading that's repeated draws the estimate all the way to it, and `estimate.error` doesn't show that.
+- Give one reading for each rest.
 - If you do that, and the level ranges over 40 points or more, set `min_span` to 20. From 10 to 90, that cuts the shortfall by about two fifths, and it also helped stores that were 20% off their nominal and had a biased sensor.
 - If the level stays within about 20 points, a narrow span does harm. Keep the default, or set `capacity_error` to 0 if you know the capacity.
 
@@ -94,8 +104,9 @@ These hold for any settings and any calls. Where they give a number, that's give
 - No outflow raises the display, and no inflow lowers it. It's always between 0 and 100.
 - An anchor doesn't move the display. A flow moves it by at most twice what it moves the estimate, plus `display_speed` for its duration. `set_level` is exempt, and shows its level at once.
 - The display absorbs a correction. Each flow narrows the gap to the estimate by as much as the estimate moved, plus `display_speed` for its duration, until none is left. If the display is ahead in the flow's direction, the gap narrows by at least half the estimate's move, and the display goes on moving with the estimate, unless it's already at the end. It may wait while a bias moves the estimate against the flow.
-- An anchor never moves the estimate away from its own level, or past it, so one that agrees leaves it where it is. Full, empty and a surprising anchor set it outright, with their own error. Any other is weighed against it, each in inverse proportion to the square of its error.
-- After an anchor, the estimate's error is no more than the anchor's own, and no less than the smaller of that and what it was. So repeating an anchor makes the gauge no surer than that anchor is.
+- An anchor never moves the estimate away from its own level, or past it, so one that agrees leaves it where it is. Full, empty and a surprising anchor set it outright, with their own error. Any other but a repeat is weighed against it, each in inverse proportion to the square of its error.
+- A repeat changes nothing. Any reading is a repeat if it's given again at once, however often. Full and empty are never repeats, and nor is the first reading after one, after `set_level` or after the start.
+- After an anchor that isn't a repeat, the estimate's error is no more than the anchor's own, and no less than the smaller of that and what it was. So repeating an anchor makes the gauge no surer than that anchor is.
 - The capacity changes only at an anchor that's at least `min_span` from an earlier one, given since the last `set_level` or by it. It stays within `max_capacity_factor` of the nominal. The bias changes only at an anchor that returns `:bias_learned` or `:capacity_learned`.
 - A surprising anchor teaches nothing, and leaves no anchor for the next one to learn from.
 - Each flow adds exactly its amount to the total for its direction, and no other call changes the totals.
@@ -104,7 +115,8 @@ These hold for any settings and any calls. Where they give a number, that's give
 
 ## What's only tested or checked
 - The proofs don't say what the gauge learns, or how fast its uncertainty grows. That the estimate, its uncertainty, the capacity and the bias are close to the truth is tested on simulated stores. So are the figures and the advice on noisy readings.
+- Which other readings are repeats is tested against a model of the rule, and at each of its edges.
 - Which anchors are surprising, which are remembered, and the rates of wear and aging are tested by examples, with each threshold tried at its edge.
 - Nothing about a `RestingTable` is proved. It's tested by examples, against a plain search, and for errors that cover the true level.
 - That the arithmetic of `add_anchor` always gives a number is checked on every call, which would panic otherwise. No generated input has made it, from any state that a reader accepts.
-- That cut-off bytes are refused, and that damaged ones are refused or keep the rules, is tested on one saved gauge. So is reading what earlier versions saved, on two.
+- That cut-off bytes are refused, and that damaged ones are refused or keep the rules, is tested on one saved gauge. So is reading what earlier versions saved, on three.

@@ -13,6 +13,7 @@ import ./src/anchor as anchors { favors_surer, is_between, level_of, weigh, weig
 import ./src/display { Direction, Step, closes_in, direction_of, follow, keeps_moving }
 import ./src/filter { Filter }
 import ./src/history { History }
+import ./src/last_reading { LastReading }
 import ./src/resting_table
 import ./src/settings as configuration
 import ./src/stretch { Stretch }
@@ -63,6 +64,8 @@ pub type Gauge {
   pub readonly display: Percent,
   filter: Filter,
   history: History,
+  // The last anchor that counted, if that was a reading and no level has been set since.
+  last_reading: LastReading? = none,
 }
   // The capacity is within its factor of the nominal. Saved bytes that break this are refused.
   claim 1.0 / @settings.max_capacity_factor <= @filter.scale <= @settings.max_capacity_factor
@@ -83,6 +86,11 @@ pub type Gauge {
       and @history.is_empty() == (old @history).is_empty()
   }
 
+  // Nothing but an anchor can make the next reading a repeat.
+  claim every method except [add_anchor] {
+    if (old @last_reading) is none { @last_reading is none }
+  }
+
 // So that a gauge can be saved, and carry on after a restart with all that it has learned.
 pub Gauge is Bytes { is_saved = true }
 
@@ -100,6 +108,7 @@ pub fn Gauge.new(settings: Settings, start: Anchor?) -> Gauge {
   claim identical(result.settings, settings)
   claim result.totals.inflow.in_parts() == 0 and result.totals.outflow.in_parts() == 0
   claim result.capacity() == F64(settings.capacity) and result.bias() == 0.0
+  claim result.last_reading is none
 
   claim result.display == result.estimate.percent and result.filter.level == result.estimate.percent
   claim if start is some(anchor) {
@@ -175,6 +184,7 @@ fn Gauge.add_flow(edit self, parts: i128, amount: F64, direction: Direction, ove
   stretch = Stretch.of(amount, over, @settings)
   @filter.advance(stretch, @settings)
   @history.add_flow(stretch)
+  if edit @last_reading is some(last) { last.age += over }
 
   from = @estimate.percent
   proof int_as_float(@settings.capacity)
@@ -223,7 +233,16 @@ spec fn Gauge.is_catching_up(self, earlier: Gauge, direction: Direction, over: D
 
 // Corrects the gauge at a moment when the level is known. That moment is the end of the latest
 // flow, so record the flow up to now first. The display doesn't move until the flows that follow.
+// It's the first reading of a rest that counts, so let the store settle before giving one.
 pub fn Gauge.add_anchor(edit self, anchor: Anchor) -> Outcome {
+  // A repeat changes nothing, and any reading is a repeat if it's given again at once.
+  claim (result is :repeated) == (old self).is_repeat(anchor)
+  claim if result is :repeated { identical(self, old self) }
+  claim if anchor is :near(_) { @is_repeat(anchor) }
+
+  // Full and empty always count, and so does the reading after one.
+  claim if anchor is :full | :empty { result is not :repeated and @last_reading is none }
+
   claim @display == old @display
   claim if anchor is :full { @estimate.percent == 100.0 }
   claim if anchor is :empty { @estimate.percent == 0.0 }
@@ -232,19 +251,20 @@ pub fn Gauge.add_anchor(edit self, anchor: Anchor) -> Outcome {
   // The estimate never moves away from the anchor, or past it.
   claim is_between(@estimate.percent, old @estimate.percent, anchor.percent())
   spec given = level_of(anchor, old @settings)
-  claim if anchor is :near(_) and result is not :surprising {
+  claim if anchor is :near(_) and result is not :surprising | :repeated {
     favors_surer(@estimate.percent, old @estimate, given)
       and (@estimate.percent - weighed_percent(old @estimate, given)).abs() <= 1e-9
   }
 
   // The gauge is no surer than the surer of the two, so repeating an anchor can't make it sure.
-  claim min(old @estimate.error, given.error) <= @estimate.error <= given.error
+  claim min(old @estimate.error, given.error) <= @estimate.error
+  claim if result is not :repeated { @estimate.error <= given.error }
 
   // An anchor that sets the estimate outright brings its own error with it.
   claim if result is :surprising or anchor is :full | :empty { @estimate == given }
 
   // The next anchor is judged from the level that the caller is given.
-  claim @filter.level == @estimate.percent
+  claim if result is not :repeated { @filter.level == @estimate.percent }
 
   claim if result is :corrected | :surprising { identical(@bias(), (old self).bias()) }
 
@@ -264,13 +284,15 @@ pub fn Gauge.add_anchor(edit self, anchor: Anchor) -> Outcome {
 
   // A surprising anchor may be false, so it leaves nothing for the next one to learn from.
   claim if result is :surprising { @history.is_empty() }
-  claim if (old @history).is_empty() { result is :corrected | :surprising }
+  claim if (old @history).is_empty() { result is :corrected | :surprising | :repeated }
 
-  // Any other is remembered, and no level is made up.
-  claim if result is not :surprising { @history.has(anchor.percent()) }
+  // Any other that counts is remembered, and no level is made up.
+  claim if result is not :surprising | :repeated { @history.has(anchor.percent()) }
   claim every mark in @history.marks {
     mark.level.percent == anchor.percent() or (old @history).has(mark.level.percent)
   }
+
+  if @is_repeat(anchor) { return :repeated }
 
   seen = level_of(anchor, @settings)
   far = @history.far_from(seen, @settings.min_span)
@@ -293,7 +315,19 @@ pub fn Gauge.add_anchor(edit self, anchor: Anchor) -> Outcome {
     @filter.correct_level(seen, @estimate)
   }
 
+  @last_reading = if anchor is :near(_) {
+    LastReading { level: seen, totals: @totals }
+  } else {
+    none
+  }
+
   outcome
+}
+
+fn Gauge.is_repeat(self, anchor: Anchor) -> Bool {
+  anchor is :near(_)
+    and @last_reading is some(last)
+    and last.is_repeated_by(level_of(anchor, @settings), @totals, @capacity())
 }
 
 spec fn Gauge.is_far(self, a: Percent, b: Percent) -> Bool { (a - b).abs() >= @settings.min_span }
@@ -307,11 +341,13 @@ pub fn Gauge.set_level(edit self, anchor: Anchor) {
   claim @estimate == level_of(anchor, @settings) and @filter.level == @estimate.percent
   claim @history.has(anchor.percent())
   claim every mark in @history.marks { mark.level.percent == anchor.percent() }
+  claim @last_reading is none
 
   seen = level_of(anchor, @settings)
   @filter.set_level(seen)
   @history = History.new()
   @history.add_anchor(seen)
+  @last_reading = none
   @estimate = seen
   @display = seen.percent
 }

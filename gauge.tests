@@ -1,3 +1,5 @@
+import ./tests/helpers { stir }
+
 const tank = Settings { capacity: 1000 }
 
 fn is_near(found: F64, expected: F64, tolerance: F64 = 1e-9) -> Bool {
@@ -101,7 +103,11 @@ test "full is as vague as end_error says, and the next reading is judged from it
 
 test "repeating an anchor makes the gauge no surer" {
   var gauge = Gauge.new(tank, none)
-  for _ in 0..1000 { _ = gauge.add_anchor(near(60.0, 2.0)) }
+  for _ in 0..1000 {
+    stir(edit gauge, 10)
+    expect gauge.add_anchor(near(60.0, 2.0)) == :corrected
+  }
+
   expect is_near(gauge.estimate.percent, 60.0) and is_near(gauge.estimate.error, 2.0)
 }
 
@@ -110,6 +116,7 @@ test "a repeated anchor makes the gauge no surer, though it teaches the bias" {
   gauge.add_amount(0, over: 28h)
   expect gauge.add_anchor(near(60.0, 2.0)) == :corrected
   gauge.add_amount(0, over: 20m)
+  stir(edit gauge, 10)
   expect gauge.add_anchor(near(60.0, 2.0)) == :bias_learned
   expect is_near(gauge.estimate.error, 2.0)
 }
@@ -135,9 +142,11 @@ test "the bias is learned from one full to the next, and then taken out of the f
 }
 
 test "a reading that settles slowly at rest isn't mistaken for a bias" {
+  amount = each(0, 5)  // With 5, each reading counts.
   var gauge = Gauge.new(tank, near(60.0))
   for second in 0..7200 {
     gauge.add_amount(0, over: 1s)
+    stir(edit gauge, amount)
     _ = gauge.add_anchor(near(60.0 + F64(second) / 3600.0))
   }
 
@@ -187,6 +196,7 @@ test "small steps add up to a wide enough span, even if it doesn't begin at the 
   expect is_near(gauge.capacity(), 800.0, 10.0)
 
   // That span has been used up.
+  stir(edit gauge, 10)
   expect gauge.add_anchor(near(30.0)) == :corrected
 }
 
@@ -408,6 +418,7 @@ test "after a vague anchor, a span is used again only by a much better one" {
   var gauge = Gauge.new(tank, :full)
   gauge.add_amount(-400, over: 10m)
   expect gauge.add_anchor(near(40.0, 12.0)) == :capacity_learned  // It's really at 50.
+  stir(edit gauge, 60)
   expect gauge.add_anchor(near(40.0, 12.0)) == :corrected
   gauge.add_amount(-400, over: 10m)
   expect gauge.add_anchor(:empty) == :capacity_learned
@@ -445,15 +456,16 @@ test "a reading isn't overshot after the count ran past empty, and that flow is 
   expect 10.0 <= gauge.estimate.percent <= 11.0 and 1100.0 <= gauge.capacity() <= 1250.0
 }
 
-test "a restored gauge weighs a reading against its estimate, and again if it's repeated" {
+test "a restored gauge weighs a reading against its estimate, and again if it counts" {
   var saved = Gauge.new(tank, near(50.0))
   saved.add_amount(700, over: 1h)
   saved.add_amount(-200, over: 1h)
   var gauge = bytes.try_decode<Gauge>(bytes.encode(saved)) else panic("it didn't read back")
   expect is_near(gauge.estimate.percent, 80.0)
   for _ in 0..2 {
-    _ = gauge.add_anchor(near(80.0, 10.0))
+    expect gauge.add_anchor(near(80.0, 10.0)) != :repeated
     expect is_near(gauge.estimate.percent, 80.0)
+    stir(edit gauge, 60)
   }
 }
 

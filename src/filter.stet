@@ -103,7 +103,7 @@ fn flow_variance(stretch: Stretch, settings: Settings) -> F64 {
   settings.flow_error * settings.flow_error * stretch.both_ways / 100.0
 }
 
-// What came of an anchor. The level is corrected in every case.
+// What came of an anchor. The level is corrected in every case but the last.
 pub type Outcome =
   // No earlier anchor was far enough away, in level or in time, to learn from.
   | corrected
@@ -113,6 +113,8 @@ pub type Outcome =
   | capacity_learned
   // The flow can't explain the anchor, so nothing was learned from it.
   | surprising
+  // It only repeats the last reading, so nothing changed.
+  | repeated
 
 // Learns what it can from an anchor, and leaves the level to `set_level` or `correct_level`.
 // `far` is the earlier anchors that are far enough from this one to learn the scale from. If there
@@ -124,6 +126,7 @@ pub fn Filter.learn(
   baseline: Mark?,
   settings: Settings,
 ) -> Outcome {
+  claim result is not :repeated
   claim if result is not :capacity_learned { identical(@scale, old @scale) }
   claim if result is :corrected | :surprising { identical(@bias, old @bias) }
   claim if result is :capacity_learned {

@@ -33,6 +33,14 @@ fn Total.plus(self, parts: i128) -> Total? {
 // All that the sensor has reported in each direction.
 pub data Totals { inflow: Total = Total {}, outflow: Total = Total {} }
 
+// The inflow plus the outflow since some earlier totals, in units.
+pub fn Totals.both_ways_since(self, earlier: Totals) -> F64 {
+  inflow = @inflow.in_parts() - earlier.inflow.in_parts()
+  outflow = @outflow.in_parts() - earlier.outflow.in_parts()
+  parts = inflow + outflow
+  F64(parts / parts_per_unit) + F64(parts % parts_per_unit) / F64(parts_per_unit)
+}
+
 // Whether these totals are the earlier ones and one more flow, which is positive if it's inward.
 pub spec fn Totals.follows(self, earlier: Totals, parts: Int) -> Bool {
   @inflow.in_parts() == earlier.inflow.in_parts() + max(parts, 0)

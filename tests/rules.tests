@@ -57,6 +57,11 @@ fn check_anchor(edit gauge: Gauge, edit record: Record, anchor: Anchor) {
 
   (from, to, now) = (before.estimate.percent, percent_of(anchor), gauge.estimate.percent)
   expect min(from, to) <= now <= max(from, to)
+  if outcome is :repeated {
+    expect anchor is :near(_) and gauge == before
+    return
+  }
+
   if anchor is :near(level) and outcome is not :surprising {
     // Each pulls on the estimate in proportion to the other's variance.
     (held, pulled) = (max(level.error, 0.001).powi(2), before.estimate.error.powi(2))

@@ -1,6 +1,7 @@
 // The thresholds and rates in NOTES.md, each tried just to either side of its edge.
 
 import gauge { Anchor, Gauge, Level, Outcome, Percent, Settings }
+import ./helpers { stir }
 
 // A unit is a tenth of a point. Each test turns on only the errors that it's about.
 const exact = Settings { capacity: 1000, capacity_error: 0.0, bias_error: 0.0, flow_error: 0.0 }
@@ -44,6 +45,7 @@ test "an anchor is judged by the error that the one before it left" {
 test "a pair for the capacity is surprising past four too, though no single step was" {
   var gauge = Gauge.new(Settings { ..exact, min_span: 30.0 }, near(80.0, 6.0))
   expect gauge.add_anchor(near(60.0, 8.0)) == :corrected
+  stir(edit gauge, 40)
   expect outcome_of(gauge, near(40.001, 8.0)) == :capacity_learned
   expect outcome_of(gauge, near(39.999, 8.0)) == :surprising
 }
@@ -98,6 +100,7 @@ fn after_vague_pair(first_error: Percent) -> Gauge {
   var gauge = Gauge.new(uncertain, near(90.0, first_error))
   gauge.add_amount(-450, over: 1m)
   expect gauge.add_anchor(near(45.0, 4.0)) == :capacity_learned
+  stir(edit gauge, 20)
   gauge
 }
 
