@@ -172,6 +172,13 @@ test "anchors have to be min_span apart to change the capacity" {
   expect long.add_anchor(near(60.0)) == :capacity_learned and is_near(long.capacity(), 800.0, 10.0)
 }
 
+test "readings that only their noise may have put far apart don't change the capacity" {
+  var gauge = Gauge.new(tank, near(30.0, 8.0))
+  gauge.add_amount(200, over: 1h)
+  expect gauge.add_anchor(near(70.0, 8.0)) == :corrected
+  expect is_near(gauge.estimate.percent, 61.124, 0.0005) and gauge.capacity() == 1000.0
+}
+
 test "close anchors never change the capacity, however much flows between them" {
   var gauge = Gauge.new(tank, near(60.0))
   for _ in 0..500 {

@@ -47,6 +47,10 @@ fn Trial.shortfalls(self, stores: Int) -> List<F64> {
 
 fn mean(xs: [F64]) -> F64 { xs.sum() / F64(xs.size) }
 
+test "ten honest readings in each move don't shrink a store that's the right size" {
+  expect mean(Trial { error: 8.0, readings_per_move: 10 }.shortfalls(stores: 30)).abs() <= 10.0
+}
+
 test "the README gives the shortfall that's measured at each error and span" {
   set_time_limit(120s)
   error = each(2.0, 4.0, 8.0)
