@@ -1,4 +1,5 @@
-// Measures how noisy readings and `min_span` affect the capacity, to keep README.md true of that.
+// Measures how noisy readings and `min_span` affect the capacity, to keep it near the truth and
+// README.md true of that.
 
 import gauge { Gauge, Level, Percent, Settings, Span }
 import random
@@ -47,8 +48,25 @@ fn Trial.shortfalls(self, stores: Int) -> List<F64> {
 
 fn mean(xs: [F64]) -> F64 { xs.sum() / F64(xs.size) }
 
-test "ten honest readings in each move don't shrink a store that's the right size" {
-  expect mean(Trial { error: 8.0, readings_per_move: 10 }.shortfalls(stores: 30)).abs() <= 10.0
+// How far the mean capacity of 30 stores is from the truth, in percent.
+fn Trial.miss(self) -> F64 { mean(@shortfalls(stores: 30)).abs() }
+
+test "honest readings leave a store its size, however noisy or frequent, and however far it moves" {
+  set_time_limit(120s)
+  low = each(0.0, 10.0, 20.0, 25.0, 30.0, 35.0, 40.0, 45.0, 50.0)
+  readings_per_move = each(1, 3, 10)
+  trial = Trial { error: each(2.0, 4.0, 8.0, 16.0), low, high: 100.0 - low, readings_per_move }
+  expect trial.miss() <= 10.0
+}
+
+expect Trial { error: 2.0 }.miss() <= 1.0
+expect Trial { error: 8.0 }.miss() <= 4.0
+
+test "a store that really is smaller or larger is learned from readings alone" {
+  set_time_limit(120s)
+  (capacity, bias) = each((80_000.0, 150.0), (120_000.0, -150.0), (40_000.0, 0.0), (200_000.0, 0.0))
+  trial = Trial { error: each(4.0, 8.0), capacity, bias, readings_per_move: each(1, 10) }
+  expect trial.miss() <= 10.0
 }
 
 test "the README gives the shortfall that's measured at each error and span" {
