@@ -1,7 +1,6 @@
 # Notes
 
 ## Open questions
-- **Should two anchors count as far apart when only their noise put them there?** Today their levels alone decide, so frequent or noisy readings make the capacity low, by tens of percent (see README.md). The alternative is to ask that the flow between them agree that they're far apart, so some pairs that teach today wouldn't.
 - **Should a saved gauge have a checksum?** Today it has none. Over half of all one-bit flips restore a gauge with a wrong number, and some change the totals. With one, they'd be refused, but earlier versions couldn't read a new save.
 
 ## Rules that must always hold
@@ -14,6 +13,7 @@
 7. A flow that's refused changes nothing.
 8. An anchor never moves the estimate away from its own level, or past it.
 9. A repeat changes nothing, however often I give it. README.md says which readings are repeats.
+10. Noise in honest readings doesn't make my store seem much smaller than it is. README.md gives the figures.
 
 ## Other rules
 - Inflow and outflow, for the display, go by the sign that the caller supplied, and not by the flow less the learned bias. If a trickle is smaller than the bias and runs the other way, the display waits while the estimate moves.
@@ -25,11 +25,13 @@
 - The capacity and the bias are learned from all the flow between two anchors, including what was counted while the estimate stood at 0 or 100. That flow also counts toward whether an anchor is surprising.
 - An anchor that counts again makes the gauge no surer than that anchor is. An anchor's error is at least 0.001 points, in the rule on repeats too.
 - Unless it's a repeat, an anchor that's over four standard deviations from what the flow predicts, or that would put the capacity out of its range, is surprising. It sets the estimate, teaches nothing, and makes the gauge forget earlier anchors and doubt what it has learned. It isn't remembered itself, since it may be false, so a lasting change is learned from two later ones. Each surprise doubles the capacity's error and the bias's, to no less than their settings. The bias's stops at ten times its setting, and the capacity's at `max_capacity_factor` times 100%.
-- Of the earlier anchors that are far enough away, the capacity is learned from the one that measures it best. Only the latest at each whole percent is remembered.
+- A pair that's `min_span` apart is passed over unless it clears that span by four of its errors going by its levels, or by one going by its flow. Its error is the root of the sum of the squares of its two anchors'. Its flow is the net flow between them, less the learned bias, in points of the learned capacity. For the bias, an anchor that's passed over is like a close one.
+- A pair of full and empty is never passed over. For that, a level of exactly 100 or 0 with an error of exactly `end_error` is full or empty.
+- Of the earlier anchors that are left, the capacity is learned from the one that measures it best, going by the flow since it and not by its level. Only the latest at each whole percent is remembered.
 - After the capacity is relearned, earlier anchors are forgotten. Those with under half the new one's error are kept, for a later anchor that also has under half that error.
 - The bias is learned from close anchors too, once enough time has passed for it to show above their errors. That wait starts again at an anchor with under half the earlier one's error.
 - The capacity is expected to wander by `capacity_error` in four years or 1,000 full cycles, and the bias by `bias_error` in a year, so learning never stops.
 - With no flow, the display may move either way. If it's ahead of the estimate during a flow, it slows down but doesn't stop.
-- Saving and restoring makes no difference to what's a repeat. A gauge that an earlier version saved still opens, and its next reading counts.
+- Saving and restoring makes no difference to what's a repeat. A gauge that an earlier version saved still opens, and its next reading counts. An earlier version may refuse a gauge that this one saved.
 - A table needs two or more points, with distinct readings and a level that only rises or only falls. A reading that's past its ends by more than the reading's error is refused, and not taken for empty or full.
 - A table's anchor has an error that covers the level at any reading up to four errors away, so one that's near a plateau counts for little, like one that's on it.

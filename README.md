@@ -55,7 +55,7 @@ Use `set_level`, and not `add_anchor`, for as long as a full store overflows or 
 | `bias_error` | 0.1% of the capacity | How large the bias may be, in units per hour. Use 0 for a meter that can't count when nothing flows. |
 | `flow_error` | 1% | The random error in measuring one capacity's worth. |
 | `end_error` | 0.5 points | How much full and empty vary. |
-| `min_span` | 40 points | How far apart two anchors must be for the capacity to be relearned. If your readings are noisy, see below. |
+| `min_span` | 40 points | How far apart two anchors must be for the capacity to be relearned. Readings need a margin beyond it, as below. |
 | `max_capacity_factor` | 10 | The capacity stays within this factor of the nominal. |
 | `display_speed` | 1 point a minute | How fast the display absorbs a correction, on top of the flow. |
 
@@ -69,30 +69,46 @@ A *reading* is a `:near` anchor that's given to `add_anchor`. It's a repeat when
 - The new reading's error is at least half of that one's.
 - Their levels differ by no more than four times the new reading's error.
 
-## Noisy readings make the capacity come out low
-If your anchors are readings that are several points out, don't expect an exact capacity. A pair is likelier to reach `min_span` when its errors push it apart, and then the store seems smaller than it is. This is how low the capacity came out, as the mean of 200 simulated stores:
+## Learning the capacity from noisy readings
+Noise can push two readings `min_span` apart when the level has moved less, which would make the store seem small. So a pair teaches the capacity only if it's at least `min_span` apart, and also clears that span by a margin: by four of its errors going by its levels, or by one going by the flow between them. A pair's error is its two anchors' combined, so with 8-point readings that's 85 points by their levels or 51 by the flow. Full and empty need no margin.
+
+This is how low the capacity came out, as the mean of 200 simulated stores. A negative figure means that it came out high.
 
 | Reading's error | Span 20 | Span 40 | Span 55 | Span 70 |
 |-|-|-|-|-|
-| 2 points | 0.2% | 0.5% | 0.8% | 1.8% |
-| 4 points | 0.9% | 1.8% | 3.0% | 5.5% |
-| 8 points | 3.1% | 6.4% | 9.5% | 14.1% |
+| 2 points | 0.0% | 0.0% | 0.1% | 0.2% |
+| 4 points | 0.0% | 0.1% | 0.5% | -1.1% |
+| 8 points | 0.2% | 0.8% | 0.9% | -2.7% |
 
-Each store had a perfect sensor and exactly its nominal capacity. It made 300 moves of 12 hours, each to a level drawn evenly from 10 to 90, and each followed by a reading with a normal error that was stated truthfully. A single store may be a few percent to either side of the mean.
+Each store had a perfect sensor and exactly its nominal capacity. It started full, and made 300 moves of 12 hours, each to a level drawn evenly from 10 to 90, and each followed by a reading with a normal error that was stated truthfully. A single store may be a few percent to either side of the mean, and over 10% with 8-point readings and a level that moves less.
 
-It's far worse if you read more often, or if the level moves less, since noise then makes most of the pairs. These are means of 30 such stores:
+Frequent noisy readings still leave it a little low. These are means of 30 such stores, at the default span:
 
-| Levels | Readings per move | 4 points, span 20 | 4 points, span 40 | 8 points, span 20 | 8 points, span 40 |
-|-|-|-|-|-|-|
-| 10 to 90 | 10 | 17% | 12% | 29% | 28% |
-| 30 to 70 | 1 | 7% | 16% | 18% | 30% |
-| 40 to 60 | 1 | 26% | -1% | 35% | 20% |
-| 45 to 55 | 1 | 9% | -1% | 13% | 2% |
+| Levels | Readings per move | 2 points | 4 points | 8 points |
+|-|-|-|-|-|
+| 10 to 90 | 10 | 1% | 2% | 3% |
+| 20 to 80 | 10 | 1% | 3% | 5% |
+| 30 to 70 | 1 | -2% | -1% | -1% |
+| 40 to 60 | 1 | -1% | -1% | 1% |
+| 45 to 55 | 1 | 0% | -1% | 0% |
 
-So if your readings are 4 to 8 points out:
-- Give one reading for each rest.
-- If you do that, and the level ranges over 40 points or more, set `min_span` to 20. From 10 to 90, that cuts the shortfall by about two fifths, and it also helped stores that were 20% off their nominal and had a biased sensor.
-- If the level stays within about 20 points, a narrow span does harm. Keep the default, or set `capacity_error` to 0 if you know the capacity.
+From 10 to 90, stores that held from 40% to 200% of their nominal were learned to within 10%, on average.
+
+The limit that remains is that the level has to range over more than `min_span` and its margin. If it doesn't, a store that's really smaller goes unnoticed, and over years the capacity of one that's the right size can creep up. These are means of 30 too:
+
+| Store, from 30 to 70 | Span | 2 points | 4 points | 8 points |
+|-|-|-|-|-|
+| Holds 80% of its nominal, and is never full | 40 | -25% | -26% | -26% |
+| Holds 80% of its nominal, and is never full | 20 | 0% | 1% | -2% |
+| The right size, after 3,000 moves | 40 | -12% | -13% | -13% |
+| The right size, after 3,000 moves | 20 | 0% | 1% | 6% |
+| The same, with 10 readings per move | 40 | -12% | -11% | -5% |
+| The same, with 10 readings per move | 20 | 3% | 4% | 12% |
+
+So:
+- If the level ranges over 60 points or more, keep the default span.
+- If it ranges over about 40, set `min_span` to 20, and with 8-point readings give only one for each move.
+- If it stays within about 20, readings can't be relied on to teach the capacity. Set `capacity_error` to 0 if you know it.
 
 All of this was measured with errors that are independent from one reading to the next, and not with a table that's consistently wrong.
 
@@ -107,16 +123,16 @@ These hold for any settings and any calls. Where they give a number, that's give
 - An anchor never moves the estimate away from its own level, or past it, so one that agrees leaves it where it is. Full, empty and a surprising anchor set it outright, with their own error. Any other but a repeat is weighed against it, each in inverse proportion to the square of its error.
 - A repeat changes nothing. Any reading is a repeat if it's given again at once, however often. Full and empty are never repeats, and nor is the first reading after one, after `set_level` or after the start.
 - After an anchor that isn't a repeat, the estimate's error is no more than the anchor's own, and no less than the smaller of that and what it was. So repeating an anchor makes the gauge no surer than that anchor is.
-- The capacity changes only at an anchor that's at least `min_span` from an earlier one, given since the last `set_level` or by it. It stays within `max_capacity_factor` of the nominal. The bias changes only at an anchor that returns `:bias_learned` or `:capacity_learned`.
+- The capacity changes only at an anchor that's at least `min_span` from an earlier one, given since the last `set_level` or by it. A pair of full and empty is never passed over as noise. The capacity stays within `max_capacity_factor` of the nominal. The bias changes only at an anchor that returns `:bias_learned` or `:capacity_learned`.
 - A surprising anchor teaches nothing, and leaves no anchor for the next one to learn from.
 - Each flow adds exactly its amount to the total for its direction, and no other call changes the totals.
 - A flow is refused only for the two reasons above, and then it changes nothing. No flow panics, and nor does `Gauge.new` or `set_level`.
 - A saved gauge reads back exactly as it was.
 
 ## What's only tested or checked
-- The proofs don't say what the gauge learns, or how fast its uncertainty grows. That the estimate, its uncertainty, the capacity and the bias are close to the truth is tested on simulated stores. So are the figures and the advice on noisy readings.
+- The proofs don't say what the gauge learns, or how fast its uncertainty grows. That the estimate, its uncertainty, the capacity and the bias are close to the truth is tested on simulated stores. So are the figures on noisy readings, and that noise doesn't make a store seem much smaller.
 - Which other readings are repeats is tested against a model of the rule, and at each of its edges.
-- Which anchors are surprising, which are remembered, and the rates of wear and aging are tested by examples, with each threshold tried at its edge.
+- Which anchors are surprising, which are remembered, which pairs are passed over as noise, and the rates of wear and aging are tested by examples, with each threshold tried at its edge.
 - Nothing about a `RestingTable` is proved. It's tested by examples, against a plain search, and for errors that cover the true level.
 - That the arithmetic of `add_anchor` always gives a number is checked on every call, which would panic otherwise. No generated input has made it, from any state that a reader accepts.
 - That cut-off bytes are refused, and that damaged ones are refused or keep the rules, is tested on one saved gauge. So is reading what earlier versions saved, on three.

@@ -12,8 +12,9 @@ import bytes { Bytes }
 import ./src/anchor as anchors { favors_surer, is_between, level_of, weigh, weighed_percent }
 import ./src/display { Direction, Step, closes_in, direction_of, follow, keeps_moving }
 import ./src/filter { Filter }
-import ./src/history { History }
+import ./src/history { History, Mark }
 import ./src/last_reading { LastReading }
+import ./src/pair { is_clearly_far }
 import ./src/resting_table
 import ./src/settings as configuration
 import ./src/stretch { Stretch }
@@ -268,17 +269,21 @@ pub fn Gauge.add_anchor(edit self, anchor: Anchor) -> Outcome {
 
   claim if result is :corrected | :surprising { identical(@bias(), (old self).bias()) }
 
-  // The capacity changes only if an earlier anchor is far enough from this one.
+  // The capacity changes only if an earlier anchor is far enough from this one, and not by noise.
   claim if result is not :capacity_learned { identical(@capacity(), (old self).capacity()) }
   claim if result is :capacity_learned {
-    any mark in old @history.marks { @is_far(mark.level.percent, anchor.percent()) }
+    any mark in old @history.marks {
+      @is_far(mark.level.percent, anchor.percent()) and (old self).is_clear_of_noise(mark, given)
+    }
   }
 
-  // Such an anchor isn't overlooked, unless it's being kept for a better partner than this.
+  // Such an anchor isn't overlooked, unless it's being kept for a better partner than this, or it
+  // may be only noise that put it that far.
   claim if result is :corrected | :bias_learned {
     every mark in old @history.marks {
       not @is_far(mark.level.percent, anchor.percent())
         or level_of(anchor, @settings).error > mark.max_partner_error
+        or not (old self).is_clear_of_noise(mark, given)
     }
   }
 
@@ -295,7 +300,7 @@ pub fn Gauge.add_anchor(edit self, anchor: Anchor) -> Outcome {
   if @is_repeat(anchor) { return :repeated }
 
   seen = level_of(anchor, @settings)
-  far = @history.far_from(seen, @settings.min_span)
+  far = @history.far_from(seen, @settings.min_span, mark => @is_clear_of_noise(mark, seen))
   outcome = @filter.learn(seen, far, @history.baseline_until_now(), @settings)
 
   if outcome is :surprising {
@@ -331,6 +336,11 @@ fn Gauge.is_repeat(self, anchor: Anchor) -> Bool {
 }
 
 spec fn Gauge.is_far(self, a: Percent, b: Percent) -> Bool { (a - b).abs() >= @settings.min_span }
+
+fn Gauge.is_clear_of_noise(self, mark: Mark, seen: Level) -> Bool {
+  moved = @filter.change_over(@history.flow_since(mark))
+  is_clearly_far(mark.level, seen, moved, @settings)
+}
 
 // Records that the contents changed without passing the sensor, as in a refill by hand, an overflow
 // or a gap in the readings. That's a real change and not a correction, so the display shows it at

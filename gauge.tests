@@ -164,12 +164,47 @@ test "the capacity is learned from one run from full to empty" {
   expect is_near(gauge.contents(), 400.0 - gauge.bias())
 }
 
+test "full and empty teach at any span, however little flow was counted" {
+  (settings, amount, capacity) = each(
+    (tank, 800, 801.0),
+    (Settings { ..tank, min_span: 100.0 }, 800, 801.0),
+    (Settings { ..tank, capacity_error: 100.0 }, 300, 300.0),
+    (Settings { ..tank, capacity_error: 100.0, min_span: 100.0 }, 300, 300.0),
+  )
+
+  (start, sign, end) = each((Anchor.full, -1, Anchor.empty), (Anchor.empty, 1, Anchor.full))
+  var gauge = Gauge.new(settings, start)
+  gauge.add_amount(sign * amount, over: 5h)
+  expect gauge.add_anchor(end) == :capacity_learned and is_near(gauge.capacity(), capacity, 0.5)
+}
+
+test "vague readings of 100 and 0 aren't taken for full and empty" {
+  var gauge = Gauge.new(tank, near(100.0, 20.0))
+  gauge.add_amount(-500, over: 5h)
+  expect gauge.add_anchor(near(0.0, 20.0)) == :corrected
+}
+
+test "the README's example gives what it says" {
+  var battery = Gauge.new(Settings { capacity: 3000 }, :full)
+  battery.add_rate(-600, over: 2h)
+  expect battery.display.round() == 60.0
+
+  points = [Point { reading: 3.4, percent: 0.0 }, Point { reading: 4.2, percent: 100.0 }]
+  voltages = RestingTable.new(points, reading_error: 0.005)
+  battery.add_rate(0, over: 30m)
+  expect battery.add_anchor(voltages.anchor(3.8)) == :capacity_learned
+  expect battery.estimate.percent.round() == 50.0 and battery.capacity().round() == 2415.0
+
+  battery.add_rate(0, over: 4m)
+  expect battery.display.round() == 56.0
+}
+
 test "anchors have to be min_span apart to change the capacity" {
   var short = Gauge.new(tank, :full), long = Gauge.new(tank, :full)
-  short.add_amount(-320, over: 1h)
-  long.add_amount(-320, over: 1h)
+  short.add_amount(-480, over: 1h)
+  long.add_amount(-480, over: 1h)
   expect short.add_anchor(near(60.001)) == :corrected and short.capacity() == 1000.0
-  expect long.add_anchor(near(60.0)) == :capacity_learned and is_near(long.capacity(), 800.0, 10.0)
+  expect long.add_anchor(near(60.0)) == :capacity_learned and is_near(long.capacity(), 1200.0, 10.0)
 }
 
 test "readings that only their noise may have put far apart don't change the capacity" {
@@ -193,14 +228,14 @@ test "close anchors never change the capacity, however much flows between them" 
 
 test "small steps add up to a wide enough span, even if it doesn't begin at the first anchor" {
   var gauge = Gauge.new(tank, near(50.0))
-  for (amount, percent) in [(80, 60.0), (80, 70.0), (-120, 55.0), (-120, 40.0)] {
+  for (amount, percent) in [(120, 60.0), (120, 70.0), (-180, 55.0), (-180, 40.0)] {
     gauge.add_amount(amount, over: 10m)
     expect gauge.add_anchor(near(percent)) == :corrected
   }
 
-  gauge.add_amount(-80, over: 10m)
+  gauge.add_amount(-120, over: 10m)
   expect gauge.add_anchor(near(30.0)) == :capacity_learned
-  expect is_near(gauge.capacity(), 800.0, 10.0)
+  expect is_near(gauge.capacity(), 1200.0, 10.0)
 
   // That span has been used up.
   stir(edit gauge, 10)
@@ -423,11 +458,11 @@ test "a refill that the sensor can't see is shown at once, and isn't learned fro
 
 test "after a vague anchor, a span is used again only by a much better one" {
   var gauge = Gauge.new(tank, :full)
-  gauge.add_amount(-400, over: 10m)
-  expect gauge.add_anchor(near(40.0, 12.0)) == :capacity_learned  // It's really at 50.
+  gauge.add_amount(-560, over: 10m)
+  expect gauge.add_anchor(near(20.0, 12.0)) == :capacity_learned  // It's really at 30.
   stir(edit gauge, 60)
-  expect gauge.add_anchor(near(40.0, 12.0)) == :corrected
-  gauge.add_amount(-400, over: 10m)
+  expect gauge.add_anchor(near(20.0, 12.0)) == :corrected
+  gauge.add_amount(-240, over: 10m)
   expect gauge.add_anchor(:empty) == :capacity_learned
   expect is_near(gauge.capacity(), 800.0, 2.0)
 }

@@ -105,7 +105,7 @@ fn flow_variance(stretch: Stretch, settings: Settings) -> F64 {
 
 // What came of an anchor. The level is corrected in every case but the last.
 pub type Outcome =
-  // No earlier anchor was far enough away, in level or in time, to learn from.
+  // No earlier anchor was clearly far enough away, in level or in time, to learn from.
   | corrected
   // The bias was relearned.
   | bias_learned
@@ -166,10 +166,11 @@ pub fn Filter.correct_level(edit self, seen: Level, weighed: Level) {
   @raise_error(only_level, weighed.error)
 }
 
-// How poor a measure of the scale a pair of anchors is. Old ones suffer from the unknown bias.
+// How poor a measure of the scale a pair of anchors is. Old ones suffer from the unknown bias. It
+// goes by the flow, since their levels would favor the pair that noise pushed furthest apart.
 fn Filter.scale_noise(self, earlier: Mark, seen: Level, settings: Settings) -> F64 {
   variance = @evidence_between(earlier, seen, settings).variance + @bias_variance(earlier.since)
-  variance.sqrt() / (seen.percent - earlier.level.percent).abs()
+  variance.sqrt() / @change_over(earlier.since).abs()
 }
 
 // The variance that the unknown bias adds to the level over a stretch.

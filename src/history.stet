@@ -79,14 +79,24 @@ pub fn History.use_up(edit self, error: Percent) {
 }
 
 // The anchors at least `span` points away that one can be paired with, and all the flow since each.
-pub fn History.far_from(self, level: Level, span: F64) -> List<Mark> {
+// `is_wanted` is asked about each of `marks` that's left.
+pub fn History.far_from(
+  self,
+  level: Level,
+  span: F64,
+  is_wanted: pure fn(Mark) -> Bool,
+) -> List<Mark> {
   claim every mark in result { (mark.level.percent - level.percent).abs() >= span }
   claim result.is_empty() == every mark in @marks {
-    not ((mark.level.percent - level.percent).abs() >= span) or level.error > mark.max_partner_error
+    not ((mark.level.percent - level.percent).abs() >= span)
+      or level.error > mark.max_partner_error
+      or not is_wanted(mark)
   }
 
   @marks_until_now(mark => {
-    (mark.level.percent - level.percent).abs() >= span and level.error <= mark.max_partner_error
+    (mark.level.percent - level.percent).abs() >= span
+      and level.error <= mark.max_partner_error
+      and is_wanted(mark)
   })
 }
 
@@ -96,6 +106,7 @@ fn History.marks_until_now(self, is_wanted: pure fn(Mark) -> Bool) -> List<Mark>
   @marks.filter(is_wanted).map(mark => @until_now(mark))
 }
 
-fn History.until_now(self, mark: Mark) -> Mark {
-  Mark { ..mark, since: mark.since.then(@since_latest) }
-}
+fn History.until_now(self, mark: Mark) -> Mark { Mark { ..mark, since: @flow_since(mark) } }
+
+// All the flow since one of `marks`.
+pub fn History.flow_since(self, mark: Mark) -> Stretch { mark.since.then(@since_latest) }

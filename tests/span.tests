@@ -1,7 +1,7 @@
 // Measures how noisy readings and `min_span` affect the capacity, to keep it near the truth and
 // README.md true of that.
 
-import gauge { Gauge, Level, Percent, Settings, Span }
+import gauge { Anchor, Gauge, Level, Percent, Settings, Span }
 import random
 
 const nominal = 100_000
@@ -12,20 +12,24 @@ const readme: Str = embed "../README.md"
 // A store that's moved to a level from `low` to `high` every 12 hours, and read with a normal
 // error.
 data Trial {
-  error: Percent,
+  error: Percent = 8.0,
   span: Span = default_span,
   capacity: F64 = F64(nominal),
   bias: F64 = 0.0,
   low: F64 = 10.0,
   high: F64 = 90.0,
   readings_per_move: Int = 1,
+  moves: Int = 300,
+  // Whether the gauge is told that the store starts full.
+  knows_start: Bool = true,
 }
 
 // How low the capacity comes out, in percent.
 fn Trial.shortfall(self, seed: Int) -> F64 {
   var rng = random.new(seed), percent = 100.0
-  var gauge = Gauge.new(Settings { capacity: nominal, min_span: @span }, :full)
-  for _ in 0..300 {
+  start: Anchor? = if @knows_start { :full } else { none }
+  var gauge = Gauge.new(Settings { capacity: nominal, min_span: @span }, start)
+  for _ in 0..@moves {
     next = @low + (@high - @low) * rng.float()
     step = (next - percent) / F64(@readings_per_move)
     over = 12h / @readings_per_move
@@ -69,45 +73,51 @@ test "a store that really is smaller or larger is learned from readings alone" {
   expect trial.miss() <= 10.0
 }
 
+// A cell of a table in the README. Adding 0 keeps a small negative mean from showing as -0.
+fn Trial.cell(self, stores: Int, places: u8 = 0) -> Text {
+  steps = F64(10.0).powi(places)
+  rounded = (mean(@shortfalls(stores)) * steps).round() / steps + 0.0
+  " {rounded.to_fixed(places)}% |"
+}
+
+fn expect_row(heading: Str, cells: [Text]) {
+  expect readme.lines().first_where(line => line.starts_with(heading)) == heading + cells.join("")
+}
+
+// A row of the README's later tables, which have a column for each error.
+fn expect_row_of_errors(heading: Str, trial: Trial) {
+  expect_row(heading, [2.0, 4.0, 8.0].map(error => Trial { ..trial, error }.cell(stores: 30)))
+}
+
 test "the README gives the shortfall that's measured at each error and span" {
   set_time_limit(120s)
   error = each(2.0, 4.0, 8.0)
-  var row = "| {error} points |"
-  for span in [20.0, 40.0, 55.0, 70.0] {
-    row.add(" {mean(Trial { error, span }.shortfalls(stores: 200)).to_fixed(1)}% |")
-  }
-
-  expect readme.lines().first_where(line => line.starts_with("| {error} points")) == row
+  cells = [20.0, 40.0, 55.0, 70.0].map(span => Trial { error, span }.cell(stores: 200, places: 1))
+  expect_row("| {error} points |", cells)
 }
 
 test "the README gives the shortfall when the level moves less, or is read more often" {
   set_time_limit(120s)
-  (low, high, readings_per_move) =
-    each((10.0, 90.0, 10), (30.0, 70.0, 1), (40.0, 60.0, 1), (45.0, 55.0, 1))
-
-  heading = "| {low} to {high} | {readings_per_move} |"
-  var row = copy heading
-  for (error, span) in [(4.0, 20.0), (4.0, 40.0), (8.0, 20.0), (8.0, 40.0)] {
-    trial = Trial { error, span, low, high, readings_per_move }
-    row.add(" {mean(trial.shortfalls(stores: 30)).to_fixed(0)}% |")
-  }
-
-  expect readme.lines().first_where(line => line.starts_with(heading)) == row
+  (low, readings_per_move) = each((10.0, 10), (20.0, 10), (30.0, 1), (40.0, 1), (45.0, 1))
+  trial = Trial { low, high: 100.0 - low, readings_per_move }
+  expect_row_of_errors("| {low} to {trial.high} | {readings_per_move} |", trial)
 }
 
-expect readme.contains(
-  "| 4 points, span 20 | 4 points, span 40 | 8 points, span 20 | 8 points, span 40 |"
-)
+test "the README gives the limit for a level that ranges over no more than the span" {
+  set_time_limit(120s)
+  narrow = Trial { span: each(default_span, advised_span), low: 30.0, high: 70.0 }
+  (store, trial) = each(
+    (
+      "Holds 80% of its nominal, and is never full",
+      Trial { ..narrow, capacity: 80_000.0, knows_start: false },
+    ),
+    ("The right size, after 3,000 moves", Trial { ..narrow, moves: 3000 }),
+    ("The same, with 10 readings per move", Trial { ..narrow, moves: 3000, readings_per_move: 10 }),
+  )
+
+  expect_row_of_errors("| {store} | {trial.span} |", trial)
+}
 
 expect readme.contains("| Reading's error | Span 20 | Span 40 | Span 55 | Span 70 |")
-expect readme.contains("set `min_span` to {advised_span}.")
-
-// It's judged by each store's miss, since a span could mend the mean and scatter the stores.
-test "the advised span brings the capacity closer than the default does" {
-  set_time_limit(120s)
-  (capacity, bias) = each((F64(nominal), 0.0), (80_000.0, 150.0), (120_000.0, -150.0))
-  trial = Trial { error: each(4.0, 8.0), capacity, bias }
-  advised = Trial { ..trial, span: advised_span }.shortfalls(stores: 50)
-  default = trial.shortfalls(stores: 50)
-  expect mean(advised.map(miss => miss * miss)) < mean(default.map(miss => miss * miss))
-}
+expect readme.contains("| Levels | Readings per move | 2 points | 4 points | 8 points |")
+expect readme.contains("| Store, from 30 to 70 | Span | 2 points | 4 points | 8 points |")

@@ -43,11 +43,40 @@ test "an anchor is judged by the error that the one before it left" {
 }
 
 test "a pair for the capacity is surprising past four too, though no single step was" {
-  var gauge = Gauge.new(Settings { ..exact, min_span: 30.0 }, near(80.0, 6.0))
-  expect gauge.add_anchor(near(60.0, 8.0)) == :corrected
-  stir(edit gauge, 40)
-  expect outcome_of(gauge, near(40.001, 8.0)) == :capacity_learned
-  expect outcome_of(gauge, near(39.999, 8.0)) == :surprising
+  var gauge = Gauge.new(Settings { ..exact, min_span: 30.0 }, near(90.0, 6.0))
+  expect gauge.add_anchor(near(70.0, 8.0)) == :corrected
+  gauge.add_amount(-400, over: 1h)
+  expect outcome_of(gauge, near(10.001, 8.0)) == :capacity_learned
+  expect outcome_of(gauge, near(9.999, 8.0)) == :surprising
+}
+
+// The two errors come to 5 points.
+fn outcome_of_pair(amount: Int, apart: F64) -> Outcome {
+  sign = each(-1, 1)
+  var gauge = Gauge.new(uncertain, near(50.0 - F64(sign * 30), 3.0))
+  gauge.add_amount(sign * amount, over: 1m)
+  gauge.add_anchor(near(50.0 + F64(sign) * (apart - 30.0), 4.0))
+}
+
+test "a pair teaches if its levels clear min_span by four of its errors" {
+  expect outcome_of_pair(400, apart: 60.0) == :capacity_learned
+  expect outcome_of_pair(400, apart: 59.999) == :corrected
+}
+
+test "or if its flow clears min_span by one, and its levels reach it" {
+  expect outcome_of_pair(450, apart: 40.0) == :capacity_learned
+  expect outcome_of_pair(449, apart: 40.0) == :corrected
+  expect outcome_of_pair(450, apart: 39.999) == :corrected
+}
+
+test "that flow goes by the learned capacity" {
+  (amount, outcome) = each((226, Outcome.capacity_learned), (224, Outcome.corrected))
+  var gauge = Gauge.new(Settings { ..exact, capacity_error: 100.0, end_error: 0.0 }, :full)
+  gauge.add_amount(-500, over: 1h)
+  expect gauge.add_anchor(:empty) == :capacity_learned
+  gauge.set_level(near(20.0, 3.0))
+  gauge.add_amount(amount, over: 1h)
+  expect gauge.add_anchor(near(65.0, 4.0)) == outcome
 }
 
 // The bias's error after so long with no anchor, in points an hour, when it starts at 0.1.
@@ -118,7 +147,7 @@ test "only the latest anchor at each whole percent is remembered" {
   (latest, outcome) = each((90.0, Outcome.corrected), (89.999, Outcome.capacity_learned))
   var gauge = Gauge.new(uncertain, near(90.999, 1.0))
   _ = gauge.add_anchor(near(latest, 1.0))
-  gauge.add_amount(-400, over: 1m)
+  gauge.add_amount(-420, over: 1m)
   expect gauge.add_anchor(near(50.5, 1.0)) == outcome
 }
 
