@@ -1,7 +1,7 @@
 # Notes
 
 ## Open questions
-- **Should a saved gauge have a checksum?** Today it has none. Over half of all one-bit flips restore a gauge with a wrong number, and some change the totals. With one, they'd be refused, but earlier versions couldn't read a new save.
+None.
 
 ## Rules that must always hold
 1. The display never rises while I'm drawing from the store, and never falls while I'm filling it.
