@@ -37,6 +37,7 @@ pub type TableError = resting_table.TableError
 
 // Numbers with ranges. Check one from outside with `of`, as in `Percent.of(x)`.
 pub type Capacity = configuration.Capacity
+pub type Efficiency = configuration.Efficiency
 pub type Factor = configuration.Factor
 pub type Magnitude = configuration.Magnitude
 pub type Percent = configuration.Percent
@@ -79,9 +80,10 @@ pub type Gauge {
   // Nothing but a flow or a real change of level moves the display.
   claim every method except [add_amount, add_rate, add_flow, set_level] { @display == old @display }
 
-  // Nothing but an anchor changes the capacity or the bias, or is remembered as an anchor.
+  // Nothing but an anchor changes what's learned, or is remembered as an anchor.
   claim every method except [add_anchor] { identical(@capacity(), (old self).capacity()) }
   claim every method except [add_anchor] { identical(@bias(), (old self).bias()) }
+  claim every method except [add_anchor] { identical(@efficiency(), (old self).efficiency()) }
   claim every method except [add_anchor, set_level] {
     identical(@history.marks, old @history.marks)
       and @history.is_empty() == (old @history).is_empty()
@@ -109,6 +111,7 @@ pub fn Gauge.new(settings: Settings, start: Anchor?) -> Gauge {
   claim identical(result.settings, settings)
   claim result.totals.inflow.in_parts() == 0 and result.totals.outflow.in_parts() == 0
   claim result.capacity() == F64(settings.capacity) and result.bias() == 0.0
+  claim result.efficiency() == settings.efficiency
   claim result.last_reading is none
 
   claim result.display == result.estimate.percent and result.filter.level == result.estimate.percent
@@ -206,12 +209,13 @@ fn Gauge.add_flow(edit self, parts: i128, amount: F64, direction: Direction, ove
 
 spec fn in_hours(over: Duration) -> F64 { over.float_seconds() / 3600.0 }
 
-// Whether the estimate moved by the amount less the bias, as a share of the capacity, until it
-// reached an end. That's give or take rounding.
+// Whether the estimate moved by the amount less the bias, times the efficiency for an inflow, as a
+// share of the capacity, until it reached an end. That's give or take rounding.
 spec fn Gauge.has_counted(self, earlier: Gauge, amount: F64, over: Duration) -> Bool {
   flow = 100.0 * amount / earlier.capacity()
   offset = 100.0 * earlier.bias() * in_hours(over) / earlier.capacity()
-  counted = (earlier.estimate.percent + (flow - offset)).clamp(0.0, 100.0)
+  stored_share = if amount > 0.0 { earlier.efficiency() / 100.0 } else { 1.0 }
+  counted = (earlier.estimate.percent + (flow - offset) * stored_share).clamp(0.0, 100.0)
   (@estimate.percent - counted).abs() <= 1e-12 * (1.0 + flow.abs() + offset.abs())
 }
 
@@ -362,7 +366,7 @@ pub fn Gauge.set_level(edit self, anchor: Anchor) {
   @display = seen.percent
 }
 
-// The best estimate of the capacity, in the sensor's units.
+// The best estimate of what can be drawn from the store when it's full, in the sensor's units.
 pub fn Gauge.capacity(self) -> F64 {
   // It's within its factor of the nominal, give or take rounding.
   spec factor = @settings.max_capacity_factor * (1.0 + 1e-12)
@@ -372,8 +376,11 @@ pub fn Gauge.capacity(self) -> F64 {
   F64(@settings.capacity) / @filter.scale
 }
 
-// The best estimate of what the store holds, in the sensor's units.
+// The best estimate of what can be drawn from the store now, in the sensor's units.
 pub fn Gauge.contents(self) -> F64 { @capacity() * @estimate.percent / 100.0 }
 
 // What the sensor is thought to report, in units per hour, when nothing flows.
 pub fn Gauge.bias(self) -> F64 { F64(@settings.capacity) * @filter.bias / 100.0 }
+
+// The percentage of the inflow that's thought to be stored.
+pub fn Gauge.efficiency(self) -> Efficiency { @filter.efficiency }

@@ -7,13 +7,14 @@
 // - scale, which is the nominal capacity divided by the real one.
 // - bias, in percent of the nominal capacity per hour.
 //
-// A flow adds `scale * (flow - bias * hours)` to the level. One anchor corrects only the level. The
-// scale and the bias are learned from pairs of anchors, and the flow between them.
+// A flow adds `scale * (flow - bias * hours)` to the level, times the efficiency if it's inflow.
+// One anchor corrects only the level. The scale and the bias are learned from pairs of anchors, and
+// the flow between them.
 
 import bytes { Bytes }
 import ./anchor { Level, max_surprise }
 import ./history { Mark }
-import ./settings { Settings, percent_of_nominal }
+import ./settings { Efficiency, Settings, percent_of_nominal }
 import ./spread { Spread, Vector, dot, is_within, scaled, sum }
 import ./stretch { Stretch }
 
@@ -37,6 +38,7 @@ pub type Filter {
   pub readonly level: F64,
   pub readonly scale: F64,
   pub readonly bias: F64,
+  pub readonly efficiency: Efficiency = 100.0,
   spread: Spread,
 }
   claim @level == @level  // It isn't NaN.
@@ -52,7 +54,7 @@ pub fn Filter.new(start: Level, settings: Settings) -> Filter {
     [0.0, 0.0, first_bias_error(settings)],
   ])
 
-  Filter { level: start.percent, scale: 1.0, bias: 0.0, spread }
+  Filter { level: start.percent, scale: 1.0, bias: 0.0, efficiency: settings.efficiency, spread }
 }
 
 fn first_scale_error(settings: Settings) -> F64 { settings.capacity_error / 100.0 }
@@ -69,12 +71,24 @@ pub fn Filter.level_error(self) -> F64 {
 
 // How many points a stretch of flow is thought to move the level.
 pub fn Filter.change_over(self, stretch: Stretch) -> F64 {
-  @scale * (stretch.net - @bias * stretch.hours)
+  @scale * (stretch.net - @bias * stretch.hours - @lost_share() * @real_inflow(stretch))
 }
 
-// How far an error in each number would throw off a change in level that took this long.
-fn Filter.sensitivity(self, change: F64, hours: F64) -> Vector {
-  [0.0, change / @scale, -@scale * hours]
+// The share of the inflow that isn't stored.
+fn Filter.lost_share(self) -> F64 {
+  claim 0.0 <= result <= 1.0
+
+  1.0 - @efficiency / 100.0
+}
+
+// The inflow less the bias, whether or not it was stored.
+fn Filter.real_inflow(self, stretch: Stretch) -> F64 {
+  stretch.inflow - @bias * stretch.inflow_hours
+}
+
+// How far an error in each number would throw off a change in level over a stretch.
+fn Filter.sensitivity(self, change: F64, stretch: Stretch) -> Vector {
+  [0.0, change / @scale, -@scale * (stretch.hours - @lost_share() * stretch.inflow_hours)]
 }
 
 // Adds a stretch of flow to the level. Variances grow in proportion to flow and to time, so the
@@ -84,6 +98,7 @@ pub fn Filter.advance(edit self, stretch: Stretch, settings: Settings) {
 
   claim never panics
   claim identical(@scale, old @scale) and identical(@bias, old @bias)
+  claim identical(@efficiency, old @efficiency)
 
   wear = stretch.hours / wear_hours + stretch.both_ways / 100.0 / wear_capacities
   aging = stretch.hours / sensor_aging_hours
@@ -92,7 +107,7 @@ pub fn Filter.advance(edit self, stretch: Stretch, settings: Settings) {
 
   change = @change_over(stretch)
   prove -2e43 <= change <= 2e43
-  weights = @sensitivity(change, stretch.hours)
+  weights = @sensitivity(change, stretch)
   prove is_within(weights, 2e46)
   @level += change
   @spread = @spread.after(error => [error[0] + dot(weights, error), error[1], error[2]])
@@ -175,7 +190,7 @@ fn Filter.scale_noise(self, earlier: Mark, seen: Level, settings: Settings) -> F
 
 // The variance that the unknown bias adds to the level over a stretch.
 fn Filter.bias_variance(self, stretch: Stretch) -> F64 {
-  @spread.variance(@sensitivity(0.0, stretch.hours))
+  @spread.variance(@sensitivity(0.0, stretch))
 }
 
 fn Filter.learn_scale(edit self, earlier: Mark, seen: Level, settings: Settings) -> Outcome {
@@ -196,7 +211,7 @@ fn Filter.learn_scale(edit self, earlier: Mark, seen: Level, settings: Settings)
 fn Filter.learn_bias(edit self, earlier: Mark, seen: Level, settings: Settings) -> Outcome {
   // The scale is only blamed in proportion to the change that was seen. From full to full there's
   // none, and all that the sensor counted is its bias, whatever the capacity is.
-  weights = @sensitivity(seen.percent - earlier.level.percent, earlier.since.hours)
+  weights = @sensitivity(seen.percent - earlier.level.percent, earlier.since)
   evidence = Evidence { ..@evidence_between(earlier, seen, settings), weights }
 
   // Until the bias could show above the noise, it's better to let the stretch grow.
@@ -248,7 +263,7 @@ fn Filter.evidence_between(self, earlier: Mark, seen: Level, settings: Settings)
   anchors_variance = earlier.level.error.powi(2) + seen.error.powi(2)
   Evidence {
     surprise: seen.percent - earlier.level.percent - expected,
-    weights: @sensitivity(expected, earlier.since.hours),
+    weights: @sensitivity(expected, earlier.since),
     variance: anchors_variance + flow_variance(earlier.since, settings),
   }
 }

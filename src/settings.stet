@@ -7,12 +7,13 @@ pub type Magnitude = F64 where 0.0 <= it <= 1e19
 
 pub type Capacity = Int where it >= 1
 pub type Span = F64 where 0.0 < it <= 100.0
+pub type Efficiency = F64 where 10.0 <= it <= 100.0
 
 // Flows are multiplied by up to this much, so it's limited to keep the filter's numbers finite.
 pub type Factor = F64 where 1.0 < it <= 1000.0
 
 pub data Settings {
-  // The nominal capacity, in the same unit as the flows.
+  // The nominal capacity, which is what can be drawn out, in the same unit as the flows.
   capacity: Capacity,
   // How far the real capacity may be from that. With 0, it's never relearned.
   capacity_error: Percent = 20.0,
@@ -29,6 +30,8 @@ pub data Settings {
   max_capacity_factor: Factor = 10.0,
   // How many points a minute the display may move to absorb a correction, on top of the flow.
   display_speed: Percent = 1.0,
+  // The percentage of the inflow that's stored.
+  efficiency: Efficiency = 100.0,
 }
 
 // Converts an amount to a percentage of the nominal capacity.

@@ -10,8 +10,13 @@ pub type Stretch {
   pub readonly net: F64 = 0.0,
   pub readonly both_ways: F64 = 0.0,
   pub readonly hours: F64 = 0.0,
+  // The part of the net flow and of the hours that was supplied as positive. Versions that stored
+  // all of the inflow didn't save these, and at an efficiency of 100 they make no difference.
+  pub readonly inflow: F64 = 0.0,
+  pub readonly inflow_hours: F64 = 0.0,
 }
   claim -max_sum <= @net <= max_sum and 0.0 <= @both_ways <= max_sum and 0.0 <= @hours <= max_sum
+  claim 0.0 <= @inflow <= max_sum and 0.0 <= @inflow_hours <= max_sum
 
 pub Stretch is Bytes
 
@@ -19,7 +24,11 @@ pub const empty_stretch = Stretch {}
 
 // Whether it's no larger than an Int's worth of rate, over the longest Duration, could make it.
 pub spec fn Stretch.is_one_flow(self) -> Bool {
-  -1e32 <= @net <= 1e32 and 0.0 <= @both_ways <= 1e32 and 0.0 <= @hours <= 3e9
+  -1e32 <= @net <= 1e32
+    and 0.0 <= @both_ways <= 1e32
+    and 0.0 <= @hours <= 3e9
+    and @inflow <= 1e32
+    and @inflow_hours <= 3e9
 }
 
 pub fn Stretch.of(amount: F64, over: Duration, settings: Settings) -> Stretch {
@@ -28,7 +37,9 @@ pub fn Stretch.of(amount: F64, over: Duration, settings: Settings) -> Stretch {
   claim result.is_one_flow()
 
   net = percent_of_nominal(settings, amount)
-  Stretch { net, both_ways: net.abs(), hours: over.float_seconds() / 3600.0 }
+  hours = over.float_seconds() / 3600.0
+  (inflow, inflow_hours) = if amount > 0.0 { (net, hours) } else { (0.0, 0.0) }
+  Stretch { net, both_ways: net.abs(), hours, inflow, inflow_hours }
 }
 
 pub fn Stretch.then(self, next: Stretch) -> Stretch {
@@ -36,5 +47,7 @@ pub fn Stretch.then(self, next: Stretch) -> Stretch {
     net: (@net + next.net).clamp(-max_sum, max_sum),
     both_ways: min(@both_ways + next.both_ways, max_sum),
     hours: min(@hours + next.hours, max_sum),
+    inflow: min(@inflow + next.inflow, max_sum),
+    inflow_hours: min(@inflow_hours + next.inflow_hours, max_sum),
   }
 }

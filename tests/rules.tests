@@ -44,6 +44,7 @@ fn check_flow(edit gauge: Gauge, edit record: Record, flow: Int, over: Duration,
   if flow > 0 { expect gauge.display >= before.display }
   expect gauge.estimate.error >= before.estimate.error
   expect gauge.capacity() == before.capacity() and gauge.bias() == before.bias()
+  expect gauge.efficiency() == before.efficiency()
 
   for_flow = 2.0 * (gauge.estimate.percent - before.estimate.percent).abs()
   for_time = gauge.settings.display_speed * F64(over.micros()) / 60e6

@@ -1,0 +1,110 @@
+// A store that keeps only a share of what flows in.
+
+import bytes
+import gauge { Anchor, Efficiency, Gauge, Level, Outcome, Percent, Settings, Total }
+
+// A unit is a tenth of a point.
+const tank = Settings { capacity: 1000 }
+const known_tank = Settings { ..tank, capacity_error: 0.0, bias_error: 0.0, flow_error: 0.0 }
+
+fn near(percent: Percent, error: Percent) -> Anchor { :near(Level { percent, error }) }
+
+fn is_close(found: F64, expected: F64, tolerance: F64 = 0.005) -> Bool {
+  (found - expected).abs() <= tolerance
+}
+
+expect Gauge.new(tank, none).efficiency() == 100.0
+expect Efficiency.of(10.0) == 10.0 and Efficiency.of(100.0) == 100.0
+expect Efficiency.of(each(9.999, 100.001, 0.0 / 0.0)) is none
+
+test "only the efficiency's share of an inflow is stored, and the total has all of it" {
+  var gauge = Gauge.new(Settings { ..known_tank, efficiency: 80.0 }, near(20.0, 1.0))
+  if each(true, false) {
+    gauge.add_amount(500, over: 1h)
+  } else {
+    for _ in 0..300 { gauge.add_rate(100, over: 1m) }
+  }
+
+  expect is_close(gauge.estimate.percent, 60.0) and is_close(gauge.estimate.error, 1.0)
+  expect is_close(gauge.display, 60.0) and is_close(gauge.contents(), 600.0)
+  expect gauge.totals.inflow == Total { units: 500 }
+
+  gauge.add_amount(-300, over: 1h)
+  expect is_close(gauge.estimate.percent, 30.0)
+}
+
+test "the bias is what the sensor reports, and comes off before the efficiency" {
+  var gauge =
+    Gauge.new(Settings { ..known_tank, efficiency: 80.0, bias_error: 10.0 }, near(50.0, 0.1))
+  gauge.add_rate(2, over: 100h)
+  expect gauge.add_anchor(near(50.0, 0.1)) == :bias_learned and is_close(gauge.bias(), 2.0)
+  gauge.add_amount(102, over: 1h)
+  expect is_close(gauge.estimate.percent, 58.0)
+  gauge.add_amount(-98, over: 1h)
+  expect is_close(gauge.estimate.percent, 48.0)
+
+  // It's the sign supplied that counts, and not that of the flow less the bias.
+  gauge.add_rate(1, over: 10h)
+  expect is_close(gauge.estimate.percent, 47.2)
+  gauge.add_rate(0, over: 10h)
+  expect is_close(gauge.estimate.percent, 45.2)
+}
+
+test "inflow that wasn't stored doesn't make full surprising" {
+  (efficiency, outcome) = each((80.0, Outcome.corrected), (100.0, Outcome.surprising))
+  var gauge = Gauge.new(Settings { ..tank, efficiency }, :full)
+  gauge.add_amount(-500, over: 5h)
+  gauge.add_amount(625, over: 5h)
+  expect gauge.add_anchor(:full) == outcome
+}
+
+test "the capacity is what can be drawn out, and not what it takes to fill" {
+  var gauge = Gauge.new(Settings { ..tank, efficiency: 80.0 }, :empty)
+  gauge.add_amount(1000, over: 10h)
+  expect gauge.add_anchor(:full) == :capacity_learned
+  expect 795.0 <= gauge.capacity() <= 805.0 and gauge.efficiency() == 80.0
+}
+
+test "a repeat goes by the raw flow" {
+  (amount, outcome) = each((79, Outcome.repeated), (80, Outcome.corrected))
+  var gauge = Gauge.new(Settings { ..known_tank, efficiency: 50.0 }, near(50.0, 1.0))
+  _ = gauge.add_anchor(near(58.0, 8.0))
+  gauge.add_amount(amount, over: 1h)
+  expect gauge.add_anchor(near(58.0, 8.0)) == outcome
+}
+
+test "a pair clears its margin by the flow that was stored" {
+  settings = Settings { ..tank, efficiency: 50.0 }
+  var gauge = Gauge.new(settings, near(25.0, 8.0))
+  gauge.add_amount(600, over: 1h)
+  expect gauge.add_anchor(near(70.0, 8.0)) == :corrected
+  expect is_close(gauge.estimate.percent, 64.17) and gauge.capacity() == 1000.0
+
+  // These two errors come to 5 points, so the edge is at 45.
+  (amount, outcome) = each((900, Outcome.capacity_learned), (899, Outcome.corrected))
+  gauge.set_level(near(20.0, 3.0))
+  gauge.add_amount(amount, over: 1h)
+  expect gauge.add_anchor(near(60.0, 4.0)) == outcome
+}
+
+// Saved by the last version that stored all of the inflow, with inflow since two of its anchors.
+const saved_before_efficiency: [u8] = embed "saved_before_efficiency.bin"
+
+// The figures are that version's answers to the same calls.
+test "a gauge that was saved with no efficiency carries on as it would have" {
+  var gauge = bytes.try_decode<Gauge>(saved_before_efficiency) else panic("it didn't read back")
+  expect gauge.settings == tank and gauge.efficiency() == 100.0
+
+  gauge.add_amount(500, over: 5h)
+  expect is_close(gauge.estimate.error, 3.2220347564, 1e-9)
+  expect gauge.add_anchor(:full) == :capacity_learned
+  gauge.add_amount(-400, over: 10h)
+  gauge.add_amount(450, over: 10h)
+  expect gauge.add_anchor(:full) == :bias_learned and gauge.efficiency() == 100.0
+
+  gauge.add_amount(-300, over: 1h)
+  expect is_close(gauge.estimate.percent, 66.7577790379, 1e-9)
+  expect is_close(gauge.estimate.error, 1.0132455244, 1e-9)
+  expect is_close(gauge.capacity(), 908.5598652981, 1e-9)
+  expect is_close(gauge.bias(), 2.0254779958, 1e-9)
+}
