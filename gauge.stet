@@ -384,3 +384,14 @@ pub fn Gauge.bias(self) -> F64 { F64(@settings.capacity) * @filter.bias / 100.0 
 
 // The percentage of the inflow that's thought to be stored.
 pub fn Gauge.efficiency(self) -> Efficiency { @filter.efficiency }
+
+// How much inflow would fill the store, in the sensor's units. It leaves the bias out.
+pub fn Gauge.inflow_to_fill(self) -> F64 {
+  claim result >= 0.0
+  claim if @estimate.percent == 100.0 { result == 0.0 }
+
+  // The share of it that's stored makes up the contents to the capacity, give or take rounding.
+  claim (@contents() + result * @efficiency() / 100.0 - @capacity()).abs() <= 1e-12 * @capacity()
+
+  @capacity() * (100.0 - @estimate.percent) / @efficiency()
+}

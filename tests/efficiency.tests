@@ -27,10 +27,10 @@ test "only the efficiency's share of an inflow is stored, and the total has all 
 
   expect is_close(gauge.estimate.percent, 60.0) and is_close(gauge.estimate.error, 1.0)
   expect is_close(gauge.display, 60.0) and is_close(gauge.contents(), 600.0)
-  expect gauge.totals.inflow == Total { units: 500 }
+  expect gauge.totals.inflow == Total { units: 500 } and is_close(gauge.inflow_to_fill(), 500.0)
 
   gauge.add_amount(-300, over: 1h)
-  expect is_close(gauge.estimate.percent, 30.0)
+  expect is_close(gauge.estimate.percent, 30.0) and is_close(gauge.inflow_to_fill(), 875.0)
 }
 
 test "the bias is what the sensor reports, and comes off before the efficiency" {
@@ -38,6 +38,7 @@ test "the bias is what the sensor reports, and comes off before the efficiency" 
     Gauge.new(Settings { ..known_tank, efficiency: 80.0, bias_error: 10.0 }, near(50.0, 0.1))
   gauge.add_rate(2, over: 100h)
   expect gauge.add_anchor(near(50.0, 0.1)) == :bias_learned and is_close(gauge.bias(), 2.0)
+  expect is_close(gauge.inflow_to_fill(), 625.0)  // It leaves the bias out.
   gauge.add_amount(102, over: 1h)
   expect is_close(gauge.estimate.percent, 58.0)
   gauge.add_amount(-98, over: 1h)
@@ -63,6 +64,10 @@ test "the capacity is what can be drawn out, and not what it takes to fill" {
   gauge.add_amount(1000, over: 10h)
   expect gauge.add_anchor(:full) == :capacity_learned
   expect 795.0 <= gauge.capacity() <= 805.0 and gauge.efficiency() == 80.0
+
+  expect gauge.inflow_to_fill() == 0.0
+  gauge.set_level(:empty)
+  expect is_close(gauge.inflow_to_fill(), gauge.capacity() / 0.8)
 }
 
 test "a repeat goes by the raw flow" {
