@@ -1,11 +1,12 @@
-// An extended Kalman filter for the level, the capacity and the sensor's bias.
+// An extended Kalman filter for the level, the capacity, the sensor's bias and the efficiency.
 //
-// It estimates these three numbers, in this order:
+// It estimates these four numbers, in this order:
 // - level, in percent of the real capacity. It isn't kept between 0 and 100, since an overshoot is
 //   part of the error that the next anchor has to explain. So it only serves to tell whether an
 //   anchor is surprising, and the gauge's estimate is never taken from it.
 // - scale, which is the nominal capacity divided by the real one.
 // - bias, in percent of the nominal capacity per hour.
+// - efficiency, in percent.
 //
 // A flow adds `scale * (flow - bias * hours)` to the level, times the efficiency if it's inflow.
 // One anchor corrects only the level. The scale and the bias are learned from pairs of anchors, and
@@ -27,12 +28,16 @@ const sensor_aging_hours = 365.0 * 24.0
 // Surprises widen the bias's error to at most this many times its setting.
 const max_bias_doubt = 10.0
 
+// They widen the efficiency's to at most this many points, which is the most that can be set.
+const max_efficiency_doubt = 100.0
+
 // No sensor can report more: it's over 2^63 units each microsecond, for a capacity of 1.
 const max_bias = 4e30
 
-const only_level: Vector = [1.0, 0.0, 0.0]
-const only_scale: Vector = [0.0, 1.0, 0.0]
-const only_bias: Vector = [0.0, 0.0, 1.0]
+const only_level: Vector = [1.0, 0.0, 0.0, 0.0]
+const only_scale: Vector = [0.0, 1.0, 0.0, 0.0]
+const only_bias: Vector = [0.0, 0.0, 1.0, 0.0]
+const only_efficiency: Vector = [0.0, 0.0, 0.0, 1.0]
 
 pub type Filter {
   pub readonly level: F64,
@@ -49,9 +54,10 @@ pub Filter is Bytes
 
 pub fn Filter.new(start: Level, settings: Settings) -> Filter {
   spread = Spread.of([
-    [start.error, 0.0, 0.0],
-    [0.0, first_scale_error(settings), 0.0],
-    [0.0, 0.0, first_bias_error(settings)],
+    [start.error, 0.0, 0.0, 0.0],
+    [0.0, first_scale_error(settings), 0.0, 0.0],
+    [0.0, 0.0, first_bias_error(settings), 0.0],
+    [0.0, 0.0, 0.0, settings.efficiency_error],
   ])
 
   Filter { level: start.percent, scale: 1.0, bias: 0.0, efficiency: settings.efficiency, spread }
@@ -88,7 +94,8 @@ fn Filter.real_inflow(self, stretch: Stretch) -> F64 {
 
 // How far an error in each number would throw off a change in level over a stretch.
 fn Filter.sensitivity(self, change: F64, stretch: Stretch) -> Vector {
-  [0.0, change / @scale, -@scale * (stretch.hours - @lost_share() * stretch.inflow_hours)]
+  biased_hours = stretch.hours - @lost_share() * stretch.inflow_hours
+  [0.0, change / @scale, -@scale * biased_hours, @scale * @real_inflow(stretch) / 100.0]
 }
 
 // Adds a stretch of flow to the level. Variances grow in proportion to flow and to time, so the
@@ -104,13 +111,14 @@ pub fn Filter.advance(edit self, stretch: Stretch, settings: Settings) {
   aging = stretch.hours / sensor_aging_hours
   @spread.add(scaled(only_scale, first_scale_error(settings) * wear.sqrt()))
   @spread.add(scaled(only_bias, first_bias_error(settings) * aging.sqrt()))
+  @spread.add(scaled(only_efficiency, settings.efficiency_error * wear.sqrt()))
 
   change = @change_over(stretch)
   prove -2e43 <= change <= 2e43
   weights = @sensitivity(change, stretch)
   prove is_within(weights, 2e46)
   @level += change
-  @spread = @spread.after(error => [error[0] + dot(weights, error), error[1], error[2]])
+  @spread = @spread.after(error => [error[0] + dot(weights, error), error[1], error[2], error[3]])
   @spread.add(scaled(only_level, flow_variance(stretch, settings).sqrt()))
 }
 
@@ -166,10 +174,10 @@ pub fn Filter.learn(
   outcome
 }
 
-// Replaces the level, and keeps what's known of the scale and the bias.
+// Replaces the level, and keeps what's known of the other numbers.
 pub fn Filter.set_level(edit self, seen: Level) {
   @level = seen.percent
-  @spread = @spread.after(error => [0.0, error[1], error[2]])
+  @spread = @spread.after(error => [0.0, error[1], error[2], error[3]])
   @spread.add(scaled(only_level, seen.error))
 }
 
@@ -181,15 +189,16 @@ pub fn Filter.correct_level(edit self, seen: Level, weighed: Level) {
   @raise_error(only_level, weighed.error)
 }
 
-// How poor a measure of the scale a pair of anchors is. Old ones suffer from the unknown bias. It
-// goes by the flow, since their levels would favor the pair that noise pushed furthest apart.
+// How poor a measure of the scale a pair of anchors is. Old ones suffer from the unknown bias, and
+// those with inflow from the unknown efficiency. It goes by the flow, since their levels would
+// favor the pair that noise pushed furthest apart.
 fn Filter.scale_noise(self, earlier: Mark, seen: Level, settings: Settings) -> F64 {
-  variance = @evidence_between(earlier, seen, settings).variance + @bias_variance(earlier.since)
+  variance = @evidence_between(earlier, seen, settings).variance + @drift_variance(earlier.since)
   variance.sqrt() / @change_over(earlier.since).abs()
 }
 
-// The variance that the unknown bias adds to the level over a stretch.
-fn Filter.bias_variance(self, stretch: Stretch) -> F64 {
+// The variance that the unknown bias and efficiency add to the level over a stretch.
+fn Filter.drift_variance(self, stretch: Stretch) -> F64 {
   @spread.variance(@sensitivity(0.0, stretch))
 }
 
@@ -204,7 +213,7 @@ fn Filter.learn_scale(edit self, earlier: Mark, seen: Level, settings: Settings)
 
   @scale = scale
   @bias = bias
-  @update_spread(evidence, gain)
+  @update_spread(evidence, [gain[0], gain[1], gain[2], 0.0])
   :capacity_learned
 }
 
@@ -215,14 +224,14 @@ fn Filter.learn_bias(edit self, earlier: Mark, seen: Level, settings: Settings) 
   evidence = Evidence { ..@evidence_between(earlier, seen, settings), weights }
 
   // Until the bias could show above the noise, it's better to let the stretch grow.
-  if @bias_variance(earlier.since) < evidence.variance { return :corrected }
+  if @drift_variance(earlier.since) < evidence.variance { return :corrected }
 
   gain = @best_gain(evidence)
   bias = @bias + gain[2] * evidence.surprise
   if not (@is_plausible(evidence) and -max_bias <= bias <= max_bias) { return :surprising }
 
   @bias = bias
-  @update_spread(evidence, [gain[0], 0.0, gain[2]])
+  @update_spread(evidence, [gain[0], 0.0, gain[2], 0.0])
   :bias_learned
 }
 
@@ -231,6 +240,7 @@ fn Filter.learn_bias(edit self, earlier: Mark, seen: Level, settings: Settings) 
 fn Filter.doubt(edit self, settings: Settings) {
   @widen(only_scale, first_scale_error(settings), settings.max_capacity_factor)
   @widen(only_bias, first_bias_error(settings), first_bias_error(settings) * max_bias_doubt)
+  @widen(only_efficiency, settings.efficiency_error, max_efficiency_doubt)
 }
 
 // Doubles one number's error, to no less than `least`, and no further than `most`.
@@ -281,7 +291,7 @@ fn Filter.best_gain(self, evidence: Evidence) -> Vector {
   scaled(@spread.covariances(evidence.weights), 1.0 / @surprise_variance(evidence))
 }
 
-// Updates the uncertainty of all three numbers for a gain. That's done in Joseph's form, which is
+// Updates the uncertainty of all four numbers for a gain. That's done in Joseph's form, which is
 // right for any gain, and so for one that leaves a number alone. The caller moves the numbers, and
 // only correct_level moves the level, so that an anchor moves it only once.
 fn Filter.update_spread(edit self, evidence: Evidence, gain: Vector) {

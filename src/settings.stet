@@ -32,6 +32,8 @@ pub data Settings {
   display_speed: Percent = 1.0,
   // The percentage of the inflow that's stored.
   efficiency: Efficiency = 100.0,
+  // How many points the real efficiency may be from that. With 0, it's never relearned.
+  efficiency_error: Percent = 0.0,
 }
 
 // Converts an amount to a percentage of the nominal capacity.

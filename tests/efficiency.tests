@@ -92,6 +92,18 @@ test "a pair clears its margin by the flow that was stored" {
   expect gauge.add_anchor(near(60.0, 4.0)) == outcome
 }
 
+test "the efficiency's error adds to the estimate's for an inflow, and not for an outflow" {
+  settings = Settings { ..known_tank, efficiency: 80.0, efficiency_error: 10.0 }
+  var filled = Gauge.new(settings, near(20.0, 1.0))
+  filled.add_amount(500, over: 1h)
+  expect is_close(filled.estimate.percent, 60.0) and 5.0 <= filled.estimate.error <= 5.2
+
+  filled.set_level(near(80.0, 1.0))
+  var drawn = each(Gauge.new(settings, near(80.0, 1.0)), filled)
+  drawn.add_amount(-500, over: 1h)
+  expect is_close(drawn.estimate.percent, 30.0) and drawn.estimate.error == 1.0
+}
+
 // Saved by the last version that stored all of the inflow, with inflow since two of its anchors.
 const saved_before_efficiency: [u8] = embed "saved_before_efficiency.bin"
 

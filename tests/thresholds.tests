@@ -227,3 +227,28 @@ test "flow that was counted past full counts toward a surprise" {
   expect is_close(gauge.estimate.percent, 60.0)
   expect gauge.add_anchor(near(60.0, 4.0)) == outcome
 }
+
+const lossy = Settings { ..exact, efficiency: 80.0, efficiency_error: 10.0 }
+
+// With a known capacity, the error that a quick inflow adds is all the efficiency's.
+fn efficiency_doubt(gauge: Gauge) -> F64 { capacity_doubt(gauge) }
+
+test "the efficiency is expected to wander by its error in four years, or 1,000 full cycles" {
+  var gauge = Gauge.new(lossy, :full)
+  expect is_close(efficiency_doubt(gauge), 10.0)
+  (amount, over) = each((0, year / 500), (1000, 0s))
+  for _ in 0..1000 {
+    gauge.add_amount(-amount, over)
+    gauge.add_amount(amount, over)
+  }
+
+  expect is_close(efficiency_doubt(gauge), 10.0 * F64(2.0).sqrt())
+}
+
+test "each surprise doubles the doubt of the efficiency, up to a limit, and leaves it as it is" {
+  var gauge = Gauge.new(lossy, :full)
+  for i, doubt in [20.0, 40.0, 80.0, 100.0, 100.0] {
+    expect gauge.add_anchor(if i % 2 == 0 { :empty } else { :full }) == :surprising
+    expect is_close(efficiency_doubt(gauge), doubt) and gauge.efficiency() == 80.0
+  }
+}
