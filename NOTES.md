@@ -33,7 +33,8 @@ None.
 - A pair of full and empty is never passed over. For that, a level of exactly 100 or 0 with an error of exactly `end_error` is full or empty.
 - Of the earlier anchors that are left, the capacity is learned from the one that measures it best, going by the flow since it and not by its level. Only the latest at each whole percent is remembered.
 - After the capacity is relearned, earlier anchors are forgotten. Those with under half the new one's error are kept, for a later anchor that also has under half that error.
-- The bias is learned from close anchors too, once enough time has passed for it to show above their errors. That wait starts again at an anchor with under half the earlier one's error.
+- The bias is learned from close anchors too, once enough time has passed for it to show above their errors. The efficiency's error, over the inflow between them, counts toward that too. That wait starts again at an anchor with under half the earlier one's error.
+- Close anchors relearn the efficiency only if its error alone could show above theirs, over the inflow that the bias doesn't explain. So an idle store's anchors teach only the bias. An anchor that relearns the capacity may change the efficiency with no inflow in its pair, since it tells how much of an earlier charge was due to each.
 - The capacity is expected to wander by `capacity_error`, and the efficiency by `efficiency_error`, in four years or 1,000 full cycles, and the bias by `bias_error` in a year, so learning never stops.
 - With no flow, the display may move either way. If it's ahead of the estimate during a flow, it slows down but doesn't stop.
 - Saving and restoring makes no difference to what's a repeat. A gauge that an earlier version saved still opens, with a fixed efficiency of 100. If that version knew nothing of repeats, its next reading counts. An earlier version may refuse a gauge that this one saved.

@@ -273,6 +273,15 @@ pub fn Gauge.add_anchor(edit self, anchor: Anchor) -> Outcome {
 
   claim if result is :corrected | :surprising { identical(@bias(), (old self).bias()) }
 
+  // The efficiency changes only if the anchor says so, and never if it was set with no error.
+  claim if result is not :efficiency_learned | :capacity_learned {
+    identical(@efficiency(), (old self).efficiency())
+  }
+
+  claim if @settings.efficiency_error == 0.0 {
+    identical(@efficiency(), (old self).efficiency()) and result is not :efficiency_learned
+  }
+
   // The capacity changes only if an earlier anchor is far enough from this one, and not by noise.
   claim if result is not :capacity_learned { identical(@capacity(), (old self).capacity()) }
   claim if result is :capacity_learned {
@@ -283,7 +292,7 @@ pub fn Gauge.add_anchor(edit self, anchor: Anchor) -> Outcome {
 
   // Such an anchor isn't overlooked, unless it's being kept for a better partner than this, or it
   // may be only noise that put it that far.
-  claim if result is :corrected | :bias_learned {
+  claim if result is :corrected | :bias_learned | :efficiency_learned {
     every mark in old @history.marks {
       not @is_far(mark.level.percent, anchor.percent())
         or level_of(anchor, @settings).error > mark.max_partner_error
@@ -312,7 +321,7 @@ pub fn Gauge.add_anchor(edit self, anchor: Anchor) -> Outcome {
     @history = History.new()
   } else {
     if outcome is :capacity_learned { @history.use_up(seen.error) }
-    @history.add_anchor(seen, has_used_baseline: outcome is :bias_learned)
+    @history.add_anchor(seen, has_used_baseline: outcome is :bias_learned | :efficiency_learned)
   }
 
   // A surprise puts the estimate itself in doubt, and full and empty are what 100 and 0 mean.

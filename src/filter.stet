@@ -9,8 +9,8 @@
 // - efficiency, in percent.
 //
 // A flow adds `scale * (flow - bias * hours)` to the level, times the efficiency if it's inflow.
-// One anchor corrects only the level. The scale and the bias are learned from pairs of anchors, and
-// the flow between them.
+// One anchor corrects only the level. The other three are learned from pairs of anchors, and the
+// flow between them.
 
 import bytes { Bytes }
 import ./anchor { Level, max_surprise }
@@ -77,7 +77,7 @@ pub fn Filter.level_error(self) -> F64 {
 
 // How many points a stretch of flow is thought to move the level.
 pub fn Filter.change_over(self, stretch: Stretch) -> F64 {
-  @scale * (stretch.net - @bias * stretch.hours - @lost_share() * @real_inflow(stretch))
+  @scale * (stretch.net - @bias * stretch.hours - @lost_share() * real_inflow(stretch, @bias))
 }
 
 // The share of the inflow that isn't stored.
@@ -88,14 +88,12 @@ fn Filter.lost_share(self) -> F64 {
 }
 
 // The inflow less the bias, whether or not it was stored.
-fn Filter.real_inflow(self, stretch: Stretch) -> F64 {
-  stretch.inflow - @bias * stretch.inflow_hours
-}
+fn real_inflow(stretch: Stretch, bias: F64) -> F64 { stretch.inflow - bias * stretch.inflow_hours }
 
 // How far an error in each number would throw off a change in level over a stretch.
 fn Filter.sensitivity(self, change: F64, stretch: Stretch) -> Vector {
   biased_hours = stretch.hours - @lost_share() * stretch.inflow_hours
-  [0.0, change / @scale, -@scale * biased_hours, @scale * @real_inflow(stretch) / 100.0]
+  [0.0, change / @scale, -@scale * biased_hours, @scale * real_inflow(stretch, @bias) / 100.0]
 }
 
 // Adds a stretch of flow to the level. Variances grow in proportion to flow and to time, so the
@@ -128,11 +126,13 @@ fn flow_variance(stretch: Stretch, settings: Settings) -> F64 {
 
 // What came of an anchor. The level is corrected in every case but the last.
 pub type Outcome =
-  // No earlier anchor was clearly far enough away, in level or in time, to learn from.
+  // No earlier anchor was clearly far enough away, in level, time or inflow, to learn from.
   | corrected
   // The bias was relearned.
   | bias_learned
-  // The capacity and the bias were relearned.
+  // The efficiency and the bias were relearned.
+  | efficiency_learned
+  // The capacity and the bias were relearned, and the efficiency may have been.
   | capacity_learned
   // The flow can't explain the anchor, so nothing was learned from it.
   | surprising
@@ -141,7 +141,7 @@ pub type Outcome =
 
 // Learns what it can from an anchor, and leaves the level to `set_level` or `correct_level`.
 // `far` is the earlier anchors that are far enough from this one to learn the scale from. If there
-// are none, the bias may still be learned from `baseline`.
+// are none, the bias and the efficiency may still be learned from `baseline`.
 pub fn Filter.learn(
   edit self,
   seen: Level,
@@ -152,20 +152,26 @@ pub fn Filter.learn(
   claim result is not :repeated
   claim if result is not :capacity_learned { identical(@scale, old @scale) }
   claim if result is :corrected | :surprising { identical(@bias, old @bias) }
+  claim if result is not :efficiency_learned | :capacity_learned
+      or settings.efficiency_error == 0.0 {
+    identical(@efficiency, old @efficiency)
+  }
+
+  claim if result is :efficiency_learned { settings.efficiency_error > 0.0 }
   claim if result is :capacity_learned {
     1.0 / settings.max_capacity_factor <= @scale <= settings.max_capacity_factor
   }
 
   claim if result is :capacity_learned { not far.is_empty() }
-  claim if result is :corrected | :bias_learned { far.is_empty() }
-  claim if result is :bias_learned { baseline is not none }
+  claim if result is :corrected | :bias_learned | :efficiency_learned { far.is_empty() }
+  claim if result is :bias_learned | :efficiency_learned { baseline is not none }
 
   outcome: Outcome = if not @is_plausible(@evidence_of(seen)) {
     :surprising
   } else if far.min_by(mark => @scale_noise(mark, seen, settings)) is some(earlier) {
     @learn_scale(earlier, seen, settings)
   } else if baseline is some(earlier) {
-    @learn_bias(earlier, seen, settings)
+    @learn_drift(earlier, seen, settings)
   } else {
     :corrected
   }
@@ -211,28 +217,67 @@ fn Filter.learn_scale(edit self, earlier: Mark, seen: Level, settings: Settings)
   is_in_range = 1.0 / factor <= scale <= factor and -max_bias <= bias <= max_bias
   if not (@is_plausible(evidence) and is_in_range) { return :surprising }
 
+  // A charge measures the scale times the efficiency, and the gain is right for that product only
+  // at the old scale. At the new one it would overshoot, or fall short.
+  wanted = gain[3] * @scale / scale
+  used = if settings.efficiency_error > 0.0 {
+    @move_efficiency(wanted, evidence.surprise)
+  } else {
+    0.0
+  }
+
   @scale = scale
   @bias = bias
-  @update_spread(evidence, [gain[0], gain[1], gain[2], 0.0])
+  @update_spread(evidence, [gain[0], gain[1], gain[2], used])
   :capacity_learned
 }
 
-fn Filter.learn_bias(edit self, earlier: Mark, seen: Level, settings: Settings) -> Outcome {
+// Learns the bias and the efficiency, which need no change in level to show.
+fn Filter.learn_drift(edit self, earlier: Mark, seen: Level, settings: Settings) -> Outcome {
   // The scale is only blamed in proportion to the change that was seen. From full to full there's
-  // none, and all that the sensor counted is its bias, whatever the capacity is.
+  // none, and all that the sensor counted is bias or wasn't stored, whatever the capacity is.
   weights = @sensitivity(seen.percent - earlier.level.percent, earlier.since)
-  evidence = Evidence { ..@evidence_between(earlier, seen, settings), weights }
+  pair = Evidence { ..@evidence_between(earlier, seen, settings), weights }
 
-  // Until the bias could show above the noise, it's better to let the stretch grow.
-  if @drift_variance(earlier.since) < evidence.variance { return :corrected }
+  // Until they could show above the noise, it's better to let the stretch grow.
+  if @drift_variance(earlier.since) < pair.variance { return :corrected }
 
+  evidence = @with_fair_blame(pair, earlier.since)
   gain = @best_gain(evidence)
   bias = @bias + gain[2] * evidence.surprise
   if not (@is_plausible(evidence) and -max_bias <= bias <= max_bias) { return :surprising }
 
   @bias = bias
-  @update_spread(evidence, [gain[0], 0.0, gain[2], 0.0])
-  :bias_learned
+
+  // An idle store's noise would wear the efficiency down, so there has to be real inflow.
+  shows_efficiency = settings.efficiency_error > 0.0
+    and @spread.variance(scaled(only_efficiency, evidence.weights[3])) >= evidence.variance
+
+  used = if shows_efficiency { @move_efficiency(gain[3], evidence.surprise) } else { 0.0 }
+  @update_spread(evidence, [gain[0], 0.0, gain[2], used])
+  if shows_efficiency { :efficiency_learned } else { :bias_learned }
+}
+
+// A bias that isn't known yet looks like inflow that wasn't stored. So the efficiency is only
+// blamed for the inflow that's left once the bias has had its share. The first pass offers the bias
+// all of the surprise, which settles an idle store, and the second takes back what a real inflow
+// explains.
+fn Filter.with_fair_blame(self, take evidence: Evidence, stretch: Stretch) -> Evidence {
+  evidence.weights[3] = 0.0
+  for _ in 0..2 {
+    bias = @bias + @best_gain(evidence)[2] * evidence.surprise
+    evidence.weights[3] = @scale * real_inflow(stretch, bias) / 100.0
+  }
+
+  evidence
+}
+
+// Returns the gain that was really used, which is less if the efficiency stopped at an end. With
+// the whole gain, the filter would be sure of a value that it hadn't taken.
+fn Filter.move_efficiency(edit self, gain: F64, surprise: F64) -> F64 {
+  (from, wanted) = (@efficiency, @efficiency + gain * surprise)
+  @efficiency = wanted.clamp(10.0, 100.0)
+  if @efficiency == wanted { gain } else { (@efficiency - from) / surprise }
 }
 
 // One surprise may be a glitch, but a run of them means that the store or the sensor isn't what the

@@ -19,7 +19,7 @@ const much_better = 0.5
 pub type History {
   // Each mark's stretch ends at the latest anchor, so that a flow needn't visit them all.
   pub readonly marks: List<Mark> = [],
-  // The anchor that the bias will next be learned from.
+  // The anchor that the bias and the efficiency will next be learned from.
   baseline: Mark? = none,
   since_latest: Stretch = empty_stretch,
 }
@@ -32,7 +32,7 @@ pub fn History.new() -> History {
   History {}
 }
 
-// Whether there's no anchor to learn from, for either the capacity or the bias.
+// Whether there's no anchor to learn from, for the capacity, the bias or the efficiency.
 pub spec fn History.is_empty(self) -> Bool { @marks.is_empty() and @baseline is none }
 
 // Whether an anchor at this level is remembered.

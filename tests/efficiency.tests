@@ -104,6 +104,118 @@ test "the efficiency's error adds to the estimate's for an inflow, and not for a
   expect is_close(drawn.estimate.percent, 30.0) and drawn.estimate.error == 1.0
 }
 
+// It has gone from full to what should be full again, and hasn't been told so yet.
+fn after_cycle(efficiency: Efficiency, drawn: Int, charged: Int) -> Gauge {
+  var gauge =
+    Gauge.new(Settings { ..tank, bias_error: 0.0, efficiency, efficiency_error: 10.0 }, :full)
+  gauge.add_amount(-drawn, over: 1h)
+  gauge.add_amount(charged, over: 1h)
+  gauge
+}
+
+test "the efficiency is learned from one full to the next, and then goes into the count" {
+  var gauge = after_cycle(90.0, drawn: 400, charged: 500)
+  expect gauge.add_anchor(:full) == :efficiency_learned
+  expect 79.0 <= gauge.efficiency() <= 82.0 and gauge.capacity() == 1000.0
+
+  // That flow has been used up.
+  expect gauge.add_anchor(:full) == :corrected
+
+  gauge.set_level(:empty)
+  gauge.add_amount(1000, over: 1h)
+  expect is_close(gauge.estimate.percent, gauge.efficiency())
+}
+
+test "the efficiency stops at 100 and at 10, and that isn't surprising" {
+  (efficiency, drawn, charged, end) = each((95.0, 500, 450, 100.0), (15.0, 50, 1000, 10.0))
+  var gauge = after_cycle(efficiency, drawn, charged)
+  expect gauge.add_anchor(:full) == :efficiency_learned and gauge.efficiency() == end
+}
+
+test "stopping at 100 doesn't mislead the gauge about a store that's smaller than its label" {
+  var gauge = Gauge.new(Settings { ..tank, efficiency_error: 10.0 }, :empty)
+  for _ in 0..2 {
+    gauge.add_amount(700, over: 5h)
+    expect gauge.add_anchor(:full) == :capacity_learned and gauge.efficiency() == 100.0
+    gauge.add_amount(-700, over: 5h)
+    expect gauge.add_anchor(:empty) == :capacity_learned
+  }
+
+  expect gauge.efficiency() >= 99.5 and is_close(gauge.capacity(), 700.0, 5.0)
+}
+
+test "the efficiency isn't learned across a set level" {
+  var gauge = after_cycle(90.0, drawn: 400, charged: 500)
+  gauge.set_level(:full)
+  expect gauge.add_anchor(:full) == :corrected and gauge.efficiency() == 90.0
+}
+
+test "drawing alone teaches the capacity, and not the efficiency" {
+  var gauge = after_cycle(90.0, drawn: 800, charged: 0)
+  expect gauge.add_anchor(:empty) == :capacity_learned and gauge.efficiency() == 90.0
+}
+
+test "a surprising anchor leaves the efficiency alone, and a lasting change is learned after it" {
+  var gauge = after_cycle(90.0, drawn: 400, charged: 1000)
+  expect gauge.add_anchor(:full) == :surprising and gauge.efficiency() == 90.0
+  for outcome in [Outcome.corrected, :efficiency_learned] {
+    gauge.add_amount(-400, over: 1h)
+    gauge.add_amount(1000, over: 1h)
+    expect gauge.add_anchor(:full) == outcome
+  }
+
+  expect is_close(gauge.efficiency(), 40.0, 0.5)
+}
+
+const roughly_known = Settings { ..tank, efficiency: 90.0, efficiency_error: 10.0 }
+
+test "a charge and a discharge tell the efficiency from the capacity" {
+  (capacity, efficiency) = (each(700, 1000, 1300), each(70, 80, 100))
+  var gauge = Gauge.new(roughly_known, :empty)
+  gauge.add_amount(capacity * 100 / efficiency, over: 1h)
+  expect gauge.add_anchor(:full) == :capacity_learned
+  gauge.add_amount(-capacity, over: 1h)
+  expect gauge.add_anchor(:empty) == :capacity_learned
+  expect is_close(gauge.efficiency(), F64(efficiency), 2.5)
+  expect is_close(gauge.capacity(), F64(capacity), 10.0)
+}
+
+test "an idle store's bias isn't taken for inflow that wasn't stored" {
+  (rate, efficiency_error) = (each(-2, 1, 2, 3), each(10.0, 20.0, 100.0))
+  var gauge = Gauge.new(Settings { ..roughly_known, efficiency_error }, :full)
+  gauge.add_rate(rate, over: 300h)
+  expect gauge.add_anchor(:full) == :bias_learned
+  expect gauge.efficiency() == 90.0 and is_close(gauge.bias(), F64(rate), 0.01)
+}
+
+test "a slow cycle's loss isn't taken for a bias" {
+  var gauge = Gauge.new(Settings { ..tank, efficiency_error: 30.0 }, :full)
+  gauge.add_amount(-400, over: 10h)
+  gauge.add_amount(1000, over: 10h)
+  expect gauge.add_anchor(:full) == :efficiency_learned
+  expect is_close(gauge.efficiency(), 40.0, 1.0) and is_close(gauge.bias(), 0.0, 0.2)
+}
+
+test "endless surprises leave the gauge able to learn the efficiency" {
+  var gauge = Gauge.new(roughly_known, :full)
+  for i in 0..100 {
+    expect gauge.add_anchor(if i % 2 == 0 { :empty } else { :full }) == :surprising
+  }
+
+  for _ in 0..10 {
+    gauge.add_amount(-800, over: 5h)
+    _ = gauge.add_anchor(:empty)
+    gauge.add_amount(1000, over: 5h)
+    _ = gauge.add_anchor(:full)
+
+    // With no rest, a bias would explain cycles that are all alike just as well.
+    gauge.add_amount(0, over: 24h)
+    _ = gauge.add_anchor(:full)
+  }
+
+  expect is_close(gauge.efficiency(), 80.0, 1.0) and is_close(gauge.capacity(), 800.0, 8.0)
+}
+
 // Saved by the last version that stored all of the inflow, with inflow since two of its anchors.
 const saved_before_efficiency: [u8] = embed "saved_before_efficiency.bin"
 

@@ -82,6 +82,11 @@ fn check_anchor(edit gauge: Gauge, edit record: Record, anchor: Anchor) {
     expect record.anchors.any(earlier => (earlier - percent_of(anchor)).abs() >= span)
   }
 
+  if gauge.efficiency() != before.efficiency() {
+    expect outcome is :efficiency_learned | :capacity_learned
+    expect gauge.settings.efficiency_error > 0.0 and not record.anchors.is_empty()
+  }
+
   // Nothing is learned from a surprising anchor, or from one before it.
   if record.anchors.is_empty() { expect gauge.bias() == before.bias() }
   if outcome is :surprising {
@@ -121,6 +126,7 @@ fn carry_on(take gauge: Gauge, take record: Record, calls: [Call]) {
     expect exact(gauge.totals.inflow) == record.inflow
     expect exact(gauge.totals.outflow) == record.outflow
     expect 0.0 <= gauge.display <= 100.0 and gauge.bias().is_finite()
+    expect 10.0 <= gauge.efficiency() <= 100.0 and gauge.inflow_to_fill() >= 0.0
 
     factor = settings.max_capacity_factor + 1e-9
     expect 1.0 / factor <= gauge.capacity() / F64(settings.capacity) <= factor
@@ -133,6 +139,23 @@ test "the rules hold with any settings" (settings: Settings, start: Anchor?, cal
 
 test "the rules hold with the default settings" (start: Anchor?, calls: List<Call>) {
   check_calls(Settings { capacity: 200 }, start, calls)
+}
+
+test "the rules hold while the efficiency is learned" (start: Anchor?, calls: List<Call>) {
+  check_calls(Settings { capacity: 200, efficiency: 90.0, efficiency_error: 10.0 }, start, calls)
+}
+
+test "the efficiency stays as it was set until some inflow is counted" (
+  settings: Settings,
+  start: Anchor?,
+  draws: List<(u8, u16, Anchor)>,
+) {
+  var gauge = Gauge.new(Settings { ..settings, capacity: 200 }, start)
+  for (amount, minutes, anchor) in draws {
+    gauge.add_amount(-Int(amount), over: Int(minutes) * 1m)
+    expect gauge.add_anchor(anchor) != :efficiency_learned
+    expect gauge.efficiency() == settings.efficiency
+  }
 }
 
 test "the rules hold when the same calls are made over and over" (
@@ -165,7 +188,7 @@ test "a rest that's polled leaves any gauge as one reading would" (
 
 // It has learned a capacity and a bias, remembers two anchors, and is absorbing a correction.
 fn saved_in_use() -> List<u8> {
-  var gauge = Gauge.new(Settings { capacity: 1000, bias_error: 2.0 }, :full)
+  var gauge = Gauge.new(Settings { capacity: 1000, bias_error: 2.0, efficiency_error: 10.0 }, :full)
   gauge.add_rate(-80, over: 10h)
   _ = gauge.add_anchor(:empty)
   gauge.add_amount(200, over: 10h)

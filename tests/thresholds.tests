@@ -252,3 +252,24 @@ test "each surprise doubles the doubt of the efficiency, up to a limit, and leav
     expect is_close(efficiency_doubt(gauge), doubt) and gauge.efficiency() == 80.0
   }
 }
+
+test "the efficiency is learned once it could show above the two anchors' errors" {
+  // Their errors come to 5 points, which the efficiency's reaches with about 500 in. A bias that
+  // shows first doesn't bring that forward.
+  (bias_error, too_soon) = each((0.0, Outcome.corrected), (100.0, Outcome.bias_learned))
+  (amount, outcome) = each((499, too_soon), (500, Outcome.efficiency_learned))
+  var gauge = Gauge.new(Settings { ..lossy, bias_error }, near(50.0, 3.0))
+  gauge.add_amount(-400, over: 1h)
+  gauge.add_amount(amount, over: 0s)
+  expect gauge.add_anchor(near(50.0, 4.0)) == outcome
+}
+
+test "of two far anchors, one with no inflow since it measures the capacity better" {
+  var gauge = Gauge.new(Settings { ..lossy, capacity_error: 20.0 }, :full)
+  gauge.add_amount(-80, over: 0s)
+  gauge.add_amount(150, over: 0s)
+  expect gauge.add_anchor(near(99.0, 1.5)) == :corrected
+  gauge.add_amount(-990, over: 0s)
+  expect gauge.add_anchor(:empty) == :capacity_learned
+  expect is_close(gauge.capacity(), 1000.0) and gauge.efficiency() == 80.0
+}
