@@ -191,9 +191,8 @@ fn Gauge.add_flow(edit self, parts: i128, amount: F64, direction: Direction, ove
   if edit @last_reading is some(last) { last.age += over }
 
   from = @estimate.percent
-  proof int_as_float(@settings.capacity)
-  spec nominal = F64(@settings.capacity)
-  proof count_in_units(from, amount, stretch.hours, nominal, @filter.scale, @filter.bias)
+  proof count_flow(old self, amount, over)
+  prove identical(@filter.change_over(stretch), (old @filter).change_over(stretch))
 
   // The estimate is counted apart from the filter's level. A store holds no more than all, so
   // after an overshoot the estimate has to leave the end as soon as the flow turns around. The
@@ -212,11 +211,24 @@ spec fn in_hours(over: Duration) -> F64 { over.float_seconds() / 3600.0 }
 // Whether the estimate moved by the amount less the bias, times the efficiency for an inflow, as a
 // share of the capacity, until it reached an end. That's give or take rounding.
 spec fn Gauge.has_counted(self, earlier: Gauge, amount: F64, over: Duration) -> Bool {
+  is_counted(@estimate.percent, earlier, amount, over)
+}
+
+spec fn is_counted(percent: F64, earlier: Gauge, amount: F64, over: Duration) -> Bool {
+  opaque
+
   flow = 100.0 * amount / earlier.capacity()
   offset = 100.0 * earlier.bias() * in_hours(over) / earlier.capacity()
-  stored_share = if amount > 0.0 { earlier.efficiency() / 100.0 } else { 1.0 }
-  counted = (earlier.estimate.percent + (flow - offset) * stored_share).clamp(0.0, 100.0)
-  (@estimate.percent - counted).abs() <= 1e-12 * (1.0 + flow.abs() + offset.abs())
+  real = flow - offset
+  stored = if amount > 0.0 { real * (earlier.efficiency() / 100.0) } else { real }
+  has_moved_by(stored, earlier.estimate.percent, percent, 1.0 + flow.abs() + offset.abs())
+}
+
+// `size` is that of the numbers that went into the change, which sets how much rounding there is.
+spec fn has_moved_by(change: F64, from: F64, to: F64, size: F64) -> Bool {
+  opaque
+
+  (to - (from + change).clamp(0.0, 100.0)).abs() <= 1e-12 * size
 }
 
 // Whether the display moved by no more than twice what the estimate did, plus its speed's worth.

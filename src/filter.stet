@@ -111,12 +111,14 @@ pub fn Filter.advance(edit self, stretch: Stretch, settings: Settings) {
   @spread.add(scaled(only_bias, first_bias_error(settings) * aging.sqrt()))
   @spread.add(scaled(only_efficiency, settings.efficiency_error * wear.sqrt()))
 
+  prove -2e40 <= real_inflow(stretch, @bias) <= 2e40
   change = @change_over(stretch)
-  prove -2e43 <= change <= 2e43
+  prove -4e43 <= change <= 4e43
   weights = @sensitivity(change, stretch)
-  prove is_within(weights, 2e46)
+  prove is_within(weights, 5e46)
   @level += change
   @spread = @spread.after(error => [error[0] + dot(weights, error), error[1], error[2], error[3]])
+  prove 0.0 <= flow_variance(stretch, settings) <= 1e35
   @spread.add(scaled(only_level, flow_variance(stretch, settings).sqrt()))
 }
 

@@ -7,7 +7,11 @@ import bytes { Bytes }
 
 pub type Vector = [F64; 4]
 
-pub fn dot(a: Vector, b: Vector) -> F64 { a[0] * b[0] + a[1] * b[1] + a[2] * b[2] + a[3] * b[3] }
+pub fn dot(a: Vector, b: Vector) -> F64 {
+  claim if is_within(a, 5e46) and is_within(b, max_error) { -1e60 <= result <= 1e60 }
+
+  a[0] * b[0] + a[1] * b[1] + a[2] * b[2] + a[3] * b[3]
+}
 
 pub fn scaled(a: Vector, factor: F64) -> Vector {
   [a[0] * factor, a[1] * factor, a[2] * factor, a[3] * factor]
