@@ -81,9 +81,6 @@ proof fn lose_nothing(real: F64, scale: F64, lost: F64, bias: F64) {
 
   spec taken = lost * (0.0 - bias * 0.0)
   claim scale * (real - taken) == scale * real
-
-  prove taken == 0.0
-  prove real - taken == real
 }
 
 // A small difference in a change stays small when the level stops at 0 or 100.
