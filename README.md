@@ -1,5 +1,5 @@
 # gauge
-Tracks how full a store is when you can't look inside it: a battery, a hopper, a water softener. You give it timed flows and an occasional *anchor*, a moment when the level is known. It adds up the flow, learns the real capacity and the sensor's bias, and gives you a best estimate and a percentage that's fit to show.
+Tracks how full a store is when you can't look inside it: a battery, a hopper, a water softener. You give it timed flows and an occasional *anchor*, a moment when the level is known. It adds up the flow, learns the real capacity, the sensor's bias and how much of the inflow is stored, and gives you a best estimate and a percentage that's fit to show.
 
 Add it to a Stet project with `stet add PATH_TO_THIS_FOLDER local/gauge`.
 
@@ -36,17 +36,19 @@ Amounts are whole numbers, so choose a unit that's small enough, such as µAh or
 | `Gauge.new(settings, start)` | Starts at an anchor, or at `none` if the level is unknown. |
 | `add_amount(amount, over)` | Records what a meter counted. |
 | `add_rate(per_hour, over)` | Records an average rate. Fractions of a unit are kept. |
-| `add_anchor(anchor)` | Corrects the estimate, as of the end of the latest flow, by weighing the anchor against it. It returns `:corrected`, `:bias_learned`, `:capacity_learned`, `:surprising` or `:repeated`. |
+| `add_anchor(anchor)` | Corrects the estimate, as of the end of the latest flow, by weighing the anchor against it. It returns `:corrected`, `:bias_learned`, `:efficiency_learned`, `:capacity_learned`, `:surprising` or `:repeated`. |
 | `set_level(anchor)` | Records a change that bypassed the sensor: a refill by hand, a regeneration, an overflow or a gap in the readings. The display moves at once, and nothing is learned across it. |
 | `display` | The percentage to show. |
 | `estimate.percent`, `estimate.error` | The best estimate, and one standard deviation of it, in points. |
-| `capacity()`, `contents()`, `bias()` | What has been learned, in your units. The bias is what the sensor reports per hour when nothing flows. |
+| `capacity()`, `contents()`, `bias()` | What has been learned, in your units. The capacity and the contents are what can be drawn out. The bias is what the sensor reports per hour when nothing flows. |
+| `efficiency()` | The percentage of the inflow that's stored. |
+| `inflow_to_fill()` | How much inflow would fill the store, in your units, leaving the bias out. |
 | `totals.inflow`, `totals.outflow` | The raw totals, as whole `units` and leftover `parts`. |
 | `bytes.encode(gauge)`, `bytes.try_decode<Gauge>(saved)` | Save and restore a gauge. Bytes that are cut off or hold an impossible number give `none`. They have no checksum, so other damage can restore a gauge with wrong numbers, including its totals. |
 
 An anchor is `:full`, `:empty`, `:near(Level { percent, error })`, or a reading that a `RestingTable` has looked up. A flow fails only if its duration is negative, or its total would reach 2^63 units.
 
-Use `set_level`, and not `add_anchor`, for as long as a full store overflows or an empty one runs dry with the meter turning. Otherwise that flow is taken for a bias.
+Use `set_level`, and not `add_anchor`, for as long as a full store overflows or an empty one runs dry with the meter turning. Otherwise that flow is taken for a bias, or a low efficiency.
 
 | Setting | Default | Meaning |
 |-|-|-|
@@ -58,6 +60,53 @@ Use `set_level`, and not `add_anchor`, for as long as a full store overflows or 
 | `min_span` | 40 points | How far apart two anchors must be for the capacity to be relearned. Readings need a margin beyond it, as below. |
 | `max_capacity_factor` | 10 | The capacity stays within this factor of the nominal. |
 | `display_speed` | 1 point a minute | How fast the display absorbs a correction, on top of the flow. |
+| `efficiency` | 100% | How much of the inflow is stored, from 10 to 100. |
+| `efficiency_error` | 0 points | How far off that may be. With 0 it's never changed. |
+
+## When some of the inflow is lost
+A lead-acid battery keeps only about 85% of its charge. Give your best guess of that *efficiency*, and an error if the gauge should learn it.
+
+```stet
+settings = Settings { capacity: 100_000, efficiency: 90.0, efficiency_error: 10.0 }
+var battery = Gauge.new(settings, :full)
+battery.add_rate(-5000, over: 8h)
+Console.print(battery.inflow_to_fill().to_fixed(0))  // 44444
+
+// It really takes 50,000.
+battery.add_rate(10_000, over: 5h)
+if battery.add_anchor(:full) is :efficiency_learned {
+  Console.print(battery.efficiency().to_fixed(0))  // 81
+}
+```
+
+A flow that you supply as positive counts as its amount less the bias, times the efficiency. The totals stay as you supplied them. The efficiency is learned from two anchors with inflow between them, which needn't be far apart in level. An anchor that relearns the capacity too returns `:capacity_learned`.
+
+This is how far from the truth the gauge ended, in either direction, as the mean of 20 simulated batteries. The bias is in units per hour, and the rest are in points unless they say otherwise. The display's figure is its root mean square error over the last 182 days.
+
+| Battery | Reading's error | Efficiency | Capacity | Bias | Display |
+|-|-|-|-|-|-|
+| Keeps 70% | 2 | 0.5 | 1.0% | 6 | 1.0 |
+| Keeps 70% | 8 | 1.5 | 2.0% | 12 | 2.8 |
+| Keeps 85% | 2 | 0.7 | 1.1% | 5 | 1.0 |
+| Keeps 85% | 8 | 1.6 | 2.1% | 10 | 2.9 |
+| Keeps 100% | 2 | 0.5 | 0.9% | 4 | 0.9 |
+| Keeps 100% | 8 | 1.8 | 2.4% | 8 | 3.0 |
+| Keeps 90%, and 80% for a second year | 2 | 0.5 | 1.1% | 7 | 1.0 |
+| Keeps 90%, and 80% for a second year | 8 | 1.1 | 3.5% | 16 | 3.0 |
+| Keeps 85%, with the default settings | 2 | 15.0 | 11.7% | 244 | 8.4 |
+| Keeps 85%, with the default settings | 8 | 15.0 | 28.4% | 65 | 8.1 |
+| Keeps 85%, and is never idle | 2 | 1.4 | 0.9% | 24 | 1.3 |
+| Keeps 85%, and is never idle | 8 | 2.1 | 2.0% | 39 | 3.4 |
+| Keeps 70%, never idle, every day alike | 2 | 3.7 | 3.3% | 125 | 0.5 |
+| Keeps 70%, never idle, every day alike | 8 | 2.8 | 2.3% | 93 | 0.8 |
+
+Each had the example's settings, really held 80,000, started full, and had a sensor with a bias of 50 that was read hourly. On a working day it was drawn to a level from 20 to 55, rested, read, and charged to a level from 60 to 95, or every seventh day to full. Fourteen working days alternated with 14 idle ones, for 364 days. Where every day was alike, it went from full to 40 and back.
+
+The limit is that lost inflow and a bias both look like charge that went missing, and it takes idle time or cycles of different sizes to tell them apart.
+- If the store never stands idle, the bias is several times further off, and the efficiency suffers with it.
+- If its cycles are all alike too, the two can't be told apart at all. The display is still right on those cycles, but would drift in an idle spell. So set `bias_error` as low as you honestly can, or give an anchor before and after a long rest.
+- With 8-point readings, the efficiency is two or three times further off than with 2-point ones. Near 100 it comes out low, since noise can't push it higher.
+- A sensor that jitters around 0 at rest loses a share of each positive sample and none of the negative ones, which is taken for a bias. Average its samples before you give them.
 
 ## The first reading of a rest is the one that counts
 So let the store settle before you give it. After that you may poll as often as you like, since a *repeat* changes nothing at all, and returns `:repeated`.
@@ -115,24 +164,27 @@ All of this was measured with errors that are independent from one reading to th
 ## What's proved
 These hold for any settings and any calls. Where they give a number, that's give or take rounding.
 
-- A new gauge keeps the settings given, and shows its start, or 50 if there's none. It has the nominal capacity, no bias and totals of 0.
-- A flow moves the estimate by its amount less the bias, as a share of the capacity, and stops at 0 and 100. It never lowers the uncertainty.
+- A new gauge keeps the settings given, and shows its start, or 50 if there's none. It has the nominal capacity, the efficiency that was set, no bias and totals of 0.
+- A flow moves the estimate by its amount less the bias, times the efficiency if it's positive, as a share of the capacity, and stops at 0 and 100. It never lowers the uncertainty.
 - No outflow raises the display, and no inflow lowers it. It's always between 0 and 100.
 - An anchor doesn't move the display. A flow moves it by at most twice what it moves the estimate, plus `display_speed` for its duration. `set_level` is exempt, and shows its level at once.
 - The display absorbs a correction. Each flow narrows the gap to the estimate by as much as the estimate moved, plus `display_speed` for its duration, until none is left. If the display is ahead in the flow's direction, the gap narrows by at least half the estimate's move, and the display goes on moving with the estimate, unless it's already at the end. It may wait while a bias moves the estimate against the flow.
 - An anchor never moves the estimate away from its own level, or past it, so one that agrees leaves it where it is. Full, empty and a surprising anchor set it outright, with their own error. Any other but a repeat is weighed against it, each in inverse proportion to the square of its error.
 - A repeat changes nothing. Any reading is a repeat if it's given again at once, however often. Full and empty are never repeats, and nor is the first reading after one, after `set_level` or after the start.
 - After an anchor that isn't a repeat, the estimate's error is no more than the anchor's own, and no less than the smaller of that and what it was. So repeating an anchor makes the gauge no surer than that anchor is.
-- The capacity changes only at an anchor that's at least `min_span` from an earlier one, given since the last `set_level` or by it. A pair of full and empty is never passed over as noise. The capacity stays within `max_capacity_factor` of the nominal. The bias changes only at an anchor that returns `:bias_learned` or `:capacity_learned`.
+- The capacity changes only at an anchor that's at least `min_span` from an earlier one, given since the last `set_level` or by it. A pair of full and empty is never passed over as noise. The capacity stays within `max_capacity_factor` of the nominal. The bias changes only at an anchor that returns `:bias_learned`, `:efficiency_learned` or `:capacity_learned`.
+- The efficiency is always from 10 to 100. It changes only at an anchor that returns `:efficiency_learned` or `:capacity_learned`, and never if `efficiency_error` is 0.
+- The share of `inflow_to_fill()` that's stored makes up the contents to the capacity. It's never negative, and it's 0 when the estimate is 100.
 - A surprising anchor teaches nothing, and leaves no anchor for the next one to learn from.
 - Each flow adds exactly its amount to the total for its direction, and no other call changes the totals.
 - A flow is refused only for the two reasons above, and then it changes nothing. No flow panics, and nor does `Gauge.new` or `set_level`.
 - A saved gauge reads back exactly as it was.
 
 ## What's only tested or checked
-- The proofs don't say what the gauge learns, or how fast its uncertainty grows. That the estimate, its uncertainty, the capacity and the bias are close to the truth is tested on simulated stores. So are the figures on noisy readings, and that noise doesn't make a store seem much smaller.
+- The proofs don't say what the gauge learns, or how fast its uncertainty grows. That the estimate, its uncertainty, the capacity, the efficiency and the bias are close to the truth is tested on simulated stores. So are the figures on noisy readings and lost inflow, and that noise doesn't make a store seem much smaller.
+- That the efficiency stays as it was set until some inflow is counted is tested on generated calls. That it isn't learned across `set_level`, and stops at 10 or 100 without a surprise, is tested by examples. So is that the default efficiency gives the answers of the version before it.
 - Which other readings are repeats is tested against a model of the rule, and at each of its edges.
 - Which anchors are surprising, which are remembered, which pairs are passed over as noise, and the rates of wear and aging are tested by examples, with each threshold tried at its edge.
 - Nothing about a `RestingTable` is proved. It's tested by examples, against a plain search, and for errors that cover the true level.
 - That the arithmetic of `add_anchor` always gives a number is checked on every call, which would panic otherwise. No generated input has made it, from any state that a reader accepts.
-- That cut-off bytes are refused, and that damaged ones are refused or keep the rules, is tested on one saved gauge. So is reading what earlier versions saved, on three.
+- That cut-off bytes are refused, and that damaged ones are refused or keep the rules, is tested on one saved gauge. So is reading what earlier versions saved, on four.

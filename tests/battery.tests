@@ -6,12 +6,15 @@ import random
 
 const real_capacity = 80_000.0
 const real_bias = 50.0
+const readme: Str = embed "../README.md"
 
 // Fourteen working days alternate with `idle_days`, for a year at each of the true `efficiencies`.
 data Trial {
   efficiencies: List<F64> = [85.0],
   error: Percent = 2.0,
   idle_days: Int = 14,
+  // Whether every working day is the same, from full down to 40 and back.
+  is_regular: Bool = false,
   settings: Settings = Settings { capacity: 100_000, efficiency: 90.0, efficiency_error: 10.0 },
   // Whether the gauge is saved and restored after every call.
   restarts: Bool = false,
@@ -34,7 +37,7 @@ fn Trial.run(self, seed: Int) -> Battery {
     battery.efficiency = efficiency
     for day in 0..364 {
       if day % (14 + @idle_days) < 14 {
-        battery.work(ends_full: day % 7 == 6)
+        battery.work(ends_full: @is_regular or day % 7 == 6)
       } else {
         battery.move_to(battery.percent, hours: 24)
       }
@@ -45,7 +48,7 @@ fn Trial.run(self, seed: Int) -> Battery {
 }
 
 fn Battery.work(edit self, ends_full: Bool) {
-  @move_to(20.0 + 35.0 * @rng.float(), hours: 10)
+  @move_to(if @trial.is_regular { 40.0 } else { 20.0 + 35.0 * @rng.float() }, hours: 10)
   @move_to(@percent, hours: 4)
   reading = (@percent + @trial.error * @rng.normal()).clamp(0.0, 100.0)
   @give(:near(Level { percent: reading, error: @trial.error }))
@@ -133,3 +136,33 @@ test "a year of standing idle with a biased and noisy sensor leaves the efficien
 
   expect gauge.efficiency() == 90.0
 }
+
+test "the README gives the misses that are measured" {
+  set_time_limit(120s)
+  (battery, trial) = each(
+    ("Keeps 70%", Trial { efficiencies: [70.0] }),
+    ("Keeps 85%", Trial {}),
+    ("Keeps 100%", Trial { efficiencies: [100.0] }),
+    ("Keeps 90%, and 80% for a second year", Trial { efficiencies: [90.0, 80.0] }),
+    ("Keeps 85%, with the default settings", Trial { settings: Settings { capacity: 100_000 } }),
+    ("Keeps 85%, and is never idle", Trial { idle_days: 0 }),
+    (
+      "Keeps 70%, never idle, every day alike",
+      Trial { efficiencies: [70.0], idle_days: 0, is_regular: true },
+    ),
+  )
+
+  error = each(2.0, 8.0)
+  misses = Trial { ..trial, error }.misses()
+  cells = [
+    misses.efficiency.to_fixed(1),
+    "{misses.capacity.to_fixed(1)}%",
+    misses.bias.to_fixed(0),
+    misses.display.to_fixed(1),
+  ]
+  heading = "| {battery} | {error} | "
+  expect readme.lines().first_where(line => line.starts_with(heading))
+    == "{heading}{cells.join(" | ")} |"
+}
+
+expect readme.contains("| Battery | Reading's error | Efficiency | Capacity | Bias | Display |")

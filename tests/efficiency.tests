@@ -216,6 +216,15 @@ test "endless surprises leave the gauge able to learn the efficiency" {
   expect is_close(gauge.efficiency(), 80.0, 1.0) and is_close(gauge.capacity(), 800.0, 8.0)
 }
 
+test "the README's example of lost inflow gives what it says" {
+  settings = Settings { capacity: 100_000, efficiency: 90.0, efficiency_error: 10.0 }
+  var battery = Gauge.new(settings, :full)
+  battery.add_rate(-5000, over: 8h)
+  expect battery.inflow_to_fill().round() == 44444.0
+  battery.add_rate(10_000, over: 5h)
+  expect battery.add_anchor(:full) == :efficiency_learned and battery.efficiency().round() == 81.0
+}
+
 // Saved by the last version that stored all of the inflow, with inflow since two of its anchors.
 const saved_before_efficiency: [u8] = embed "saved_before_efficiency.bin"
 
