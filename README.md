@@ -105,7 +105,7 @@ Each had the example's settings, really held 80,000, started full, and had a sen
 The limit is that lost inflow and a bias both look like charge that went missing, and it takes idle time or cycles of different sizes to tell them apart.
 - If the store never stands idle, the bias is several times further off, and the efficiency suffers with it.
 - If its cycles are all alike too, the two can't be told apart at all. The display is still right on those cycles, but would drift in an idle spell. So set `bias_error` as low as you honestly can, or give an anchor before and after a long rest.
-- With 8-point readings, the efficiency is two or three times further off than with 2-point ones. Near 100 it comes out low, since noise can't push it higher.
+- With 8-point readings, the efficiency is about three times further off than with 2-point ones. Near 100 it comes out low, since noise can't push it higher.
 - A sensor that jitters around 0 at rest loses a share of each positive sample and none of the negative ones, which is taken for a bias. Average its samples before you give them.
 
 ## The first reading of a rest is the one that counts

@@ -273,3 +273,11 @@ test "of two far anchors, one with no inflow since it measures the capacity bett
   expect gauge.add_anchor(:empty) == :capacity_learned
   expect is_close(gauge.capacity(), 1000.0) and gauge.efficiency() == 80.0
 }
+
+test "one surprise makes a gauge that had learned its efficiency as unsure of it as a new one" {
+  var gauge = Gauge.new(lossy, :full)
+  gauge.add_amount(-800, over: 1h)
+  gauge.add_amount(1000, over: 1h)
+  expect gauge.add_anchor(:full) == :efficiency_learned and efficiency_doubt(gauge) < 1.0
+  expect gauge.add_anchor(:empty) == :surprising and is_close(efficiency_doubt(gauge), 10.0)
+}
