@@ -1,7 +1,7 @@
 # Notes
 
 ## Open questions
-None.
+**May a flow at rest move the display against its own sign?** The ticket for the rest threshold has it close any gap, as a flow of 0 does. But rule 1 and SPEC.md say that no outflow raises the display and no inflow lowers it. The ticket doesn't lift that, and a flow under the threshold may be a real drain. So rule 1 is kept: with a display of 60 and an estimate of 55, a rate of -2 or 0 closes the gap, and at +2 the display waits. The cost is that a parked sensor that always reads on one side of 0 can hold the gap open until the store is used. If rule 1 shouldn't cover flows at rest, `add_flow` only has to give the display `:still` for them, and the claims and tests of rule 1 have to leave them out.
 
 ## Rules that must always hold
 1. The display never rises while I'm drawing from the store, and never falls while I'm filling it.
@@ -16,16 +16,20 @@ None.
 10. Noise in honest readings doesn't make my store seem much smaller than it is. README.md gives the figures.
 11. The efficiency is always from 10% to 100%, and changes only at an anchor that says it learned the efficiency or the capacity.
 12. If I leave `efficiency` and `efficiency_error` alone, every answer is as it was before those settings existed, give or take rounding.
+13. A flow at rest never moves the estimate. It's at rest when the size of its rate, as I supplied it, is under `rest_threshold`.
+14. If I leave `rest_threshold` alone, every answer is as it was before that setting existed.
 
 ## Other rules
 - Inflow and outflow, for the display and the efficiency, go by the sign that the caller supplied, and not by the flow less the learned bias. If a trickle is smaller than the bias and runs the other way, the display waits while the estimate moves.
+- A flow at rest is still in the totals, and its amount and time still count toward ending a repeat. For the estimate, and for all that an anchor is judged by or teaches, it's no flow and no bias. Its time ages the store and the sensor, and its amount wears nothing.
+- A rate under the threshold is at rest even over no time, though an amount over no time never is.
 - The bias is a steady offset. A sensor that reads a fixed share too high can't be told from a larger store, so that error goes into the capacity.
 - An unknown start shows as 50%, give or take 29, and isn't an anchor. The first anchor after it is absorbed like any other correction.
 - The estimate stops at 0 and 100, and leaves the end as soon as the flow turns around.
 - Full and empty set the estimate to exactly 100 and 0. Any other anchor that isn't surprising or a repeat is weighed against the estimate and error that the gauge gave just before it, whatever it teaches. Each counts in inverse proportion to the square of its error.
 - After that weighing, the estimate's error is the smaller of the two. After full, empty or a surprising anchor, it's the anchor's own.
 - The capacity, the efficiency and the bias are learned from all the flow between two anchors, including what was counted while the estimate stood at 0 or 100. That flow also counts toward whether an anchor is surprising.
-- Whether an anchor is surprising, and what it teaches, go by what was stored. `flow_error` and wear go by the raw flow.
+- Whether an anchor is surprising, and what it teaches, go by what was stored. `flow_error` and wear go by the raw flow that wasn't at rest.
 - The efficiency stays as I set it until some inflow has been counted, and nothing is learned of it across a set level. An anchor that would take it past 10 or 100 leaves it there, and isn't surprising for that alone.
 - An anchor that counts again makes the gauge no surer than that anchor is. An anchor's error is at least 0.001 points, in the rule on repeats too.
 - Unless it's a repeat, an anchor that's over four standard deviations from what the flow predicts, or that would put the capacity out of its range, is surprising. It sets the estimate, teaches nothing, and makes the gauge forget earlier anchors and doubt what it has learned. It isn't remembered itself, since it may be false, so a lasting change is learned from two later ones. Each surprise doubles the errors of the capacity, the efficiency and the bias, to no less than their settings. The bias's stops at ten times its setting, the efficiency's at 100 points, and the capacity's at `max_capacity_factor` times 100%.
@@ -37,6 +41,6 @@ None.
 - Close anchors relearn the efficiency only if its error alone could show above theirs, over the inflow that the bias doesn't explain. So an idle store's anchors teach only the bias. An anchor that relearns the capacity may change the efficiency with no inflow in its pair, since it tells how much of an earlier charge was due to each.
 - The capacity is expected to wander by `capacity_error`, and the efficiency by `efficiency_error`, in four years or 1,000 full cycles, and the bias by `bias_error` in a year, so learning never stops.
 - With no flow, the display may move either way. If it's ahead of the estimate during a flow, it slows down but doesn't stop.
-- Saving and restoring makes no difference to what's a repeat. A gauge that an earlier version saved still opens, with a fixed efficiency of 100. If that version knew nothing of repeats, its next reading counts. An earlier version may refuse a gauge that this one saved.
+- Saving and restoring makes no difference to what's a repeat. A gauge that an earlier version saved still opens, with a rest threshold of 0. If that version had no efficiency, it's fixed at 100, and if it knew nothing of repeats, the next reading counts. An earlier version may refuse a gauge that this one saved.
 - A table needs two or more points, with distinct readings and a level that only rises or only falls. A reading that's past its ends by more than the reading's error is refused, and not taken for empty or full.
 - A table's anchor has an error that covers the level at any reading up to four errors away, so one that's near a plateau counts for little, like one that's on it.
