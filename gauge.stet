@@ -43,6 +43,7 @@ pub type Magnitude = configuration.Magnitude
 pub type Percent = configuration.Percent
 pub type Reading = resting_table.Reading
 pub type Span = configuration.Span
+pub type Threshold = configuration.Threshold
 
 // Why a flow was refused.
 pub type FlowError = negative_duration | total_too_large
@@ -146,14 +147,19 @@ pub fn Gauge.add_amount(edit self, amount: Int, over: Duration) fails FlowError 
   claim if succeeds { @totals.follows(old @totals, amount * parts_per_unit) }
   claim if fails { identical(self, old self) }
   claim @estimate.error >= old @estimate.error
-  claim if succeeds { @has_counted(old self, F64(amount), over) }
+  spec rests =
+    over > 0s and amount.abs() * 1h.micros() < (old @settings).rest_threshold * over.micros()
+  claim if rests { @has_stood_still(old self) }
+  claim if succeeds and not rests { @has_counted(old self, F64(amount), over) }
   claim if amount < 0 { @display <= old @display }
   claim if amount > 0 { @display >= old @display }
   claim if succeeds { @is_catching_up(old self, direction_of(amount), over) }
   claim if succeeds { @has_moved_gradually(old self, over) }
 
   proof int_as_float(amount)
-  @add_flow(i128(amount) * parts_per_unit, F64(amount), direction_of(amount), over)
+  parts = i128(amount) * parts_per_unit
+  is_at_rest = parts.abs() < i128(@settings.rest_threshold) * over.micros()
+  @add_flow(parts, F64(amount), direction_of(amount), over, is_at_rest)
 }
 
 // Records the average rate, in units per hour, over the time since the previous flow.
@@ -163,7 +169,9 @@ pub fn Gauge.add_rate(edit self, per_hour: Int, over: Duration) fails FlowError 
   claim if succeeds { @totals.follows(old @totals, per_hour * over.micros()) }
   claim if fails { identical(self, old self) }
   claim @estimate.error >= old @estimate.error
-  claim if succeeds { @has_counted(old self, F64(per_hour) * in_hours(over), over) }
+  spec rests = per_hour.abs() < (old @settings).rest_threshold
+  claim if rests { @has_stood_still(old self) }
+  claim if succeeds and not rests { @has_counted(old self, F64(per_hour) * in_hours(over), over) }
   claim if per_hour < 0 { @display <= old @display }
   claim if per_hour > 0 { @display >= old @display }
   claim if succeeds { @is_catching_up(old self, direction_of(per_hour), over) }
@@ -171,39 +179,61 @@ pub fn Gauge.add_rate(edit self, per_hour: Int, over: Duration) fails FlowError 
 
   proof int_as_float(per_hour)
   amount = F64(per_hour) * (over.float_seconds() / 3600.0)
-  @add_flow(i128(per_hour) * over.micros(), amount, direction_of(per_hour), over)
+  is_at_rest = -@settings.rest_threshold < per_hour < @settings.rest_threshold
+  @add_flow(i128(per_hour) * over.micros(), amount, direction_of(per_hour), over, is_at_rest)
 }
 
 // `parts` is the flow exactly, for the totals, and `amount` is the same flow in units.
-fn Gauge.add_flow(edit self, parts: i128, amount: F64, direction: Direction, over: Duration)
-    fails FlowError {
+fn Gauge.add_flow(
+  edit self,
+  parts: i128,
+  amount: F64,
+  direction: Direction,
+  over: Duration,
+  is_at_rest: Bool,
+) fails FlowError {
   require -(1 << 124) <= parts <= 1 << 124
   proved require -1e29 <= amount <= 1e29
 
-  claim if succeeds { @has_counted(old self, amount, over) }
+  claim if succeeds and not is_at_rest { @has_counted(old self, amount, over) }
 
   if over < 0s { fail :negative_duration }
   @totals = total.with_flow(@totals, parts) else fail :total_too_large
-
-  stretch = Stretch.of(amount, over, @settings)
-  @filter.advance(stretch, @settings)
-  @history.add_flow(stretch)
   if edit @last_reading is some(last) { last.age += over }
 
   from = @estimate.percent
-  proof count_flow(old self, amount, over)
-  prove identical(@filter.change_over(stretch), (old @filter).change_over(stretch))
+  if is_at_rest {
+    // The history isn't given even the time, since a pair would count the bias over it.
+    @filter.age(Stretch.of(0.0, over, @settings), @settings)
+  } else {
+    stretch = Stretch.of(amount, over, @settings)
+    @filter.advance(stretch, @settings)
+    @history.add_flow(stretch)
 
-  // The estimate is counted apart from the filter's level. A store holds no more than all, so
-  // after an overshoot the estimate has to leave the end as soon as the flow turns around. The
-  // filter also expects a round trip to cancel its error, which it doesn't if it touched an end.
-  @estimate = Level {
-    percent: (from + @filter.change_over(stretch)).clamp(0.0, 100.0),
-    error: @filter.level_error().clamp(@estimate.error, 100.0),
+    proof count_flow(old self, amount, over)
+    prove identical(@filter.change_over(stretch), (old @filter).change_over(stretch))
+
+    // The estimate is counted apart from the filter's level. A store holds no more than all, so
+    // after an overshoot the estimate has to leave the end as soon as the flow turns around. The
+    // filter also expects a round trip to cancel its error, which it doesn't if it touched an end.
+    @estimate = Level {
+      percent: (from + @filter.change_over(stretch)).clamp(0.0, 100.0),
+      error: @filter.level_error().clamp(@estimate.error, 100.0),
+    }
   }
 
+  // A flow at rest keeps its direction. It may be real, and the display never moves against one.
   slack = min(@settings.display_speed * (over.float_seconds() / 60.0), 100.0)
   @display = follow(@display, Step { direction, from, to: @estimate.percent }, slack)
+}
+
+// Whether the estimate and its error stayed as they were, along with the level that the next anchor
+// is judged from and the flow that it learns from. The display can only have come nearer.
+spec fn Gauge.has_stood_still(self, earlier: Gauge) -> Bool {
+  identical(@estimate, earlier.estimate)
+    and identical(@filter.level, earlier.filter.level)
+    and identical(@history, earlier.history)
+    and is_between(@display, earlier.display, @estimate.percent)
 }
 
 spec fn in_hours(over: Duration) -> F64 { over.float_seconds() / 3600.0 }

@@ -105,11 +105,7 @@ pub fn Filter.advance(edit self, stretch: Stretch, settings: Settings) {
   claim identical(@scale, old @scale) and identical(@bias, old @bias)
   claim identical(@efficiency, old @efficiency)
 
-  wear = stretch.hours / wear_hours + stretch.both_ways / 100.0 / wear_capacities
-  aging = stretch.hours / sensor_aging_hours
-  @spread.add(scaled(only_scale, first_scale_error(settings) * wear.sqrt()))
-  @spread.add(scaled(only_bias, first_bias_error(settings) * aging.sqrt()))
-  @spread.add(scaled(only_efficiency, settings.efficiency_error * wear.sqrt()))
+  @age(stretch, settings)
 
   prove -2e40 <= real_inflow(stretch, @bias) <= 2e40
   change = @change_over(stretch)
@@ -120,6 +116,20 @@ pub fn Filter.advance(edit self, stretch: Stretch, settings: Settings) {
   @spread = @spread.after(error => [error[0] + dot(weights, error), error[1], error[2], error[3]])
   prove 0.0 <= flow_variance(stretch, settings) <= 1e35
   @spread.add(scaled(only_level, flow_variance(stretch, settings).sqrt()))
+}
+
+// Wears the store and ages the sensor over a stretch, and leaves the level and its error alone.
+pub fn Filter.age(edit self, stretch: Stretch, settings: Settings) {
+  proved require stretch.is_one_flow()
+
+  claim never panics
+  claim identical(self, Filter { ..old self, spread: @spread })
+
+  wear = stretch.hours / wear_hours + stretch.both_ways / 100.0 / wear_capacities
+  aging = stretch.hours / sensor_aging_hours
+  @spread.add(scaled(only_scale, first_scale_error(settings) * wear.sqrt()))
+  @spread.add(scaled(only_bias, first_bias_error(settings) * aging.sqrt()))
+  @spread.add(scaled(only_efficiency, settings.efficiency_error * wear.sqrt()))
 }
 
 fn flow_variance(stretch: Stretch, settings: Settings) -> F64 {

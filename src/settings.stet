@@ -8,6 +8,7 @@ pub type Magnitude = F64 where 0.0 <= it <= 1e19
 pub type Capacity = Int where it >= 1
 pub type Span = F64 where 0.0 < it <= 100.0
 pub type Efficiency = F64 where 10.0 <= it <= 100.0
+pub type Threshold = Int where it >= 0
 
 // Flows are multiplied by up to this much, so it's limited to keep the filter's numbers finite.
 pub type Factor = F64 where 1.0 < it <= 1000.0
@@ -34,6 +35,8 @@ pub data Settings {
   efficiency: Efficiency = 100.0,
   // How many points the real efficiency may be from that. With 0, it's never relearned.
   efficiency_error: Percent = 0.0,
+  // A flow of under this many units per hour, either way, means that the store stood still.
+  rest_threshold: Threshold = 0,
 }
 
 // Converts an amount to a percentage of the nominal capacity.

@@ -1,7 +1,11 @@
 // A flow that's under the rest threshold is only the sensor's flicker.
 
 import bytes
-import gauge { Anchor, Gauge, Level, Percent, Settings }
+import gauge { Anchor, Gauge, Level, Outcome, Percent, Settings, Threshold, Total, Totals }
+
+// A unit is a tenth of a point.
+const tank = Settings { capacity: 1000, rest_threshold: 5 }
+const biased_tank = Settings { ..tank, capacity_error: 0.0, flow_error: 0.0, bias_error: 10.0 }
 
 fn near(percent: Percent, error: Percent) -> Anchor { :near(Level { percent, error }) }
 
@@ -13,6 +17,193 @@ fn restored(saved: [u8]) -> Gauge {
   bytes.try_decode<Gauge>(saved) else panic("it didn't read back")
 }
 
+// A gauge that may be saved and restored after every call.
+type Run { gauge: Gauge, restarts: Bool }
+
+// A test that calls this is run both ways.
+fn Run.new(settings: Settings, start: Anchor) -> Run {
+  var run = Run { gauge: Gauge.new(settings, start), restarts: each(false, true) }
+  run.restart_if_asked()
+  run
+}
+
+fn Run.add_amount(edit self, amount: Int, over: Duration) {
+  @gauge.add_amount(amount, over)
+  @restart_if_asked()
+}
+
+fn Run.add_rate(edit self, per_hour: Int, over: Duration) {
+  @gauge.add_rate(per_hour, over)
+  @restart_if_asked()
+}
+
+fn Run.add_anchor(edit self, anchor: Anchor) -> Outcome {
+  outcome = @gauge.add_anchor(anchor)
+  @restart_if_asked()
+  outcome
+}
+
+fn Run.restart_if_asked(edit self) {
+  if @restarts { @gauge = restored(bytes.encode(@gauge)) }
+}
+
+expect Settings { capacity: 1000 }.rest_threshold == 0
+expect Threshold.of(0) == 0 and Threshold.of(-1) is none
+
+test "a month's offset under the threshold moves nothing but the totals" {
+  (rest_threshold, rate, percent) = each((5, 4, 60.0), (5, -4, 60.0), (0, 4, 100.0), (0, -4, 0.0))
+  var gauge = Gauge.new(Settings { ..tank, rest_threshold }, near(60.0, 1.0))
+  gauge.add_rate(rate, over: 720h)
+  expect gauge.estimate.percent == percent and gauge.display == percent
+  expect (gauge.estimate.error == 1.0) == (rest_threshold == 5)
+
+  all = Total { units: 2880 }
+  expect gauge.totals == if rate > 0 { Totals { inflow: all } } else { Totals { outflow: all } }
+}
+
+test "a month's flicker loses nothing to the efficiency" {
+  (rest_threshold, percent) = each((5, 60.0), (0, 38.4))
+  var gauge = Gauge.new(Settings { ..tank, efficiency: 85.0, rest_threshold }, near(60.0, 1.0))
+  for hour in 0..720 {
+    gauge.add_rate(if hour % 2 == 0 { 4 } else { -4 }, over: 1h)
+  }
+
+  expect is_close(gauge.estimate.percent, percent)
+  if rest_threshold == 5 {
+    expect gauge.estimate == Level { percent: 60.0, error: 1.0 } and gauge.display == 60.0
+  }
+}
+
+test "a rate that's exactly at the threshold counts in full" {
+  (rate, percent) = each((5, 65.0), (-5, 55.0))
+  var gauge = Gauge.new(tank, near(60.0, 1.0))
+  gauge.add_rate(rate, over: 10h)
+  expect is_close(gauge.estimate.percent, percent)
+}
+
+test "an amount goes by its rate, and is never at rest over no time" {
+  (amount, over, percent) = each(
+    (-49, 10h, 60.0),
+    (-50, 10h, 55.0),
+    (1, 13m, 60.0),
+    (1, 12m + 1us, 60.0),
+    (1, 12m, 60.1),
+    (1, 0s, 60.1),
+  )
+
+  var gauge = Gauge.new(tank, near(60.0, 1.0))
+  gauge.add_amount(amount, over)
+  expect is_close(gauge.estimate.percent, percent)
+}
+
+test "the edge is exact at the largest threshold" {
+  most = Int.max_value()
+  (flow, percent) = each((most, 100.0), (most - 1, 60.0), (1 - most, 60.0), (-most, 0.0))
+  var gauge = Gauge.new(Settings { ..tank, rest_threshold: most }, near(60.0, 1.0))
+  if each(true, false) { gauge.add_rate(flow, over: 1h) } else { gauge.add_amount(flow, over: 1h) }
+  expect gauge.estimate.percent == percent
+
+  gauge.set_level(:full)
+  gauge.add_rate(Int.min_value(), over: 0s)
+  expect gauge.add_amount(Int.min_value(), over: 2h) fails :total_too_large
+  expect gauge.add_rate(0, over: -1us) fails :negative_duration
+}
+
+test "a learned bias doesn't move the estimate at rest" {
+  (rest_threshold, percent) = each((5, 90.0), (0, 70.025))
+  var run = Run(Settings { ..biased_tank, rest_threshold }, :full)
+  run.add_amount(-480, over: 10h)
+  run.add_amount(520, over: 10h)
+  expect run.add_anchor(:full) == :bias_learned and is_close(run.gauge.bias(), 2.0)
+  run.add_amount(-98, over: 1h)
+  expect is_close(run.gauge.estimate.percent, 90.0)
+  run.add_rate(0, over: 100h)
+  expect is_close(run.gauge.estimate.percent, percent)
+}
+
+test "a rest between two anchors has no part in the bias" {
+  (rest_threshold, bias) = each((5, 2.0), (0, 3.67))
+  var run = Run(Settings { ..biased_tank, rest_threshold }, :full)
+  run.add_amount(-480, over: 10h)
+  run.add_rate(4, over: 100h)
+  run.add_amount(520, over: 10h)
+  expect run.add_anchor(:full) == :bias_learned and is_close(run.gauge.bias(), bias)
+}
+
+test "a rest alone teaches no bias" {
+  (rest_threshold, outcome, bias) =
+    each((5, Outcome.corrected, 0.0), (0, Outcome.bias_learned, 2.0))
+  var run = Run(Settings { ..biased_tank, rest_threshold }, near(50.0, 0.1))
+  run.add_rate(2, over: 100h)
+  expect run.add_anchor(near(50.0, 0.1)) == outcome and is_close(run.gauge.bias(), bias)
+}
+
+test "a rest between two anchors has no part in the capacity" {
+  (rest_threshold, capacity, tolerance) = each((5, 800.0, 5.0), (0, 1079.0, 0.5))
+  var run = Run(Settings { ..tank, rest_threshold }, :full)
+  run.add_amount(-400, over: 4h)
+  run.add_rate(-3, over: 100h)
+  run.add_amount(-400, over: 4h)
+  expect run.add_anchor(:empty) == :capacity_learned
+  expect is_close(run.gauge.capacity(), capacity, tolerance)
+}
+
+test "an anchor after a rest is judged by the level and the error from before it" {
+  (percent, outcome) = each(
+    (70.0, Outcome.corrected),
+    (70.001, Outcome.surprising),
+    (30.0, Outcome.corrected),
+    (29.999, Outcome.surprising),
+  )
+
+  var run = Run(tank, near(50.0, 3.0))
+  run.add_rate(-4, over: 720h)
+  expect run.add_anchor(near(percent, 4.0)) == outcome
+}
+
+// Its display is 60, and its estimate is 5 points to one side.
+fn with_gap(sign: Int) -> Run {
+  var run = Run(tank, near(60.0, 8.0))
+  expect run.add_anchor(near(60.0 + F64(sign * 10), 8.0)) == :corrected
+  expect run.gauge.display == 60.0 and run.gauge.estimate.percent == 60.0 + F64(sign * 5)
+  run
+}
+
+test "at rest, the display closes a gap at its set speed" {
+  (sign, size) = (each(-1, 1), each(2, 0))
+  var run = with_gap(sign)
+  for closed in [3, 5] {
+    run.add_rate(sign * size, over: 3m)
+    expect is_close(run.gauge.display, 60.0 + F64(sign * closed))
+    expect run.gauge.estimate.percent == 60.0 + F64(sign * 5)
+  }
+}
+
+// This is rule 1 in NOTES.md, whose open question says why it covers a flow at rest.
+test "but it waits rather than move against the flow that was supplied" {
+  sign = each(-1, 1)
+  var run = with_gap(sign)
+  run.add_rate(-sign * 2, over: 3m)
+  run.add_amount(-sign * 2, over: 1h)
+  expect run.gauge.display == 60.0
+  run.add_rate(sign * 2, over: 3m)
+  expect is_close(run.gauge.display, 60.0 + F64(sign * 3))
+}
+
+test "a rest's time and its raw flow both count toward ending a repeat" {
+  (rate, over, outcome) = each(
+    (2, 23h, Outcome.repeated),
+    (2, 24h, Outcome.corrected),
+    (4, 19h, Outcome.repeated),
+    (4, 20h, Outcome.corrected),
+  )
+
+  var run = Run(tank, near(60.0, 8.0))
+  expect run.add_anchor(near(60.0, 8.0)) == :corrected
+  run.add_rate(rate, over)
+  expect run.add_anchor(near(60.0, 8.0)) == outcome
+}
+
 // Saved by the last version with no threshold. It has learned a capacity, a bias and an efficiency,
 // and is absorbing a reading of 68 that it was given an hour before.
 const saved_before_threshold: [u8] = embed "saved_before_threshold.bin"
@@ -21,6 +212,7 @@ const saved_before_threshold: [u8] = embed "saved_before_threshold.bin"
 test "a gauge that was saved with no threshold carries on as it would have" {
   var gauge = restored(saved_before_threshold)
   expect gauge.settings == Settings { capacity: 1000, efficiency: 90.0, efficiency_error: 10.0 }
+  expect gauge.settings.rest_threshold == 0
   expect gauge.add_anchor(near(68.0, 2.0)) == :repeated
 
   gauge.add_rate(0, over: 20h)
