@@ -2,6 +2,7 @@
 
 import bytes
 import gauge { Anchor, Gauge, Level, Outcome, Percent, Settings, Threshold, Total, Totals }
+import ./helpers { stir }
 
 // A unit is a tenth of a point.
 const tank = Settings { capacity: 1000, rest_threshold: 5 }
@@ -202,6 +203,51 @@ test "a rest's time and its raw flow both count toward ending a repeat" {
   expect run.add_anchor(near(60.0, 8.0)) == :corrected
   run.add_rate(rate, over)
   expect run.add_anchor(near(60.0, 8.0)) == outcome
+}
+
+// The display is left out, since it goes by the sign of a flow at rest.
+fn expect_same_answers(a: Gauge, b: Gauge) {
+  expect is_close(a.estimate.percent, b.estimate.percent, 1e-6)
+  expect is_close(a.estimate.error, b.estimate.error, 1e-6)
+  expect is_close(a.capacity(), b.capacity(), 1e-6) and is_close(a.bias(), b.bias(), 1e-6)
+  expect is_close(a.efficiency(), b.efficiency(), 1e-6)
+}
+
+type Flicker = Int where -4 <= it <= 4
+
+// So many hours at a rate, then so many of flicker, and then perhaps an anchor.
+data Day { rate: i8, hours: u8, flicker: Flicker, idle_hours: u8, anchor: Anchor? }
+
+test "with no bias, flicker is as a flow of 0 is with no threshold" (days: List<Day>) {
+  settings = Settings { ..tank, bias_error: 0.0, efficiency: 90.0, efficiency_error: 10.0 }
+  var gauge = Gauge.new(settings, :full)
+  var plain = Gauge.new(Settings { ..settings, rest_threshold: 0 }, :full)
+  for day in days {
+    for (rate, hours) in [(Int(day.rate), day.hours), (day.flicker, day.idle_hours)] {
+      gauge.add_rate(rate, over: Int(hours) * 1h)
+      plain.add_rate(if rate.abs() < 5 { 0 } else { rate }, over: Int(hours) * 1h)
+    }
+
+    // So that no reading is a repeat, which goes by the raw flow.
+    stir(edit gauge, 5000)
+    stir(edit plain, 5000)
+    if day.anchor is some(anchor) { expect gauge.add_anchor(anchor) == plain.add_anchor(anchor) }
+    expect_same_answers(gauge, plain)
+  }
+}
+
+test "flows that reach the threshold count just as with none" (days: List<Day>) {
+  settings = Settings { ..tank, efficiency: 90.0, efficiency_error: 10.0 }
+  var gauge = Gauge.new(settings, :full)
+  var plain = Gauge.new(Settings { ..settings, rest_threshold: 0 }, :full)
+  for day in days {
+    rate = Int(day.rate) + if day.rate < 0 { -4 } else { 5 }
+    gauge.add_rate(rate, over: Int(day.hours) * 1h)
+    plain.add_rate(rate, over: Int(day.hours) * 1h)
+    if day.anchor is some(anchor) { expect gauge.add_anchor(anchor) == plain.add_anchor(anchor) }
+    expect_same_answers(gauge, plain)
+    expect gauge.display == plain.display
+  }
 }
 
 // Saved by the last version with no threshold. It has learned a capacity, a bias and an efficiency,

@@ -46,6 +46,12 @@ fn check_flow(edit gauge: Gauge, edit record: Record, flow: Int, over: Duration,
   expect gauge.capacity() == before.capacity() and gauge.bias() == before.bias()
   expect gauge.efficiency() == before.efficiency()
 
+  // A rate can be at rest over no time, and an amount can't.
+  threshold = i128(gauge.settings.rest_threshold)
+  if max(moved, -moved) < threshold * over.micros() or (is_rate and -threshold < flow < threshold) {
+    expect gauge.estimate == before.estimate
+  }
+
   for_flow = 2.0 * (gauge.estimate.percent - before.estimate.percent).abs()
   for_time = gauge.settings.display_speed * F64(over.micros()) / 60e6
   expect (gauge.display - before.display).abs() <= for_flow + for_time + 1e-9
@@ -133,8 +139,12 @@ fn carry_on(take gauge: Gauge, take record: Record, calls: [Call]) {
   }
 }
 
+// A generated threshold may put every flow at rest, so settings are tried without theirs too.
+fn without_threshold(settings: Settings) -> Settings { Settings { ..settings, rest_threshold: 0 } }
+
 test "the rules hold with any settings" (settings: Settings, start: Anchor?, calls: List<Call>) {
   check_calls(settings, start, calls)
+  check_calls(without_threshold(settings), start, calls)
 }
 
 test "the rules hold with the default settings" (start: Anchor?, calls: List<Call>) {
@@ -145,12 +155,16 @@ test "the rules hold while the efficiency is learned" (start: Anchor?, calls: Li
   check_calls(Settings { capacity: 200, efficiency: 90.0, efficiency_error: 10.0 }, start, calls)
 }
 
+test "the rules hold with a rest threshold" (start: Anchor?, calls: List<Call>) {
+  check_calls(Settings { capacity: 200, efficiency_error: 10.0, rest_threshold: 5 }, start, calls)
+}
+
 test "the efficiency stays as it was set until some inflow is counted" (
   settings: Settings,
   start: Anchor?,
   draws: List<(u8, u16, Anchor)>,
 ) {
-  var gauge = Gauge.new(Settings { ..settings, capacity: 200 }, start)
+  var gauge = Gauge.new(Settings { ..settings, capacity: 200, rest_threshold: each(0, 5) }, start)
   for (amount, minutes, anchor) in draws {
     gauge.add_amount(-Int(amount), over: Int(minutes) * 1m)
     expect gauge.add_anchor(anchor) != :efficiency_learned
@@ -162,7 +176,9 @@ test "the rules hold when the same calls are made over and over" (
   settings: Settings,
   calls: [Call; 5],
 ) {
-  check_calls(settings, none, List.filled_by(500, i => calls[i % 5]))
+  repeated = List.filled_by(500, i => calls[i % 5])
+  check_calls(settings, none, repeated)
+  check_calls(without_threshold(settings), none, repeated)
 }
 
 fn near(percent: Percent, error: Percent) -> Anchor { :near(Level { percent, error }) }

@@ -196,6 +196,22 @@ test "the bias is expected to wander by its error in a year" {
   expect is_close(bias_doubt(gauge), F64(2.0).sqrt())
 }
 
+test "a rest ages the store by its time, and not by its flicker" {
+  (settings, doubt) = each((uncertain, 20.0), (lossy, 10.0))
+  var gauge = Gauge.new(Settings { ..settings, rest_threshold: 100 }, :full)
+  for _ in 0..48 { gauge.add_rate(99, over: year / 12) }
+  expect is_close(capacity_doubt(gauge), doubt * F64(2.0).sqrt())
+}
+
+test "and it ages the sensor" {
+  var gauge = Gauge.new(Settings { ..exact, bias_error: 1.0, rest_threshold: 5 }, near(50.0, 0.0))
+  for _ in 0..12 { gauge.add_rate(4, over: year / 12) }
+
+  // As in `bias_doubt`, but with a flow that counts.
+  gauge.add_rate(5, over: 6m)
+  expect is_close(100.0 * (gauge.estimate.error.powi(2) - 1e-6).sqrt(), F64(2.0).sqrt())
+}
+
 test "each surprise doubles the doubt of the capacity and of the bias, up to a limit" {
   var gauge = Gauge.new(uncertain, :full)
   doubts = [(40.0, 2.0), (80.0, 4.0), (160.0, 8.0), (320.0, 10.0), (640.0, 10.0), (1000.0, 10.0)]
