@@ -2,6 +2,7 @@
 
 part proofs/display
 
+import ./anchor { is_between }
 import ./settings { Percent }
 
 // Which way the sensor says that the contents are moving.
@@ -67,6 +68,7 @@ pub fn follow(shown: Percent, step: Step, slack: Percent) -> Percent {
 
   claim closes_in(shown, result, step, slack)
   claim keeps_moving(shown, result, step)
+  claim if step.to == step.from { is_between(result, shown, step.to) }
 
   moved = (step.to - step.from).abs()
   reach = catch_up_speed * moved + slack
