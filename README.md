@@ -62,6 +62,23 @@ Use `set_level`, and not `add_anchor`, for as long as a full store overflows or 
 | `display_speed` | 1 point a minute | How fast the display absorbs a correction, on top of the flow. |
 | `efficiency` | 100% | How much of the inflow is stored, from 10 to 100. |
 | `efficiency_error` | 0 points | How far off that may be. With 0 it's never changed. |
+| `rest_threshold` | 0 | A flow of under this many whole units per hour, either way, means that the store stood still. With 0, every flow counts. |
+
+## When the sensor flickers at rest
+A sensor that never quite reads 0 makes a parked store drift. An offset of 4 an hour takes a store of 1000 from 60 to full in under a week, and with a `rest_threshold` of 5 it stays at 60.
+
+A flow is *at rest* when the size of its rate, as you supplied it, is under the threshold. An amount's rate is the amount divided by its duration, and an amount over no time is never at rest. Each flow is judged alone, and any other counts in full. At rest:
+- The estimate and its error stay as they are, even if a bias has been learned.
+- The display closes any gap to the estimate at `display_speed`, but still never moves against the sign that you supplied.
+- Anchors are judged and learned from as if nothing had flowed and the sensor had had no bias. The store and the sensor still age.
+- The flow is still in the totals, and still counts toward ending a repeat.
+
+**To choose a threshold,** disconnect the store, and watch the sensor for a good while, warm and cold, at the interval that you'll really use. Set it a little above the largest reading in either direction, offset included, and below the smallest real flow that you care about. If those two overlap, average the samples over longer before you give them. Do that for a meter that counts whole units too, since one unit in a minute is a rate of 60.
+
+Its limits are these:
+- **A real drain under the threshold goes unseen until the next anchor,** and so does a trickle in. The error doesn't grow to allow for it, so a vague reading corrects little, and a good one may be surprising. If it isn't, the drain may be learned as a smaller capacity, a lower efficiency or a bias.
+- **Idle time no longer teaches the bias.** It's learned only while the store is in use, where it's harder to tell from lost inflow. The table below shows what that costs.
+- If the sensor always reads on one side of 0, a display that has to move the other way waits until the store is used, or you give a flow of 0.
 
 ## When some of the inflow is lost
 A lead-acid battery keeps only about 85% of its charge. Give your best guess of that *efficiency*, and an error if the gauge should learn it.
@@ -95,6 +112,8 @@ This is how far from the truth the gauge ended, in either direction, as the mean
 | Keeps 90%, and 80% for a second year | 8 | 1.1 | 3.5% | 16 | 3.0 |
 | Keeps 85%, with the default settings | 2 | 15.0 | 11.7% | 244 | 8.4 |
 | Keeps 85%, with the default settings | 8 | 15.0 | 28.4% | 65 | 8.1 |
+| Keeps 85%, with a rest threshold of 100 | 2 | 1.3 | 1.2% | 27 | 0.9 |
+| Keeps 85%, with a rest threshold of 100 | 8 | 2.2 | 2.2% | 53 | 2.4 |
 | Keeps 85%, and is never idle | 2 | 1.4 | 0.9% | 24 | 1.3 |
 | Keeps 85%, and is never idle | 8 | 2.1 | 2.0% | 39 | 3.4 |
 | Keeps 70%, never idle, every day alike | 2 | 3.7 | 3.3% | 125 | 0.5 |
@@ -103,10 +122,10 @@ This is how far from the truth the gauge ended, in either direction, as the mean
 Each had the example's settings, really held 80,000, started full, and had a sensor with a bias of 50 that was read hourly. On a working day it was drawn to a level from 20 to 55, rested, read, and charged to a level from 60 to 95, or every seventh day to full. Fourteen working days alternated with 14 idle ones, for 364 days. Where every day was alike, it went from full to 40 and back.
 
 The limit is that lost inflow and a bias both look like charge that went missing, and it takes idle time or cycles of different sizes to tell them apart.
-- If the store never stands idle, the bias is several times further off, and the efficiency suffers with it.
-- If its cycles are all alike too, the two can't be told apart at all. The display is still right on those cycles, but would drift in an idle spell. So set `bias_error` as low as you honestly can, or give an anchor before and after a long rest.
+- If the store never stands idle, or a rest threshold hides that time, the bias is several times further off, and the efficiency suffers with it.
+- If its cycles are all alike too, the two can't be told apart at all. The display is still right on those cycles, but would drift in an idle spell. So set `bias_error` as low as you honestly can, or, with no rest threshold, give an anchor before and after a long rest.
 - With 8-point readings, the efficiency is about three times further off than with 2-point ones. Near 100 it comes out low, since noise can't push it higher.
-- A sensor that jitters around 0 at rest loses a share of each positive sample and none of the negative ones, which is taken for a bias. Average its samples before you give them.
+- A sensor that jitters around 0 at rest loses a share of each positive sample and none of the negative ones, which is taken for a bias. Set a rest threshold, or average its samples before you give them.
 
 ## The first reading of a rest is the one that counts
 So let the store settle before you give it. After that you may poll as often as you like, since a *repeat* changes nothing at all, and returns `:repeated`.
@@ -165,10 +184,11 @@ All of this was measured with errors that are independent from one reading to th
 These hold for any settings and any calls. Where they give a number, that's give or take rounding.
 
 - A new gauge keeps the settings given, and shows its start, or 50 if there's none. It has the nominal capacity, the efficiency that was set, no bias and totals of 0.
-- A flow moves the estimate by its amount less the bias, times the efficiency if it's positive, as a share of the capacity, and stops at 0 and 100. It never lowers the uncertainty.
-- No outflow raises the display, and no inflow lowers it. It's always between 0 and 100.
+- A flow that's at rest leaves the estimate and its error exactly as they were, and adds nothing to the flow or the time that anchors learn from. It never moves the display away from the estimate, or past it.
+- Any other flow, and so every flow with a threshold of 0, moves the estimate by its amount less the bias, times the efficiency if it's positive, as a share of the capacity, and stops at 0 and 100. No flow lowers the uncertainty.
+- No outflow raises the display, and no inflow lowers it, even at rest. It's always between 0 and 100.
 - An anchor doesn't move the display. A flow moves it by at most twice what it moves the estimate, plus `display_speed` for its duration. `set_level` is exempt, and shows its level at once.
-- The display absorbs a correction. Each flow narrows the gap to the estimate by as much as the estimate moved, plus `display_speed` for its duration, until none is left. If the display is ahead in the flow's direction, the gap narrows by at least half the estimate's move, and the display goes on moving with the estimate, unless it's already at the end. It may wait while a bias moves the estimate against the flow.
+- The display absorbs a correction. Each flow narrows the gap to the estimate by as much as the estimate moved, plus `display_speed` for its duration, until none is left. If the display is ahead in the flow's direction, the gap narrows by at least half the estimate's move, and the display goes on moving with the estimate, unless it's already at the end. It may wait while a bias moves the estimate against the flow, and it waits if it's ahead of a flow that's at rest.
 - An anchor never moves the estimate away from its own level, or past it, so one that agrees leaves it where it is. Full, empty and a surprising anchor set it outright, with their own error. Any other but a repeat is weighed against it, each in inverse proportion to the square of its error.
 - A repeat changes nothing. Any reading is a repeat if it's given again at once, however often. Full and empty are never repeats, and nor is the first reading after one, after `set_level` or after the start.
 - After an anchor that isn't a repeat, the estimate's error is no more than the anchor's own, and no less than the smaller of that and what it was. So repeating an anchor makes the gauge no surer than that anchor is.
@@ -183,8 +203,9 @@ These hold for any settings and any calls. Where they give a number, that's give
 ## What's only tested or checked
 - The proofs don't say what the gauge learns, or how fast its uncertainty grows. That the estimate, its uncertainty, the capacity, the efficiency and the bias are close to the truth is tested on simulated stores. So are the figures on noisy readings and lost inflow, and that noise doesn't make a store seem much smaller.
 - That the efficiency stays as it was set until some inflow is counted is tested on generated calls. That it isn't learned across `set_level`, and stops at 10 or 100 without a surprise, is tested by examples. So is that the default efficiency gives the answers of the version before it.
+- That anchors after a rest are judged and learned from as if nothing had flowed is tested by examples, and against a gauge with no threshold. That a rest still ages the store and the sensor, and counts toward ending a repeat, is tested by examples. So is that a threshold of 0 gives the other answers of the version before it.
 - Which other readings are repeats is tested against a model of the rule, and at each of its edges.
 - Which anchors are surprising, which are remembered, which pairs are passed over as noise, and the rates of wear and aging are tested by examples, with each threshold tried at its edge.
 - Nothing about a `RestingTable` is proved. It's tested by examples, against a plain search, and for errors that cover the true level.
 - That the arithmetic of `add_anchor` always gives a number is checked on every call, which would panic otherwise. No generated input has made it, from any state that a reader accepts.
-- That cut-off bytes are refused, and that damaged ones are refused or keep the rules, is tested on one saved gauge. So is reading what earlier versions saved, on four.
+- That cut-off bytes are refused, and that damaged ones are refused or keep the rules, is tested on one saved gauge. So is reading what earlier versions saved, on five.

@@ -145,6 +145,10 @@ test "the README gives the misses that are measured" {
     ("Keeps 100%", Trial { efficiencies: [100.0] }),
     ("Keeps 90%, and 80% for a second year", Trial { efficiencies: [90.0, 80.0] }),
     ("Keeps 85%, with the default settings", Trial { settings: Settings { capacity: 100_000 } }),
+    (
+      "Keeps 85%, with a rest threshold of 100",
+      Trial { settings: Settings { ..Trial {}.settings, rest_threshold: 100 } },
+    ),
     ("Keeps 85%, and is never idle", Trial { idle_days: 0 }),
     (
       "Keeps 70%, never idle, every day alike",
