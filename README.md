@@ -181,30 +181,48 @@ So:
 All of this was measured with errors that are independent from one reading to the next, and not with a table that's consistently wrong.
 
 ## What's proved
-These hold for any settings and any calls. Where they give a number, that's give or take rounding.
+These hold for any settings and any calls. Numbers are give or take rounding. Inflow and outflow go by the sign that you supplied.
 
+**Starting and saving**
 - A new gauge keeps the settings given, and shows its start, or 50 if there's none. It has the nominal capacity, the efficiency that was set, no bias and totals of 0.
-- A flow that's at rest leaves the estimate and its error exactly as they were, and adds nothing to the flow or the time that anchors learn from. It never moves the display away from the estimate, or past it.
-- Any other flow, and so every flow with a threshold of 0, moves the estimate by its amount less the bias, times the efficiency if it's positive, as a share of the capacity, and stops at 0 and 100. No flow lowers the uncertainty.
-- No outflow raises the display, and no inflow lowers it, even at rest. It's always between 0 and 100.
-- An anchor doesn't move the display. A flow moves it by at most twice what it moves the estimate, plus `display_speed` for its duration. `set_level` is exempt, and shows its level at once.
-- The display absorbs a correction. Each flow narrows the gap to the estimate by as much as the estimate moved, plus `display_speed` for its duration, until none is left. If the display is ahead in the flow's direction, the gap narrows by at least half the estimate's move, and the display goes on moving with the estimate, unless it's already at the end. It may wait while a bias moves the estimate against the flow, and it waits if it's ahead of a flow that's at rest.
-- An anchor never moves the estimate away from its own level, or past it, so one that agrees leaves it where it is. Full, empty and a surprising anchor set it outright, with their own error. Any other but a repeat is weighed against it, each in inverse proportion to the square of its error.
-- A repeat changes nothing. Any reading is a repeat if it's given again at once, however often. Full and empty are never repeats, and nor is the first reading after one, after `set_level` or after the start.
-- After an anchor that isn't a repeat, the estimate's error is no more than the anchor's own, and no less than the smaller of that and what it was. So repeating an anchor makes the gauge no surer than that anchor is.
-- The capacity changes only at an anchor that's at least `min_span` from an earlier one, given since the last `set_level` or by it. A pair of full and empty is never passed over as noise. The capacity stays within `max_capacity_factor` of the nominal. The bias changes only at an anchor that returns `:bias_learned`, `:efficiency_learned` or `:capacity_learned`.
-- The efficiency is always from 10 to 100. It changes only at an anchor that returns `:efficiency_learned` or `:capacity_learned`, and never if `efficiency_error` is 0.
-- The share of `inflow_to_fill()` that's stored makes up the contents to the capacity. It's never negative, and it's 0 when the estimate is 100.
-- A surprising anchor teaches nothing, and leaves no anchor for the next one to learn from.
-- Each flow adds exactly its amount to the total for its direction, and no other call changes the totals.
-- A flow is refused only for the two reasons above, and then it changes nothing. No flow panics, and nor does `Gauge.new` or `set_level`.
 - A saved gauge reads back exactly as it was.
 
+**Flows**
+- Each flow adds exactly its amount to the total for its direction, and no other call changes the totals.
+- A flow that's at rest leaves the estimate and its error exactly as they were, and adds nothing to the flow or the time that anchors learn from.
+- Any other flow moves the estimate by its amount less the bias, as a share of the capacity. For an inflow, that's multiplied by the efficiency. The estimate stops at 0 and 100.
+- No flow lowers the estimate's error.
+- A flow is refused only if its duration is negative, or its total would reach 2^63 units. Then it changes nothing.
+- No flow panics, and nor does `Gauge.new` or `set_level`.
+
+**The display**
+- It's always from 0 to 100. No outflow raises it, and no inflow lowers it, even at rest.
+- An anchor doesn't move it. A flow moves it by at most twice what it moves the estimate, plus `display_speed` for its duration. Only `set_level` moves it at once.
+- Each flow narrows its gap to the estimate by at least as much as the estimate moved, plus `display_speed` for its duration, until none is left. There are two exceptions, and in both a gap can last for as long as the flow does:
+  - If closing the gap would move the display against the flow, time alone closes none of it. The display goes on with the flow, and the gap narrows by at least half the estimate's move. At rest, that may be nothing.
+  - If the learned bias moves the estimate against the flow, the display can't follow, and the gap can grow.
+- A flow that's at rest never moves the display away from the estimate, or past it.
+
+**Anchors**
+- An anchor never moves the estimate away from its own level, or past it, so one that agrees leaves it where it is.
+- Full, empty and a surprising anchor set the estimate outright, with their own error. Any other but a repeat is weighed against the estimate, each in inverse proportion to the square of its error.
+- No anchor leaves the estimate's error smaller than both its own and what it was, so repeating one can't make the gauge ever surer. Unless it's a repeat, the error is then no more than the anchor's own.
+- A repeat changes nothing. Any reading is a repeat if it's given again at once, however often. Full and empty are never repeats.
+- A surprising anchor teaches nothing, and leaves no anchor for the next one to learn from.
+
+**What's learned**
+- The capacity changes only at an anchor that's at least `min_span` from an earlier one. The start and a set level count as anchors, but nothing before the last `set_level` does.
+- The capacity stays within `max_capacity_factor` of the nominal.
+- The bias changes only at an anchor that returns `:bias_learned`, `:efficiency_learned` or `:capacity_learned`.
+- The efficiency is always from 10 to 100. It changes only at an anchor that returns `:efficiency_learned` or `:capacity_learned`, and never if `efficiency_error` is 0.
+- `inflow_to_fill()`, at the gauge's efficiency, is just enough to bring the contents up to the capacity. It's never negative, and it's 0 when the estimate is 100.
+
 ## What's only tested or checked
-- The proofs don't say what the gauge learns, or how fast its uncertainty grows. That the estimate, its uncertainty, the capacity, the efficiency and the bias are close to the truth is tested on simulated stores. So are the figures on noisy readings and lost inflow, and that noise doesn't make a store seem much smaller.
+- The proofs limit when the gauge may learn. They don't say that it ever does, that what it learns is right, or how fast its uncertainty grows. That the estimate, its uncertainty, the capacity, the efficiency and the bias are close to the truth is tested on simulated stores. So are the figures on noisy readings and lost inflow, and that noise doesn't make a store seem much smaller. REVIEWS.md has cases in which it learns a wrong capacity and bias.
 - That the efficiency stays as it was set until some inflow is counted is tested on generated calls. That it isn't learned across `set_level`, and stops at 10 or 100 without a surprise, is tested by examples. So is that the default efficiency gives the answers of the version before it.
 - That anchors after a rest are judged and learned from as if nothing had flowed is tested by examples, and against a gauge with no threshold. That a rest still ages the store and the sensor, and counts toward ending a repeat, is tested by examples. So is that a threshold of 0 gives the other answers of the version before it.
-- Which other readings are repeats is tested against a model of the rule, and at each of its edges.
+- Which other readings are repeats is tested against a model of the rule, and at each of its edges. That includes that the first reading after full, empty, `set_level` or the start always counts.
+- That a pair of full and empty is never passed over as noise is tested by examples. It's proved only of the check for noise, and not that the pair reaches it. A later reading at the same whole percent takes the place of a full or an empty, and does need a margin.
 - Which anchors are surprising, which are remembered, which pairs are passed over as noise, and the rates of wear and aging are tested by examples, with each threshold tried at its edge.
 - Nothing about a `RestingTable` is proved. It's tested by examples, against a plain search, and for errors that cover the true level.
 - That the arithmetic of `add_anchor` always gives a number is checked on every call, which would panic otherwise. No generated input has made it, from any state that a reader accepts.
