@@ -35,3 +35,37 @@ The capacity is 1000 unless it's given.
 - **A store that's only ever anchored at full never learns that it has shrunk.** One that holds 400 shows 60±8 when it's empty, after 100 cycles.
 - **The creep is worse than README.md's figures if the sensor ages.** The capacity is 100,000, the level ranges from 30 to 70, readings have a 2-point error, and the bias wanders by `bias_error` a year. After two years, 30 stores were 12% high on average, and the worst was 37% high. With a steady bias, that was 6% and 14%.
 - **Damaged saves open.** Of 4,920 one-bit flips, 3,067 did, and 41 of those had wrong totals. The owner has already settled that there's no checksum.
+
+## 2027-01-09, a second review, at f497c60
+The code is the same as above, and I called it the same way. I looked where that review didn't, so its bugs and gaps aren't repeated. An "honest" reading is the true level plus a fresh normal error of the size that it states.
+
+**Tried.** Noisy readings polled through each rest, years of shallow cycles with a learned efficiency, occasional false readings, vague readings between fulls, readings with errors of up to 25 points, and a store that wears to 15%. Also 40,000 random mixes of settings and use, with exact readings, and 1,500 random tables against known levels. One history gave the same answers with a unit a billion times smaller, with 600 times the samples, and when restored after each anchor. A million anchors took 3 seconds. Nothing panicked, and the tables were right.
+
+### Bugs, worst first
+**1. Polling a noisy reading through each rest makes a healthy store 30% too small.**
+- *Input.* The capacity is 100,000, and that's right. The sensor is perfect. Start full, and make 300 moves of 4 hours, each to a level drawn evenly from 30 to 70. After each, rest for 8 hours, and each minute give a flow of 0 and an honest 8-point reading.
+- *Right answer.* A capacity near 100,000. With one reading for each rest, the mean of 30 stores is within 1% of that. README.md says that "you may poll as often as you like", and rule 10 in NOTES.md says that noise doesn't make a store seem much smaller.
+- *What it did.* The mean of 30 stores was **30% low**, and the worst was **41% low**. Over 99% of the readings returned `:repeated`.
+- *Nearby.* It's 14% low with 4-point readings, 14% from 20 to 80, and 4% from 10 to 90. With the `min_span` of 20 that README.md advises for this range, it's 23%. Polling every 10 minutes leaves the mean right.
+
+**2. On a daily routine of shallow cycles, a correct efficiency sinks year after year, and a perfect sensor gets a large bias.**
+- *Input.* The capacity is 100,000 and the efficiency is 80±10, and both are right. Start at 80±1. Each day, give -10,000 over 6 hours, an honest 1-point reading of 70, +12,500 over 6 hours, an honest 1-point reading of 80, and 0 over 12 hours.
+- *Right answer.* An efficiency near 80, and a bias near 0. README.md warns of cycles that are all alike in a store that's never idle, and measures a miss of under 4 points there. This store is idle for half of each day, and the readings around that time show that it has no bias.
+- *What it did.* As the mean of 20 stores, the efficiency was **65** after a year, **53** after two and **19** after five. The bias was then **-401**, and five days at a flow of 0 took the display to **100**, for a store at 80. The best of the 20 had an efficiency of 25, and none had more than two surprises.
+- *Nearby.* With an efficiency of 85±10, five years leave 25, or 36 with 2-point readings. Cycles from 60 to 80 leave 35, and a charge from 30 to 90 then shows 56. With 2-point readings and a low point that varies from 68 to 72, they leave 60. It stays right with exact readings, and is about 4 points low with 1-point readings and a low point from 65 to 75.
+
+**3. A second false reading, even a year after the first, cuts the capacity to a quarter, and true anchors don't mend it.**
+- *Input.* The capacity is 1000, and that's right. Start full. Each day, give -250 over 8 hours, 0 over 2 hours, 75±2, +250 over 8 hours, full, and 0 over 6 hours. On days 30 and 60, give 5±2 in place of 75±2, as a voltage that sags under a load might.
+- *Right answer.* The second false reading is surprising, as the first was, and the capacity stays 1000. That's what happens if it's the only one. All the readings between the two agree exactly with 1000. NOTES.md has a surprise make the gauge doubt what it has learned, but doesn't say that the doubt outlasts any number of anchors that agree.
+- *What it did.* On day 60 it returned `:capacity_learned`, with a capacity of **265**. After another year of true anchors it's still 265, and the daily draw takes the display to **5**, for a store at 75.
+- *Nearby.* It's the same if the false readings are on days 30 and 395.
+
+**4. A true but vague reading between two fulls throws away most of what they'd teach.**
+- *Input.* The capacity is 100,000, and that's right. The sensor's bias is a steady +100. Start full, and on each of 30 days give rates of -9900 and then 100, for 8 hours each, the reading 20±15, a rate of 10,100 for 8 hours, and full. Every reading is exactly true. Then give -9900 for 5 hours, and park the store at 50, with a rate of 100 for 10 days.
+- *Right answer.* A bias near 100, and a display near 50. Without the readings they're 99.5 and 50.1. NOTES.md says that a vague anchor "counts for little", and that a much better earlier anchor is kept for a later one that's as good.
+- *What it did.* The bias was **29**, and the display was **67**.
+- *Nearby.* With 20±8 they're 59 and 60, and with 20±25 they're 13 and 71. The efficiency suffers too. Set it to 90±10, with a `bias_error` of 0, start full, and give -75,000 and +100,000 over 8 hours each, and full. That teaches 75.3, for a true 75. With a true 25±15 between the two flows it teaches 86.7, and takes the correct capacity to 105,868.
+
+### Gaps, for the owner to decide
+- **README.md's advice on the threshold can hide a drain of nearly twice that size.** It says to set it above the sensor's offset, and below the smallest real flow that matters. With an offset of +4 and a real drain of 8, a threshold of 5 meets both, but the sensor reads -4. With a capacity of 1000, 70 hours of that take a store from 60 to 4, and the gauge says 60±1.
+- **An idle store's anchors can return `:efficiency_learned`,** though NOTES.md says that they teach only the bias. The capacity is 100,000 and the efficiency is 85±10. Start full, and give hourly rates of +150 and -50 in turn, and a weekly full. All 52 in a year returned it. The efficiency moved by only 0.2, so I saw no harm.
