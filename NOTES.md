@@ -1,10 +1,10 @@
 # Notes
 
 ## Open questions
-**May a flow at rest move the display against its own sign?** The ticket for the rest threshold has it close any gap, as a flow of 0 does. But rule 1 and SPEC.md say that no outflow raises the display and no inflow lowers it. The ticket doesn't lift that, and a flow under the threshold may be a real drain. So rule 1 is kept: with a display of 60 and an estimate of 55, a rate of -2 or 0 closes the gap, and at +2 the display waits. The cost is that a parked sensor that always reads on one side of 0 can hold the gap open until the store is used. If rule 1 shouldn't cover flows at rest, `add_flow` only has to give the display `:still` for them, and the claims and tests of rule 1 have to leave them out.
+None.
 
 ## Rules that must always hold
-1. The display never rises while I'm drawing from the store, and never falls while I'm filling it.
+1. The display never rises while I'm drawing from the store, and never falls while I'm filling it. That goes by the sign that I supplied, even at rest.
 2. The display is never under 0 or over 100.
 3. A correction never makes the display jump. It's absorbed as time passes and contents flow. A refill that the sensor can't see is a real change and not a correction, so `set_level`, and no other call, moves the display at once.
 4. The capacity changes only when two of my anchors are far enough apart in level. That's 40 points, unless I set another span.
@@ -15,9 +15,9 @@
 9. A repeat changes nothing, however often I give it. README.md says which readings are repeats.
 10. Noise in honest readings doesn't make my store seem much smaller than it is. README.md gives the figures.
 11. The efficiency is always from 10% to 100%, and changes only at an anchor that says it learned the efficiency or the capacity.
-12. If I leave `efficiency` and `efficiency_error` alone, every answer is as it was before those settings existed, give or take rounding.
+12. If I leave `efficiency` and `efficiency_error` alone, all of the inflow is stored.
 13. A flow at rest never moves the estimate. It's at rest when the size of its rate, as I supplied it, is under `rest_threshold`.
-14. If I leave `rest_threshold` alone, every answer is as it was before that setting existed.
+14. If I leave `rest_threshold` alone, every flow counts.
 
 ## Other rules
 - Inflow and outflow, for the display and the efficiency, go by the sign that the caller supplied, and not by the flow less the learned bias. If a trickle is smaller than the bias and runs the other way, the display waits while the estimate moves.

@@ -180,7 +180,7 @@ test "at rest, the display closes a gap at its set speed" {
   }
 }
 
-// This is rule 1 in NOTES.md, whose open question says why it covers a flow at rest.
+// This is rule 1 in NOTES.md, which covers a flow at rest too.
 test "but it waits rather than move against the flow that was supplied" {
   sign = each(-1, 1)
   var run = with_gap(sign)
