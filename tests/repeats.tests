@@ -2,6 +2,7 @@
 
 import bytes
 import gauge { Anchor, Gauge, Level, Percent, Settings, Total }
+import ./helpers { restored }
 
 // A unit is a tenth of a point, and the flow is known exactly.
 const known_tank = Settings {
@@ -90,10 +91,6 @@ test "a reading counts after full, empty, a set level or the start" {
   set.set_level(near(58.0, 8.0))
   expect_counted(set, near(58.0, 8.0), 58.0)
   expect_counted(Gauge.new(known_tank, near(58.0, 8.0)), near(58.0, 8.0), 58.0)
-}
-
-fn restored(saved: [u8]) -> Gauge {
-  bytes.try_decode<Gauge>(saved) else panic("it didn't read back")
 }
 
 test "saving and restoring makes no difference to what's a repeat" {

@@ -1,8 +1,7 @@
 // A flow that's under the rest threshold is only the sensor's flicker.
 
-import bytes
 import gauge { Anchor, Gauge, Level, Outcome, Percent, Settings, Threshold, Total, Totals }
-import ./helpers { stir }
+import ./helpers { Run, restored, stir }
 
 // A unit is a tenth of a point.
 const tank = Settings { capacity: 1000, rest_threshold: 5 }
@@ -12,40 +11,6 @@ fn near(percent: Percent, error: Percent) -> Anchor { :near(Level { percent, err
 
 fn is_close(found: F64, expected: F64, tolerance: F64 = 0.005) -> Bool {
   (found - expected).abs() <= tolerance
-}
-
-fn restored(saved: [u8]) -> Gauge {
-  bytes.try_decode<Gauge>(saved) else panic("it didn't read back")
-}
-
-// A gauge that may be saved and restored after every call.
-type Run { gauge: Gauge, restarts: Bool }
-
-// A test that calls this is run both ways.
-fn Run.new(settings: Settings, start: Anchor) -> Run {
-  var run = Run { gauge: Gauge.new(settings, start), restarts: each(false, true) }
-  run.restart_if_asked()
-  run
-}
-
-fn Run.add_amount(edit self, amount: Int, over: Duration) {
-  @gauge.add_amount(amount, over)
-  @restart_if_asked()
-}
-
-fn Run.add_rate(edit self, per_hour: Int, over: Duration) {
-  @gauge.add_rate(per_hour, over)
-  @restart_if_asked()
-}
-
-fn Run.add_anchor(edit self, anchor: Anchor) -> Outcome {
-  outcome = @gauge.add_anchor(anchor)
-  @restart_if_asked()
-  outcome
-}
-
-fn Run.restart_if_asked(edit self) {
-  if @restarts { @gauge = restored(bytes.encode(@gauge)) }
 }
 
 expect Settings { capacity: 1000 }.rest_threshold == 0
