@@ -1,4 +1,4 @@
-import ./tests/helpers { stir }
+import ./tests/helpers { restored, stir }
 
 const tank = Settings { capacity: 1000 }
 
@@ -578,4 +578,18 @@ test "a gauge that was saved with an error past the limit carries on" {
   _ = gauge.add_anchor(:full)
   gauge.add_amount(-80, over: 1m)
   expect is_near(gauge.estimate.percent, 90.0, 0.1)
+}
+
+// Saved by the last version whose doubt never ended. It has learned all three numbers, and has just
+// been surprised by a false reading and by the full after it.
+const saved_in_doubt: [u8] = embed "tests/saved_in_doubt.bin"
+
+test "a gauge that was saved after a surprise opens with all that it had" {
+  gauge = restored(saved_in_doubt)
+  expect gauge.display == 78.20211960606812
+  expect gauge.estimate == Level { percent: 99.85181604102728, error: 0.5053522766653362 }
+  expect gauge.totals.inflow == Total { units: 3627 }
+  expect gauge.totals.outflow == Total { units: 2888, parts: 600_000_000 }
+  expect gauge.capacity() == 898.5363877289379 and gauge.bias() == 0.9889207528834761
+  expect gauge.efficiency() == 84.67306619023721
 }
