@@ -1,0 +1,45 @@
+// A battery that's used the same way every day. Such cycles can't tell lost inflow from a bias, so
+// nothing but the gauge's own steadiness keeps those two where they are.
+
+import gauge { Efficiency, Gauge, Level, Percent, Settings }
+import random
+
+const capacity = 100_000
+
+// It's drawn from 80 for 6 hours, charged back for 6, and idle for 12. The sensor is perfect, the
+// settings are right, and each draw and each charge ends with an honest reading.
+data Routine { depth: F64, error: Percent = 1.0, efficiency: Efficiency = 80.0 }
+
+fn Routine.run(self, days: Int, seed: Int) -> Gauge {
+  settings = Settings { capacity, efficiency: @efficiency, efficiency_error: 10.0 }
+  var rng = random.new(seed)
+  var gauge = Gauge.new(settings, :near(Level { percent: 80.0, error: 1.0 }))
+  for _ in 0..days {
+    for (points, end) in [(-@depth, 80.0 - @depth), (@depth * 100.0 / @efficiency, 80.0)] {
+      amount = (points / 100.0 * F64(capacity)).round().to_int() else panic("the amount is small")
+      gauge.add_amount(amount, over: 6h)
+      percent = (end + @error * rng.normal()).clamp(0.0, 100.0)
+      _ = gauge.add_anchor(:near(Level { percent, error: @error }))
+    }
+
+    gauge.add_amount(0, over: 12h)
+  }
+
+  gauge
+}
+
+fn Routine.gauges(self, days: Int) -> List<Gauge> { List.filled_by(20, seed => @run(days, seed)) }
+
+fn mean(xs: [F64]) -> F64 { xs.sum() / F64(xs.size) }
+
+fn mean_efficiency(gauges: [Gauge]) -> F64 { mean(gauges.map(gauge => gauge.efficiency())) }
+
+test "years of shallow cycles leave the efficiency right, and a parked store's display with it" {
+  routine = Routine { depth: each(10.0, 20.0) }
+  expect (mean_efficiency(routine.gauges(days: 365)) - 80.0).abs() <= 5.0
+
+  var gauges = routine.gauges(days: 1825)
+  expect (mean_efficiency(gauges) - 80.0).abs() <= 10.0
+  for edit gauge in gauges { gauge.add_amount(0, over: 5 * 24h) }
+  expect mean(gauges.map(gauge => (gauge.display - 80.0).abs())) <= 10.0
+}
