@@ -43,3 +43,18 @@ test "years of shallow cycles leave the efficiency right, and a parked store's d
   for edit gauge in gauges { gauge.add_amount(0, over: 5 * 24h) }
   expect mean(gauges.map(gauge => (gauge.display - 80.0).abs())) <= 10.0
 }
+
+// The depths are under the span, at it, just past its margin, and well over it.
+test "five years of any routine leave what was right, however noisy the readings" {
+  set_time_limit(120s)
+  routine = Routine {
+    depth: each(5.0, 10.0, 30.0, 40.0, 42.0, 44.0, 48.0, 60.0),
+    error: each(1.0, 2.0, 8.0),
+    efficiency: each(50.0, 80.0, 100.0),
+  }
+
+  gauges = routine.gauges(days: 1825)
+  expect (mean_efficiency(gauges) - routine.efficiency).abs() <= 5.0
+  expect (mean(gauges.map(gauge => gauge.capacity())) / F64(capacity) - 1.0).abs() <= 0.1
+  expect mean(gauges.map(gauge => gauge.bias())).abs() <= 100.0  // That's `bias_error`.
+}
