@@ -34,6 +34,7 @@ None.
 - An anchor that counts again makes the gauge no surer than that anchor is. An anchor's error is at least 0.001 points, in the rule on repeats too.
 - Unless it's a repeat, an anchor that's over four standard deviations from what the flow predicts, or that would put the capacity out of its range, is surprising. It sets the estimate, teaches nothing, and makes the gauge forget earlier anchors and doubt what it has learned. It isn't remembered itself, since it may be false, so a lasting change is learned from two later ones. Each surprise doubles the errors of the capacity, the efficiency and the bias, to no less than their settings. The bias's stops at ten times its setting, the efficiency's at 100 points, and the capacity's at `max_capacity_factor` times 100%.
 - A pair that's `min_span` apart is passed over unless it clears that span by four of its errors going by its levels, or by one going by its flow. Its error is the root of the sum of the squares of its two anchors'. Its flow is the net flow between them, less the learned bias and the inflow that wasn't stored, in points of the learned capacity. For the bias, an anchor that's passed over is like a close one.
+- A pair whose flow clears that margin, but whose levels are under `min_span` apart, teaches nothing if its noise or the capacity's error can explain that.
 - A pair of full and empty is never passed over. For that, a level of exactly 100 or 0 with an error of exactly `end_error` is full or empty.
 - Of the earlier anchors that are left, the capacity is learned from the one that measures it best, going by the flow since it and not by its level. Only the latest at each whole percent is remembered.
 - After the capacity is relearned, earlier anchors are forgotten. Those with under half the new one's error are kept, for a later anchor that also has under half that error.

@@ -103,21 +103,21 @@ This is how far from the truth the gauge ended, in either direction, as the mean
 | Battery | Reading's error | Efficiency | Capacity | Bias | Display |
 |-|-|-|-|-|-|
 | Keeps 70% | 2 | 0.5 | 1.0% | 6 | 1.0 |
-| Keeps 70% | 8 | 1.5 | 2.0% | 12 | 2.8 |
-| Keeps 85% | 2 | 0.7 | 1.1% | 5 | 1.0 |
-| Keeps 85% | 8 | 1.6 | 2.1% | 10 | 2.9 |
-| Keeps 100% | 2 | 0.5 | 0.9% | 4 | 0.9 |
-| Keeps 100% | 8 | 1.8 | 2.4% | 8 | 3.0 |
-| Keeps 90%, and 80% for a second year | 2 | 0.5 | 1.1% | 7 | 1.0 |
-| Keeps 90%, and 80% for a second year | 8 | 1.1 | 3.5% | 16 | 3.0 |
-| Keeps 85%, with the default settings | 2 | 15.0 | 11.7% | 244 | 8.4 |
-| Keeps 85%, with the default settings | 8 | 15.0 | 28.4% | 65 | 8.1 |
-| Keeps 85%, with a rest threshold of 100 | 2 | 1.3 | 1.2% | 27 | 0.9 |
-| Keeps 85%, with a rest threshold of 100 | 8 | 2.2 | 2.2% | 53 | 2.4 |
-| Keeps 85%, and is never idle | 2 | 1.4 | 0.9% | 24 | 1.3 |
-| Keeps 85%, and is never idle | 8 | 2.1 | 2.0% | 39 | 3.4 |
-| Keeps 70%, never idle, every day alike | 2 | 3.7 | 3.3% | 125 | 0.5 |
-| Keeps 70%, never idle, every day alike | 8 | 2.8 | 2.3% | 93 | 0.8 |
+| Keeps 70% | 8 | 1.5 | 2.1% | 12 | 2.9 |
+| Keeps 85% | 2 | 0.7 | 1.0% | 5 | 1.0 |
+| Keeps 85% | 8 | 1.7 | 2.1% | 10 | 2.9 |
+| Keeps 100% | 2 | 0.3 | 1.0% | 4 | 0.9 |
+| Keeps 100% | 8 | 2.1 | 2.6% | 10 | 3.1 |
+| Keeps 90%, and 80% for a second year | 2 | 0.6 | 1.1% | 7 | 1.0 |
+| Keeps 90%, and 80% for a second year | 8 | 1.2 | 3.5% | 16 | 3.0 |
+| Keeps 85%, with the default settings | 2 | 15.0 | 11.5% | 246 | 8.4 |
+| Keeps 85%, with the default settings | 8 | 15.0 | 29.1% | 68 | 8.2 |
+| Keeps 85%, with a rest threshold of 100 | 2 | 1.3 | 1.1% | 28 | 0.9 |
+| Keeps 85%, with a rest threshold of 100 | 8 | 2.0 | 2.0% | 44 | 2.4 |
+| Keeps 85%, and is never idle | 2 | 1.6 | 0.9% | 27 | 1.3 |
+| Keeps 85%, and is never idle | 8 | 1.8 | 1.9% | 35 | 3.4 |
+| Keeps 70%, never idle, every day alike | 2 | 0.3 | 0.6% | 10 | 0.5 |
+| Keeps 70%, never idle, every day alike | 8 | 1.3 | 1.5% | 44 | 0.8 |
 
 Each had the example's settings, really held 80,000, started full, and had a sensor with a bias of 50 that was read hourly. On a working day it was drawn to a level from 20 to 55, rested, read, and charged to a level from 60 to 95, or every seventh day to full. Fourteen working days alternated with 14 idle ones, for 364 days. Where every day was alike, it went from full to 40 and back.
 
@@ -144,9 +144,9 @@ This is how low the capacity came out, as the mean of 200 simulated stores. A ne
 
 | Reading's error | Span 20 | Span 40 | Span 55 | Span 70 |
 |-|-|-|-|-|
-| 2 points | 0.0% | 0.0% | 0.1% | 0.2% |
+| 2 points | 0.0% | 0.0% | 0.1% | 0.1% |
 | 4 points | 0.0% | 0.1% | 0.5% | -1.1% |
-| 8 points | 0.2% | 0.8% | 0.9% | -2.7% |
+| 8 points | 0.2% | 0.8% | 1.1% | -2.9% |
 
 Each store had a perfect sensor and exactly its nominal capacity. It started full, and made 300 moves of 12 hours, each to a level drawn evenly from 10 to 90, and each followed by a reading with a normal error that was stated truthfully. A single store may be a few percent to either side of the mean, and over 10% with 8-point readings and a level that moves less.
 
@@ -166,11 +166,11 @@ The limit that remains is that the level has to range over more than `min_span` 
 
 | Store, from 30 to 70 | Span | 2 points | 4 points | 8 points |
 |-|-|-|-|-|
-| Holds 80% of its nominal, and is never full | 40 | -25% | -26% | -26% |
+| Holds 80% of its nominal, and is never full | 40 | -25% | -25% | -26% |
 | Holds 80% of its nominal, and is never full | 20 | 0% | 1% | -2% |
-| The right size, after 3,000 moves | 40 | -12% | -13% | -13% |
+| The right size, after 3,000 moves | 40 | -11% | -13% | -11% |
 | The right size, after 3,000 moves | 20 | 0% | 1% | 6% |
-| The same, with 10 readings per move | 40 | -12% | -11% | -5% |
+| The same, with 10 readings per move | 40 | -10% | -12% | -3% |
 | The same, with 10 readings per move | 20 | 3% | 4% | 12% |
 
 So:

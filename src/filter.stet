@@ -15,6 +15,7 @@
 import bytes { Bytes }
 import ./anchor { Level, max_surprise }
 import ./history { Mark }
+import ./pair { is_clearly_far }
 import ./settings { Efficiency, Settings, percent_of_nominal }
 import ./spread { Spread, Vector, dot, is_within, scaled, sum }
 import ./stretch { Stretch }
@@ -222,43 +223,51 @@ fn Filter.drift_variance(self, stretch: Stretch) -> F64 {
 
 fn Filter.learn_scale(edit self, earlier: Mark, seen: Level, settings: Settings) -> Outcome {
   evidence = @evidence_between(earlier, seen, settings)
-  gain = @best_gain(evidence)
+  var gain = @best_gain(evidence)
   scale = @scale + gain[1] * evidence.surprise
-  bias = @bias + gain[2] * evidence.surprise
+
+  // A pair measures the bias and the efficiency times the scale, and their gains are right for
+  // those products only at the old scale. At the new one they would overshoot, or fall short.
+  rescaled = evidence.surprise * (@scale / scale)
+  bias = @bias + gain[2] * rescaled
   factor = settings.max_capacity_factor
   is_in_range = 1.0 / factor <= scale <= factor and -max_bias <= bias <= max_bias
   if not (@is_plausible(evidence) and is_in_range) { return :surprising }
 
-  // A charge measures the scale times the efficiency, and the gain is right for that product only
-  // at the old scale. At the new one it would overshoot, or fall short.
-  wanted = gain[3] * @scale / scale
-  used = if settings.efficiency_error > 0.0 {
-    @move_efficiency(wanted, evidence.surprise)
-  } else {
-    0.0
-  }
-
+  before = copy self
+  moves_efficiency = settings.efficiency_error > 0.0
+  gain[3] = if moves_efficiency { @move_efficiency(gain[3], rescaled) } else { 0.0 }
   @scale = scale
   @bias = bias
-  @update_spread(evidence, [gain[0], gain[1], gain[2], used])
+  @update_spread(evidence, gain)
+  @restate_spread(before, earlier.since, moves_efficiency)
   :capacity_learned
 }
 
 // Learns the bias and the efficiency, which need no change in level to show.
 fn Filter.learn_drift(edit self, earlier: Mark, seen: Level, settings: Settings) -> Outcome {
-  // The scale is only blamed in proportion to the change that was seen. From full to full there's
-  // none, and all that the sensor counted is bias or wasn't stored, whatever the capacity is.
-  weights = @sensitivity(seen.percent - earlier.level.percent, earlier.since)
-  pair = Evidence { ..@evidence_between(earlier, seen, settings), weights }
+  pair = @evidence_between(earlier, seen, settings)
 
   // Until they could show above the noise, it's better to let the stretch grow.
   if @drift_variance(earlier.since) < pair.variance { return :corrected }
 
-  evidence = @with_fair_blame(pair, earlier.since)
+  // Weights that follow a pair's own noise push the same way whichever way that noise went, and
+  // over years it adds up. So they go by the flow, unless that was plainly miscounted.
+  fair = @with_fair_blame(pair, seen.percent - earlier.level.percent, earlier.since)
+  is_miscounted = @is_miscounted(pair, fair)
+  evidence = if is_miscounted { fair } else { pair }
+
+  // It's only noise that kept this pair from teaching the scale, and always noise of one sign.
+  moved = @change_over(earlier.since)
+  if not is_miscounted and is_clearly_far(earlier.level, seen, moved, settings) {
+    return :corrected
+  }
+
   gain = @best_gain(evidence)
   bias = @bias + gain[2] * evidence.surprise
   if not (@is_plausible(evidence) and -max_bias <= bias <= max_bias) { return :surprising }
 
+  before = copy self
   @bias = bias
 
   // An idle store's noise would wear the efficiency down, so there has to be real inflow.
@@ -267,21 +276,60 @@ fn Filter.learn_drift(edit self, earlier: Mark, seen: Level, settings: Settings)
 
   used = if shows_efficiency { @move_efficiency(gain[3], evidence.surprise) } else { 0.0 }
   @update_spread(evidence, [gain[0], 0.0, gain[2], used])
+
+  // Fair weights were already worked out for the new values.
+  if not is_miscounted { @restate_spread(before, earlier.since, shows_efficiency) }
   if shows_efficiency { :efficiency_learned } else { :bias_learned }
 }
 
+// The scale is only blamed in proportion to the change that was seen. From full to full there's
+// none, and all that the sensor counted is bias or wasn't stored, whatever the capacity is.
+//
 // A bias that isn't known yet looks like inflow that wasn't stored. So the efficiency is only
 // blamed for the inflow that's left once the bias has had its share. The first pass offers the bias
 // all of the surprise, which settles an idle store, and the second takes back what a real inflow
 // explains.
-fn Filter.with_fair_blame(self, take evidence: Evidence, stretch: Stretch) -> Evidence {
-  evidence.weights[3] = 0.0
+fn Filter.with_fair_blame(
+  self,
+  take pair: Evidence,
+  seen_change: F64,
+  stretch: Stretch,
+) -> Evidence {
+  pair.weights[1] = seen_change / @scale
+  pair.weights[3] = 0.0
   for _ in 0..2 {
-    bias = @bias + @best_gain(evidence)[2] * evidence.surprise
-    evidence.weights[3] = @scale * real_inflow(stretch, bias) / 100.0
+    bias = @bias + @best_gain(pair)[2] * pair.surprise
+    pair.weights[3] = @scale * real_inflow(stretch, bias) / 100.0
   }
 
-  evidence
+  pair
+}
+
+// Whether a pair is further off than its noise and the scale can explain, or most of what was taken
+// for its inflow was the bias.
+fn Filter.is_miscounted(self, pair: Evidence, fair: Evidence) -> Bool {
+  not @is_plausible(Evidence { ..pair, weights: scaled(only_scale, fair.weights[1]) })
+    or 2.0 * fair.weights[3].abs() < pair.weights[3].abs()
+}
+
+// Restates the errors for numbers that have just moved from `before`, so that what pairs measure is
+// as well known as it was: the scale times the bias, and what's stored of the inflow in `stretch`.
+// Otherwise the next pair of a routine would seem to tell the bias from the efficiency, which it
+// can't, and the two would creep together on its noise.
+fn Filter.restate_spread(edit self, before: Filter, stretch: Stretch, has_moved_efficiency: Bool) {
+  (was, now) = (real_inflow(stretch, before.bias), real_inflow(stretch, @bias))
+  is_charge = has_moved_efficiency and 0.0 < stretch.inflow < 2.0 * min(was, now)
+
+  // The old real inflow and its hours, for each point of the new. Anything but a charge says
+  // nothing of how long charges take, so they're taken to be too quick for the bias to matter.
+  (inflow, hours) = if is_charge { (was / now, stretch.inflow_hours / now) } else { (1.0, 0.0) }
+  @spread = @spread.after(error => {
+    bias = (before.scale * error[2] + (before.bias - @bias) * error[1]) / @scale
+    by_efficiency = before.scale * inflow * error[3]
+    by_scale = (before.efficiency * inflow - @efficiency) * error[1]
+    by_bias = hours * (@scale * @efficiency * bias - before.scale * before.efficiency * error[2])
+    [error[0], error[1], bias, (by_efficiency + by_scale + by_bias) / @scale]
+  })
 }
 
 // Returns the gain that was really used, which is less if the efficiency stopped at an end. With
