@@ -37,6 +37,7 @@ None.
 - A pair whose flow clears that margin, but whose levels are under `min_span` apart, teaches nothing if its noise or the capacity's error can explain that.
 - A pair of full and empty is never passed over. For that, a level of exactly 100 or 0 with an error of exactly `end_error` is full or empty.
 - Of the earlier anchors that are left, the capacity is learned from the one that measures it best, going by the flow since it and not by its level. Only the latest at each whole percent is remembered.
+- If the bias or the efficiency was relearned between a pair's anchors, its flow can be counted at today's values or as it was at the time. The pair agrees with the gauge if its levels are anywhere between the two, and their gap adds to its noise. In what an earlier version saved, the count at the time is the raw flow.
 - After the capacity is relearned, earlier anchors are forgotten. Those with under half the new one's error are kept, for a later anchor that also has under half that error.
 - The bias is learned from close anchors too, once enough time has passed for it to show above their errors. The efficiency's error, over the inflow between them, counts toward that too. That wait starts again at an anchor with under half the earlier one's error.
 - Close anchors relearn the efficiency only if its error alone could show above theirs, over the inflow that the bias doesn't explain. So an idle store's anchors teach only the bias. An anchor that relearns the capacity may change the efficiency with no inflow in its pair, since it tells how much of an earlier charge was due to each.

@@ -103,19 +103,19 @@ This is how far from the truth the gauge ended, in either direction, as the mean
 | Battery | Reading's error | Efficiency | Capacity | Bias | Display |
 |-|-|-|-|-|-|
 | Keeps 70% | 2 | 0.5 | 1.0% | 6 | 1.0 |
-| Keeps 70% | 8 | 1.5 | 2.1% | 12 | 2.9 |
-| Keeps 85% | 2 | 0.7 | 1.0% | 5 | 1.0 |
-| Keeps 85% | 8 | 1.7 | 2.1% | 10 | 2.9 |
+| Keeps 70% | 8 | 1.6 | 2.0% | 12 | 2.9 |
+| Keeps 85% | 2 | 0.7 | 0.9% | 5 | 1.0 |
+| Keeps 85% | 8 | 1.7 | 2.2% | 10 | 2.9 |
 | Keeps 100% | 2 | 0.3 | 1.0% | 4 | 0.9 |
-| Keeps 100% | 8 | 2.1 | 2.6% | 10 | 3.1 |
+| Keeps 100% | 8 | 1.9 | 2.7% | 10 | 3.1 |
 | Keeps 90%, and 80% for a second year | 2 | 0.6 | 1.1% | 7 | 1.0 |
 | Keeps 90%, and 80% for a second year | 8 | 1.2 | 3.5% | 16 | 3.0 |
-| Keeps 85%, with the default settings | 2 | 15.0 | 11.5% | 246 | 8.4 |
+| Keeps 85%, with the default settings | 2 | 15.0 | 11.2% | 246 | 8.4 |
 | Keeps 85%, with the default settings | 8 | 15.0 | 29.1% | 68 | 8.2 |
 | Keeps 85%, with a rest threshold of 100 | 2 | 1.3 | 1.1% | 28 | 0.9 |
-| Keeps 85%, with a rest threshold of 100 | 8 | 2.0 | 2.0% | 44 | 2.4 |
-| Keeps 85%, and is never idle | 2 | 1.6 | 0.9% | 27 | 1.3 |
-| Keeps 85%, and is never idle | 8 | 1.8 | 1.9% | 35 | 3.4 |
+| Keeps 85%, with a rest threshold of 100 | 8 | 2.0 | 1.9% | 43 | 2.4 |
+| Keeps 85%, and is never idle | 2 | 1.5 | 0.9% | 25 | 1.3 |
+| Keeps 85%, and is never idle | 8 | 2.0 | 1.8% | 37 | 3.5 |
 | Keeps 70%, never idle, every day alike | 2 | 0.3 | 0.6% | 10 | 0.5 |
 | Keeps 70%, never idle, every day alike | 8 | 1.3 | 1.5% | 44 | 0.8 |
 
@@ -144,9 +144,9 @@ This is how low the capacity came out, as the mean of 200 simulated stores. A ne
 
 | Reading's error | Span 20 | Span 40 | Span 55 | Span 70 |
 |-|-|-|-|-|
-| 2 points | 0.0% | 0.0% | 0.1% | 0.1% |
-| 4 points | 0.0% | 0.1% | 0.5% | -1.1% |
-| 8 points | 0.2% | 0.8% | 1.1% | -2.9% |
+| 2 points | 0.0% | 0.0% | 0.1% | 0.3% |
+| 4 points | 0.0% | 0.1% | 0.5% | -0.4% |
+| 8 points | 0.2% | 0.8% | 1.0% | -1.2% |
 
 Each store had a perfect sensor and exactly its nominal capacity. It started full, and made 300 moves of 12 hours, each to a level drawn evenly from 10 to 90, and each followed by a reading with a normal error that was stated truthfully. A single store may be a few percent to either side of the mean, and over 10% with 8-point readings and a level that moves less.
 
@@ -156,27 +156,29 @@ Frequent noisy readings still leave it a little low. These are means of 30 such 
 |-|-|-|-|-|
 | 10 to 90 | 10 | 1% | 2% | 3% |
 | 20 to 80 | 10 | 1% | 3% | 5% |
-| 30 to 70 | 1 | -2% | -1% | -1% |
+| 30 to 70 | 1 | -1% | -1% | 0% |
 | 40 to 60 | 1 | -1% | -1% | 1% |
 | 45 to 55 | 1 | 0% | -1% | 0% |
 
 From 10 to 90, stores that held from 40% to 200% of their nominal were learned to within 10%, on average.
 
-The limit that remains is that the level has to range over more than `min_span` and its margin. If it doesn't, a store that's really smaller goes unnoticed, and over years the capacity of one that's the right size can creep up. These are means of 30 too:
+The limit that remains is that the level has to range over more than `min_span` and its margin. If it doesn't, a store that's really smaller goes unnoticed. A narrower span notices it, but lets more noise in. These are means of 30 too:
 
 | Store, from 30 to 70 | Span | 2 points | 4 points | 8 points |
 |-|-|-|-|-|
-| Holds 80% of its nominal, and is never full | 40 | -25% | -25% | -26% |
-| Holds 80% of its nominal, and is never full | 20 | 0% | 1% | -2% |
-| The right size, after 3,000 moves | 40 | -11% | -13% | -11% |
+| Holds 80% of its nominal, and is never full | 40 | -25% | -25% | -25% |
+| Holds 80% of its nominal, and is never full | 20 | 0% | 1% | -1% |
+| The right size, after 3,000 moves | 40 | -1% | -1% | 0% |
 | The right size, after 3,000 moves | 20 | 0% | 1% | 6% |
-| The same, with 10 readings per move | 40 | -10% | -12% | -3% |
+| The same, with 10 readings per move | 40 | 1% | 1% | 4% |
 | The same, with 10 readings per move | 20 | 3% | 4% | 12% |
 
 So:
 - If the level ranges over 60 points or more, keep the default span.
 - If it ranges over about 40, set `min_span` to 20, and with 8-point readings give only one for each move.
 - If it stays within about 20, readings can't be relied on to teach the capacity. Set `capacity_error` to 0 if you know it.
+
+A pair counts for less if the bias or the efficiency was relearned between its anchors, so a very old anchor teaches next to nothing. After a year of shallow cycles, it may take a second deep one to learn the capacity.
 
 All of this was measured with errors that are independent from one reading to the next, and not with a table that's consistently wrong.
 

@@ -208,7 +208,7 @@ fn Gauge.add_flow(
   } else {
     stretch = Stretch.of(amount, over, @settings)
     @filter.advance(stretch, @settings)
-    @history.add_flow(stretch)
+    @history.add_flow(@filter.as_counted(stretch))
 
     proof count_flow(old self, amount, over)
     prove identical(@filter.change_over(stretch), (old @filter).change_over(stretch))

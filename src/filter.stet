@@ -81,6 +81,16 @@ pub fn Filter.change_over(self, stretch: Stretch) -> F64 {
   @scale * (stretch.net - @bias * stretch.hours - @lost_share() * real_inflow(stretch, @bias))
 }
 
+// One flow, with a record of what's taken off it for the bias and the efficiency as they are now.
+pub fn Filter.as_counted(self, flow: Stretch) -> Stretch {
+  proved require flow.is_one_flow()
+
+  claim never panics
+
+  prove -2e40 <= real_inflow(flow, @bias) <= 2e40
+  flow.with_taken_off(@bias * flow.hours + @lost_share() * real_inflow(flow, @bias))
+}
+
 // The share of the inflow that isn't stored.
 fn Filter.lost_share(self) -> F64 {
   claim 0.0 <= result <= 1.0
@@ -373,13 +383,22 @@ fn Filter.evidence_of(self, seen: Level) -> Evidence {
 }
 
 // Only the pair's own levels count, and not those of the anchors between them.
+//
+// If the bias or the efficiency has been relearned since the earlier one, the flow can be counted
+// two ways. Today's values are right if they only took time to learn, and the old ones are if they
+// have really drifted. So anything between the two is expected, and their gap is more noise.
 fn Filter.evidence_between(self, earlier: Mark, seen: Level, settings: Settings) -> Evidence {
-  expected = @change_over(earlier.since)
+  seen_change = seen.percent - earlier.level.percent
+  now = @change_over(earlier.since)
+  at_the_time = @scale * (earlier.since.net - earlier.since.taken_off)
+  expected = seen_change.clamp(min(now, at_the_time), max(now, at_the_time))
   anchors_variance = earlier.level.error.powi(2) + seen.error.powi(2)
   Evidence {
-    surprise: seen.percent - earlier.level.percent - expected,
+    surprise: seen_change - expected,
     weights: @sensitivity(expected, earlier.since),
-    variance: anchors_variance + flow_variance(earlier.since, settings),
+    variance: anchors_variance
+      + flow_variance(earlier.since, settings)
+      + (now - at_the_time).powi(2),
   }
 }
 

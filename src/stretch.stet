@@ -14,9 +14,14 @@ pub type Stretch {
   // all of the inflow didn't save these, and at an efficiency of 100 they make no difference.
   pub readonly inflow: F64 = 0.0,
   pub readonly inflow_hours: F64 = 0.0,
+  // How much of the net flow was put down to the bias, or wasn't stored, when it was counted.
+  // Earlier versions didn't save this, so a pair that spans an upgrade is trusted less than it
+  // might be.
+  pub readonly taken_off: F64 = 0.0,
 }
   claim -max_sum <= @net <= max_sum and 0.0 <= @both_ways <= max_sum and 0.0 <= @hours <= max_sum
   claim 0.0 <= @inflow <= max_sum and 0.0 <= @inflow_hours <= max_sum
+  claim -max_sum <= @taken_off <= max_sum
 
 pub Stretch is Bytes
 
@@ -42,6 +47,12 @@ pub fn Stretch.of(amount: F64, over: Duration, settings: Settings) -> Stretch {
   Stretch { net, both_ways: net.abs(), hours, inflow, inflow_hours }
 }
 
+pub fn Stretch.with_taken_off(self, taken_off: F64) -> Stretch {
+  proved require -max_sum <= taken_off <= max_sum
+
+  Stretch { ..self, taken_off }
+}
+
 pub fn Stretch.then(self, next: Stretch) -> Stretch {
   Stretch {
     net: (@net + next.net).clamp(-max_sum, max_sum),
@@ -49,5 +60,6 @@ pub fn Stretch.then(self, next: Stretch) -> Stretch {
     hours: min(@hours + next.hours, max_sum),
     inflow: min(@inflow + next.inflow, max_sum),
     inflow_hours: min(@inflow_hours + next.inflow_hours, max_sum),
+    taken_off: (@taken_off + next.taken_off).clamp(-max_sum, max_sum),
   }
 }

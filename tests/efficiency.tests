@@ -242,8 +242,8 @@ test "a gauge that was saved with no efficiency carries on as it would have" {
   expect gauge.add_anchor(:full) == :bias_learned and gauge.efficiency() == 100.0
 
   gauge.add_amount(-300, over: 1h)
-  expect is_close(gauge.estimate.percent, 66.7547325428, 1e-9)
-  expect is_close(gauge.estimate.error, 1.0130357200, 1e-9)
-  expect is_close(gauge.capacity(), 908.5598652981, 1e-9)
-  expect is_close(gauge.bias(), 2.0531572272, 1e-9)
+  expect is_close(gauge.estimate.percent, 66.7547100511, 1e-9)
+  expect is_close(gauge.estimate.error, 1.0130419748, 1e-9)
+  expect is_close(gauge.capacity(), 908.5592448330, 1e-9)
+  expect is_close(gauge.bias(), 2.0531553024, 1e-9)
 }

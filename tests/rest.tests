@@ -235,7 +235,7 @@ test "a gauge that was saved with no threshold carries on as it would have" {
 
   gauge.add_amount(-570, over: 6h)
   expect gauge.add_anchor(:empty) == :capacity_learned
-  expect is_close(gauge.capacity(), 897.8325891081, 1e-9)
-  expect is_close(gauge.bias(), 1.8727779907, 1e-9)
-  expect is_close(gauge.efficiency(), 84.0750368654, 1e-9)
+  expect is_close(gauge.capacity(), 891.8345432373, 1e-9)
+  expect is_close(gauge.bias(), 1.9024078649, 1e-9)
+  expect is_close(gauge.efficiency(), 83.5330371557, 1e-9)
 }
