@@ -1,6 +1,7 @@
 // A surprise makes the gauge doubt what it has learned, until true anchors have borne it out.
 
-import gauge { Anchor, Level, Percent, Settings }
+import gauge { Anchor, Gauge, Level, Percent, Settings }
+import random
 import ./helpers { Run }
 
 // A unit is a tenth of a point.
@@ -49,4 +50,75 @@ test "a store that really has shrunk is learned, whether it's read daily or mont
   }
 
   expect 250.0 <= run.gauge.capacity() <= 280.0
+}
+
+// Each day the store is drawn from full by `depth` points, and read.
+data Habit { depth: Int, error: Percent }
+
+fn Habit.draw(self, edit gauge: Gauge) { gauge.add_amount(-10 * @depth, over: 10h) }
+
+fn Habit.refill(self, edit gauge: Gauge) {
+  gauge.add_amount(10 * @depth, over: 14h)
+  _ = gauge.add_anchor(:full)
+}
+
+fn Habit.keep(self, edit gauge: Gauge, days: Int) {
+  for _ in 0..days {
+    @draw(edit gauge)
+    _ = gauge.add_anchor(near(F64(100 - @depth), @error))
+    @refill(edit gauge)
+  }
+}
+
+// How many tenths of a point too low the day's reading has to be, to be surprising.
+fn Habit.least_surprise(self, gauge: Gauge) -> Int {
+  for tenths in 1..=1000 - 10 * @depth {
+    var tried = copy gauge
+    percent = F64(1000 - 10 * @depth - tenths) / 10.0
+    if tried.add_anchor(near(percent, @error)) is :surprising { return tenths }
+  }
+
+  panic("no reading is surprising")
+}
+
+test "after a month of true readings, a false one is as surprising as if there had been no other" {
+  settings = each(
+    tank,
+    Settings { ..tank, efficiency_error: 10.0 },
+    Settings { ..tank, capacity_error: 5.0, bias_error: 3.0 },
+  )
+
+  habit = Habit { depth: each(5, 10, 25, 50), error: each(1.0, 2.0, 4.0) }
+  var gauge = Gauge.new(settings, :full)
+
+  // It may have learned its capacity well.
+  Habit { depth: 100, error: 0.5 }.keep(edit gauge, days: each(0, 10))
+  var undisturbed = copy gauge
+  for _ in 0..6 {
+    habit.keep(edit gauge, days: 30)
+    habit.keep(edit undisturbed, days: 30)
+    habit.draw(edit gauge)
+    habit.draw(edit undisturbed)
+    expect F64(habit.least_surprise(gauge)) <= 1.1 * F64(habit.least_surprise(undisturbed))
+
+    expect gauge.add_anchor(near(0.0, habit.error)) == :surprising
+    habit.refill(edit gauge)
+    habit.refill(edit undisturbed)
+  }
+}
+
+test "shallow cycles between the deep ones don't keep a real change from being learned" {
+  (capacity, depth) = (each(300, 700, 900, 1500), each(0, 5, 15, 30))
+  var rng = random.new(each(0..5)), gauge = Gauge.new(tank, :full)
+  Habit { depth: 100, error: 0.5 }.keep(edit gauge, days: 10)
+  for day in 1..=100 {
+    points = if day % 25 == 0 { 80 } else { depth }
+    gauge.add_amount(-capacity * points / 100, over: 10h)
+    percent = (F64(100 - points) + 2.0 * rng.normal()).clamp(0.0, 100.0)
+    _ = gauge.add_anchor(near(percent, 2.0))
+    gauge.add_amount(capacity * points / 100, over: 14h)
+    _ = gauge.add_anchor(:full)
+  }
+
+  expect (gauge.capacity() / F64(capacity) - 1.0).abs() <= 0.06
 }
