@@ -110,8 +110,8 @@ This is how far from the truth the gauge ended, in either direction, as the mean
 | Keeps 100% | 8 | 1.9 | 2.7% | 10 | 3.1 |
 | Keeps 90%, and 80% for a second year | 2 | 0.6 | 1.1% | 7 | 1.0 |
 | Keeps 90%, and 80% for a second year | 8 | 1.2 | 3.5% | 16 | 3.0 |
-| Keeps 85%, with the default settings | 2 | 15.0 | 11.2% | 246 | 8.4 |
-| Keeps 85%, with the default settings | 8 | 15.0 | 29.1% | 68 | 8.2 |
+| Keeps 85%, with the default settings | 2 | 15.0 | 11.1% | 246 | 8.4 |
+| Keeps 85%, with the default settings | 8 | 15.0 | 29.3% | 68 | 8.2 |
 | Keeps 85%, with a rest threshold of 100 | 2 | 1.3 | 1.1% | 28 | 0.9 |
 | Keeps 85%, with a rest threshold of 100 | 8 | 2.0 | 1.9% | 43 | 2.4 |
 | Keeps 85%, and is never idle | 2 | 1.5 | 0.9% | 25 | 1.3 |
@@ -136,6 +136,13 @@ A *reading* is a `:near` anchor that's given to `add_anchor`. It's a repeat when
 - Their raw inflow plus outflow, in points of the learned capacity, is less than the new reading's error.
 - The new reading's error is at least half of that one's.
 - Their levels differ by no more than four times the new reading's error.
+
+## When an anchor is surprising
+An anchor that the flow can't explain sets the estimate, teaches nothing, and returns `:surprising`. It may be false, or the store may have changed. So the gauge doubts the capacity, the bias and the efficiency, and will believe a larger change in them.
+
+**The doubt is over when the anchors since the surprise have measured that number as well as it was known before, and agree with it.** Until then, it shrinks as far as they justify. If the capacity is only as well known as its default setting says, one 2-point reading a quarter of the way down from full is enough.
+
+The limit is that only anchors that could have shown a change count. Fulls alone say nothing of the capacity, and small moves or vague readings say little. So a second false reading with no true one since the first is believed, since that's just what a store that has shrunk looks like. If it's `min_span` from another anchor, it changes the capacity, and only anchors that far apart can change it back.
 
 ## Learning the capacity from noisy readings
 Noise can push two readings `min_span` apart when the level has moved less, which would make the store seem small. So a pair teaches the capacity only if it's at least `min_span` apart, and also clears that span by a margin: by four of its errors going by its levels, or by one going by the flow between them. A pair's error is its two anchors' combined, so with 8-point readings that's 85 points by their levels or 51 by the flow. Full and empty need no margin.
@@ -171,7 +178,7 @@ The limit that remains is that the level has to range over more than `min_span` 
 | The right size, after 3,000 moves | 40 | -1% | -1% | 0% |
 | The right size, after 3,000 moves | 20 | 0% | 1% | 6% |
 | The same, with 10 readings per move | 40 | 1% | 1% | 4% |
-| The same, with 10 readings per move | 20 | 3% | 4% | 12% |
+| The same, with 10 readings per move | 20 | 3% | 4% | 13% |
 
 So:
 - If the level ranges over 60 points or more, keep the default span.

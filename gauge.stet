@@ -362,6 +362,7 @@ pub fn Gauge.add_anchor(edit self, anchor: Anchor) -> Outcome {
     // This anchor is in doubt, and so is the flow since every earlier one.
     @history = History.new()
   } else {
+    if @history.latest_until_now() is some(latest) { @filter.bear_out(latest, seen, @settings) }
     if outcome is :capacity_learned { @history.use_up(seen.error) }
     @history.add_anchor(seen, has_used_baseline: outcome is :bias_learned | :efficiency_learned)
   }

@@ -593,3 +593,13 @@ test "a gauge that was saved after a surprise opens with all that it had" {
   expect gauge.capacity() == 898.5363877289379 and gauge.bias() == 0.9889207528834761
   expect gauge.efficiency() == 84.67306619023721
 }
+
+test "true readings end the doubt of a gauge that an earlier version saved" {
+  var gauge = restored(saved_in_doubt)
+  for percent in [75.0, 75.0, 75.0, 5.0] {
+    gauge.add_amount(-217, over: 8h)
+    expect (gauge.add_anchor(near(percent, 2.0)) == :surprising) == (percent == 5.0)
+    gauge.add_amount(273, over: 8h)
+    _ = gauge.add_anchor(:full)
+  }
+}

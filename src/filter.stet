@@ -14,6 +14,7 @@
 
 import bytes { Bytes }
 import ./anchor { Level, max_surprise }
+import ./doubt { Doubt, unknown_doubt }
 import ./history { Mark }
 import ./pair { is_clearly_far }
 import ./settings { Efficiency, Settings, percent_of_nominal }
@@ -40,12 +41,17 @@ const only_scale: Vector = [0.0, 1.0, 0.0, 0.0]
 const only_bias: Vector = [0.0, 0.0, 1.0, 0.0]
 const only_efficiency: Vector = [0.0, 0.0, 0.0, 1.0]
 
+// The three that are learned, and that a surprise puts in doubt.
+const learned = [only_scale, only_bias, only_efficiency]
+
 pub type Filter {
   pub readonly level: F64,
   pub readonly scale: F64,
   pub readonly bias: F64,
   pub readonly efficiency: Efficiency = 100.0,
   spread: Spread,
+  // For each of `learned`, until anchors have borne it out.
+  doubts: [Doubt?; 3] = [unknown_doubt, unknown_doubt, unknown_doubt],
 }
   claim @level == @level  // It isn't NaN.
   claim 0.001 <= @scale <= 1000.0
@@ -61,7 +67,14 @@ pub fn Filter.new(start: Level, settings: Settings) -> Filter {
     [0.0, 0.0, 0.0, settings.efficiency_error],
   ])
 
-  Filter { level: start.percent, scale: 1.0, bias: 0.0, efficiency: settings.efficiency, spread }
+  Filter {
+    level: start.percent,
+    scale: 1.0,
+    bias: 0.0,
+    efficiency: settings.efficiency,
+    spread,
+    doubts: [none, none, none],
+  }
 }
 
 fn first_scale_error(settings: Settings) -> F64 { settings.capacity_error / 100.0 }
@@ -353,6 +366,11 @@ fn Filter.move_efficiency(edit self, gain: F64, surprise: F64) -> F64 {
 // One surprise may be a glitch, but a run of them means that the store or the sensor isn't what the
 // filter thinks. So each one makes it less sure, until it's able to learn the truth.
 fn Filter.doubt(edit self, settings: Settings) {
+  for i, number in learned {
+    trusted_error = @doubts[i]?.trusted_error else @spread.variance(number).sqrt()
+    @doubts[i] = Doubt.new(trusted_error)
+  }
+
   @widen(only_scale, first_scale_error(settings), settings.max_capacity_factor)
   @widen(only_bias, first_bias_error(settings), first_bias_error(settings) * max_bias_doubt)
   @widen(only_efficiency, settings.efficiency_error, max_efficiency_doubt)
@@ -366,6 +384,40 @@ fn Filter.widen(edit self, number: Vector, least: F64, most: F64) {
 fn Filter.raise_error(edit self, number: Vector, error: F64) {
   missing = error.powi(2) - @spread.variance(number)
   if missing > 0.0 { @spread.add(scaled(number, missing.sqrt())) }
+}
+
+// Takes back as much of each doubt as the anchors since the surprise have shown to be needless, now
+// that `seen` has followed `previous`. Close pairs count too, though they can't teach the scale.
+pub fn Filter.bear_out(edit self, previous: Mark, seen: Level, settings: Settings) {
+  claim identical(self, Filter { ..old self, spread: @spread, doubts: @doubts })
+
+  if @doubts.all(doubt => doubt is none) { return }
+
+  pair = @evidence_between(previous, seen, settings)
+  values = [@scale, @bias, @efficiency]
+  first_errors = [
+    first_scale_error(settings),
+    first_bias_error(settings),
+    settings.efficiency_error,
+  ]
+  for i, number in learned {
+    invariant identical(self, Filter { ..old self, spread: @spread, doubts: @doubts })
+
+    var doubt = @doubts[i] else continue
+    doubt.add_pair(values[i], dot(number, pair.weights), pair.surprise, pair.variance)
+    trusted_error = min(doubt.trusted_error, first_errors[i])
+    error = min(@spread.variance(number).sqrt(), doubt.error_left(values[i]))
+    @lower_error(number, max(error, trusted_error))
+    @doubts[i] = if error <= trusted_error { none } else { doubt }
+  }
+}
+
+// The other numbers lose the part of their errors that went with this one's.
+fn Filter.lower_error(edit self, number: Vector, error: F64) {
+  variance = @spread.variance(number)
+  if error >= variance.sqrt() { return }
+  gain = scaled(@spread.covariances(number), (1.0 - error / variance.sqrt()) / variance)
+  @spread = @spread.after(source => sum(source, scaled(gain, -dot(number, source))))
 }
 
 // A measurement, in points of level.

@@ -102,6 +102,8 @@ pub fn History.far_from(
 
 pub fn History.baseline_until_now(self) -> Mark? { @baseline.map(mark => @until_now(mark)) }
 
+pub fn History.latest_until_now(self) -> Mark? { @marks.last().map(mark => @until_now(mark)) }
+
 fn History.marks_until_now(self, is_wanted: pure fn(Mark) -> Bool) -> List<Mark> {
   @marks.filter(is_wanted).map(mark => @until_now(mark))
 }

@@ -1,6 +1,6 @@
 // A surprise makes the gauge doubt what it has learned, until true anchors have borne it out.
 
-import gauge { Anchor, Gauge, Level, Percent, Settings }
+import gauge { Anchor, Gauge, Level, Outcome, Percent, Settings }
 import random
 import ./helpers { Run }
 
@@ -121,4 +121,16 @@ test "shallow cycles between the deep ones don't keep a real change from being l
   }
 
   expect (gauge.capacity() / F64(capacity) - 1.0).abs() <= 0.06
+}
+
+test "one true reading can bear the capacity out, and no number of fulls can" {
+  (has_reading, outcome) = each((true, Outcome.surprising), (false, Outcome.capacity_learned))
+  var run = Run(tank, :full)
+  for day in 1..=60 {
+    draw(edit run)
+    if day == 1 { expect run.add_anchor(near(5.0, 2.0)) == :surprising }
+    if day == 30 and has_reading { _ = run.add_anchor(near(75.0, 2.0)) }
+    if day == 60 { expect run.add_anchor(near(5.0, 2.0)) == outcome }
+    refill(edit run)
+  }
 }

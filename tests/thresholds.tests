@@ -297,3 +297,16 @@ test "one surprise makes a gauge that had learned its efficiency as unsure of it
   expect gauge.add_anchor(:full) == :efficiency_learned and efficiency_doubt(gauge) < 1.0
   expect gauge.add_anchor(:empty) == :surprising and is_close(efficiency_doubt(gauge), 10.0)
 }
+
+// The pair's errors come to 5 points, which is half of a move of 10, and a sixth of a move of 30.
+test "a pair takes a doubt down to its own error plus its miss, and no lower than it began" {
+  (amount, percent, doubt) = each((100, 30.0, 50.0), (100, 31.0, 60.0), (300, 50.0, 20.0))
+  var gauge = Gauge.new(Settings { ..exact, capacity_error: 20.0 }, :full)
+  expect gauge.add_anchor(:empty) == :surprising and gauge.add_anchor(:full) == :surprising
+  gauge.set_level(near(20.0, 3.0))
+  expect is_close(capacity_doubt(gauge), 80.0)
+
+  gauge.add_amount(amount, over: 0s)
+  expect gauge.add_anchor(near(percent, 4.0)) == :corrected
+  expect is_close(capacity_doubt(gauge), doubt)
+}
