@@ -328,10 +328,15 @@ fn Filter.with_fair_blame(
   pair
 }
 
-// Whether a pair is further off than its noise and the scale can explain, or most of what was taken
-// for its inflow was the bias.
+// Whether the bias or the efficiency plainly threw a pair's flow off. The pair is then further out
+// than its noise and the scale can explain, or the scale would take twice the noise in blame for a
+// move that mostly wasn't seen, or most of what was taken for inflow was the bias.
 fn Filter.is_miscounted(self, pair: Evidence, fair: Evidence) -> Bool {
-  not @is_plausible(Evidence { ..pair, weights: scaled(only_scale, fair.weights[1]) })
+  seen_move = fair.weights[1]
+  unseen_move = pair.weights[1] - seen_move
+  unseen_variance = @spread.variance(scaled(only_scale, unseen_move))
+  not @is_plausible(Evidence { ..pair, weights: scaled(only_scale, seen_move) })
+    or (unseen_move.abs() > seen_move.abs() and unseen_variance > 4.0 * pair.variance)
     or 2.0 * fair.weights[3].abs() < pair.weights[3].abs()
 }
 

@@ -123,6 +123,19 @@ test "shallow cycles between the deep ones don't keep a real change from being l
   expect (gauge.capacity() / F64(capacity) - 1.0).abs() <= 0.06
 }
 
+test "nor do frequent anchors keep a real change in the bias from being learned" {
+  (rate, over) = (each(-20, 5, 20), each(10m, 1h, 10h))
+  var gauge = Gauge.new(tank, :full)
+  for bias in [0, rate] {
+    for _ in 0..20 * 24h / over {
+      gauge.add_rate(bias, over)
+      _ = gauge.add_anchor(:full)
+    }
+  }
+
+  expect (gauge.bias() - F64(rate)).abs() <= 0.2
+}
+
 test "one true reading can bear the capacity out, and no number of fulls can" {
   (has_reading, outcome) = each((true, Outcome.surprising), (false, Outcome.capacity_learned))
   var run = Run(tank, :full)
