@@ -13,7 +13,7 @@ None.
 7. A flow that's refused changes nothing.
 8. An anchor never moves the estimate away from its own level, or past it.
 9. A repeat changes nothing, however often I give it. README.md says which readings are repeats.
-10. Noise in honest readings doesn't make my store seem much smaller than it is. README.md gives the figures.
+10. Noise in honest readings doesn't make my store seem much smaller, or much less efficient, than it is, however often I poll. README.md gives the figures.
 11. The efficiency is always from 10% to 100%, and changes only at an anchor that says it learned the efficiency or the capacity.
 12. If I leave `efficiency` and `efficiency_error` alone, all of the inflow is stored.
 13. A flow at rest never moves the estimate. It's at rest when the size of its rate, as I supplied it, is under `rest_threshold`.
@@ -34,8 +34,8 @@ None.
 - The efficiency stays as I set it until some inflow has been counted, and nothing is learned of it across a set level. An anchor that would take it past 10 or 100 leaves it there, and isn't surprising for that alone.
 - An anchor that counts again makes the gauge no surer than that anchor is. An anchor's error is at least 0.001 points, in the rule on repeats too.
 - Unless it's a repeat, an anchor that's over four standard deviations from what the flow predicts, or that would put the capacity out of its range, is surprising. It sets the estimate, teaches nothing, and makes the gauge forget earlier anchors and doubt what it has learned. It isn't remembered itself, since it may be false, so a lasting change is learned from two later ones. Each surprise doubles the errors of the capacity, the efficiency and the bias, to no less than their settings. The bias's stops at ten times its setting, the efficiency's at 100 points, and the capacity's at `max_capacity_factor` times 100%.
-- Each of the three is in doubt until its error is back to what it was before the surprise, or to its setting if that's less. Each pair of consecutive anchors since the latest surprise gives a value for it, and its error is at most that of their weighted mean, plus its distance from that mean. A gauge that an earlier version saved is taken to be in doubt.
-- A pair that's `min_span` apart is passed over unless it clears that span by four of its errors going by its levels, or by one going by its flow. Its error is the root of the sum of the squares of its two anchors'. Its flow is the net flow between them, less the learned bias and the inflow that wasn't stored, in points of the learned capacity. For the bias, an anchor that's passed over is like a close one.
+- Each of the three is in doubt until its error is back to what it was before the surprise, or to its setting if that's less. Each pair of consecutive anchors since the latest surprise, leaving out follow-ups, gives a value for it, and its error is at most that of their weighted mean, plus its distance from that mean. A gauge that an earlier version saved is taken to be in doubt.
+- A pair that's `min_span` apart is passed over unless it clears that span by four of its errors going by its levels, or by one going by its flow. Its error is the root of the sum of the squares of its two anchors'. Its flow is the net flow between them, less the learned bias and the inflow that wasn't stored, in points of the learned capacity. While that's in doubt, a smaller one is used if the anchors since the surprise show it, by two of their errors. For the bias, an anchor that's passed over is like a close one.
 - A pair whose flow clears that margin, but whose levels are under `min_span` apart, teaches nothing if its noise or the capacity's error can explain that.
 - A pair of full and empty is never passed over. For that, a level of exactly 100 or 0 with an error of exactly `end_error` is full or empty.
 - Of the earlier anchors that are left, the capacity is learned from the one that measures it best, going by the flow since it and not by its level. Only the latest at each whole percent is remembered.

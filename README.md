@@ -130,12 +130,13 @@ The limit is that lost inflow and a bias both look like charge that went missing
 ## The first reading of a rest is the one that counts
 So let the store settle before you give it. After that you may poll as often as you like, since a *repeat* changes nothing at all, and returns `:repeated`.
 
-A *reading* is a `:near` anchor that's given to `add_anchor`. It's a repeat when all of these hold:
+A *reading* is a `:near` anchor that's given to `add_anchor`. It's part of the same rest when all of these hold:
 - The last anchor that counted was a reading, and no level has been set since. Every anchor counts, surprising or not, except a repeat.
-- The flows since that one have lasted less than 24 hours in all.
+- The flows since the first reading of that rest have lasted less than 24 hours in all.
 - Their raw inflow plus outflow, in points of the learned capacity, is less than the new reading's error.
-- The new reading's error is at least half of that one's.
-- Their levels differ by no more than four times the new reading's error.
+- The new reading's error is at least half that of the last one that counted.
+
+It's then a repeat if those two levels differ by no more than four times the new reading's error. Otherwise it's a *follow-up*, which corrects the estimate and may be surprising, like any other anchor. But nothing is ever learned from it, since polling would pick out the noisiest readings to learn from.
 
 ## When an anchor is surprising
 An anchor that the flow can't explain sets the estimate, teaches nothing, and returns `:surprising`. It may be false, or the store may have changed. So the gauge doubts the capacity, the bias and the efficiency, and will believe a larger change in them.
@@ -153,7 +154,7 @@ This is how low the capacity came out, as the mean of 200 simulated stores. A ne
 |-|-|-|-|-|
 | 2 points | 0.0% | 0.0% | 0.1% | 0.3% |
 | 4 points | 0.0% | 0.1% | 0.5% | -0.4% |
-| 8 points | 0.2% | 0.8% | 1.0% | -1.2% |
+| 8 points | 0.2% | 0.7% | 1.0% | -1.2% |
 
 Each store had a perfect sensor and exactly its nominal capacity. It started full, and made 300 moves of 12 hours, each to a level drawn evenly from 10 to 90, and each followed by a reading with a normal error that was stated truthfully. A single store may be a few percent to either side of the mean, and over 10% with 8-point readings and a level that moves less.
 
@@ -162,7 +163,7 @@ Frequent noisy readings still leave it a little low. These are means of 30 such 
 | Levels | Readings per move | 2 points | 4 points | 8 points |
 |-|-|-|-|-|
 | 10 to 90 | 10 | 1% | 2% | 3% |
-| 20 to 80 | 10 | 1% | 3% | 5% |
+| 20 to 80 | 10 | 1% | 2% | 3% |
 | 30 to 70 | 1 | -1% | -1% | 0% |
 | 40 to 60 | 1 | -1% | -1% | 1% |
 | 45 to 55 | 1 | 0% | -1% | 0% |
@@ -178,7 +179,7 @@ The limit that remains is that the level has to range over more than `min_span` 
 | The right size, after 3,000 moves | 40 | -1% | -1% | 0% |
 | The right size, after 3,000 moves | 20 | 0% | 1% | 6% |
 | The same, with 10 readings per move | 40 | 1% | 1% | 4% |
-| The same, with 10 readings per move | 20 | 3% | 4% | 13% |
+| The same, with 10 readings per move | 20 | 2% | 2% | 8% |
 
 So:
 - If the level ranges over 60 points or more, keep the default span.

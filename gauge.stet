@@ -287,6 +287,11 @@ pub fn Gauge.add_anchor(edit self, anchor: Anchor) -> Outcome {
   claim if result is :repeated { identical(self, old self) }
   claim if anchor is :near(_) { @is_repeat(anchor) }
 
+  // Only the first reading of a rest is learned from, whatever the later ones say.
+  spec is_later = (old self).is_same_rest(anchor)
+  claim if is_later { result is :repeated | :corrected | :surprising }
+  claim if is_later and result is not :surprising { identical(@history, old @history) }
+
   // Full and empty always count, and so does the reading after one.
   claim if anchor is :full | :empty { result is not :repeated and @last_reading is none }
 
@@ -334,7 +339,7 @@ pub fn Gauge.add_anchor(edit self, anchor: Anchor) -> Outcome {
 
   // Such an anchor isn't overlooked, unless it's being kept for a better partner than this, or it
   // may be only noise that put it that far.
-  claim if result is :corrected | :bias_learned | :efficiency_learned {
+  claim if result is :corrected | :bias_learned | :efficiency_learned and not is_later {
     every mark in old @history.marks {
       not @is_far(mark.level.percent, anchor.percent())
         or level_of(anchor, @settings).error > mark.max_partner_error
@@ -346,8 +351,8 @@ pub fn Gauge.add_anchor(edit self, anchor: Anchor) -> Outcome {
   claim if result is :surprising { @history.is_empty() }
   claim if (old @history).is_empty() { result is :corrected | :surprising | :repeated }
 
-  // Any other that counts is remembered, and no level is made up.
-  claim if result is not :surprising | :repeated { @history.has(anchor.percent()) }
+  // Any other is remembered, unless it's later in a rest, and no level is made up.
+  claim if result is not :surprising and not is_later { @history.has(anchor.percent()) }
   claim every mark in @history.marks {
     mark.level.percent == anchor.percent() or (old @history).has(mark.level.percent)
   }
@@ -355,13 +360,21 @@ pub fn Gauge.add_anchor(edit self, anchor: Anchor) -> Outcome {
   if @is_repeat(anchor) { return :repeated }
 
   seen = level_of(anchor, @settings)
-  far = @history.far_from(seen, @settings.min_span, mark => @is_clear_of_noise(mark, seen))
-  outcome = @filter.learn(seen, far, @history.baseline_until_now(), @settings)
+
+  // Polling finds a reading that's too far out to be a repeat sooner or later, and its noise is
+  // then all that it adds. So it's paired with no other anchor, now or later.
+  is_follow_up = @is_same_rest(anchor)
+  outcome = if is_follow_up {
+    @filter.learn(seen, [], none, @settings)
+  } else {
+    far = @history.far_from(seen, @settings.min_span, mark => @is_clear_of_noise(mark, seen))
+    @filter.learn(seen, far, @history.baseline_until_now(), @settings)
+  }
 
   if outcome is :surprising {
     // This anchor is in doubt, and so is the flow since every earlier one.
     @history = History.new()
-  } else {
+  } else if not is_follow_up {
     if @history.latest_until_now() is some(latest) { @filter.bear_out(latest, seen, @settings) }
     if outcome is :capacity_learned { @history.use_up(seen.error) }
     @history.add_anchor(seen, has_used_baseline: outcome is :bias_learned | :efficiency_learned)
@@ -376,7 +389,10 @@ pub fn Gauge.add_anchor(edit self, anchor: Anchor) -> Outcome {
     @filter.correct_level(seen, @estimate)
   }
 
-  @last_reading = if anchor is :near(_) {
+  // A follow-up doesn't start the rest again, or polling could keep one from ever ending.
+  @last_reading = if is_follow_up and @last_reading is some(last) {
+    LastReading { ..last, level: seen }
+  } else if anchor is :near(_) {
     LastReading { level: seen, totals: @totals }
   } else {
     none
@@ -385,16 +401,22 @@ pub fn Gauge.add_anchor(edit self, anchor: Anchor) -> Outcome {
   outcome
 }
 
-fn Gauge.is_repeat(self, anchor: Anchor) -> Bool {
+fn Gauge.is_same_rest(self, anchor: Anchor) -> Bool {
   anchor is :near(_)
     and @last_reading is some(last)
-    and last.is_repeated_by(level_of(anchor, @settings), @totals, @capacity())
+    and last.is_same_rest(level_of(anchor, @settings), @totals, @capacity())
+}
+
+fn Gauge.is_repeat(self, anchor: Anchor) -> Bool {
+  @is_same_rest(anchor)
+    and @last_reading is some(last)
+    and last.agrees_with(level_of(anchor, @settings))
 }
 
 spec fn Gauge.is_far(self, a: Percent, b: Percent) -> Bool { (a - b).abs() >= @settings.min_span }
 
 fn Gauge.is_clear_of_noise(self, mark: Mark, seen: Level) -> Bool {
-  moved = @filter.change_over(@history.flow_since(mark))
+  moved = @filter.change_over(@history.flow_since(mark)) * @filter.evident_shrinkage()
   is_clearly_far(mark.level, seen, moved, @settings)
 }
 

@@ -34,3 +34,9 @@ pub fn Doubt.error_left(self, value: F64) -> F64 {
   if @weight == 0.0 { return F64.infinity() }
   1.0 / @weight.sqrt() + (@weighted_values / @weight - value).abs()
 }
+
+// The least that the number is likely to be, which is two errors under the pairs' mean.
+pub fn Doubt.least_value(self) -> F64 {
+  if @weight == 0.0 { return -F64.infinity() }
+  @weighted_values / @weight - 2.0 / @weight.sqrt()
+}

@@ -417,6 +417,13 @@ pub fn Filter.bear_out(edit self, previous: Mark, seen: Level, settings: Setting
   }
 }
 
+// How many times smaller than its learned capacity the anchors since a surprise have shown the
+// store to be, or else 1. Going by what was learned, such a store would never seem to move far.
+pub fn Filter.evident_shrinkage(self) -> F64 {
+  least_scale = @doubts[0]?.least_value() else return 1.0
+  max(least_scale / @scale, 1.0)
+}
+
 // The other numbers lose the part of their errors that went with this one's.
 fn Filter.lower_error(edit self, number: Vector, error: F64) {
   variance = @spread.variance(number)

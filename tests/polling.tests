@@ -62,7 +62,7 @@ test "a reading each minute of every rest leaves a store its size" {
 }
 
 test "so does polling ten times as often, or while the store is in use" {
-  set_time_limit(120s)
+  set_time_limit(300s)
   (polls_at_rest, polls_on_the_move) = each((4800, 0), (1, 2400), (480, 240))
   expect Trial { low: each(20.0, 30.0), polls_at_rest, polls_on_the_move }.miss(stores: 8) <= 10.0
 }

@@ -2,7 +2,7 @@
 
 import bytes
 import gauge { Anchor, Gauge, Level, Percent, Settings, Total }
-import ./helpers { restored }
+import ./helpers { Run, restored }
 
 // A unit is a tenth of a point, and the flow is known exactly.
 const known_tank = Settings {
@@ -115,11 +115,31 @@ test "the next reading counts in a gauge that an earlier version saved" {
 }
 
 test "a surprising reading counts, and its repeat isn't surprising" {
-  var gauge = Gauge.new(Settings { capacity: 1000 }, :full)
-  gauge.add_amount(-100, over: 1h)
-  expect gauge.add_anchor(near(5.0, 2.0)) == :surprising and gauge.estimate.percent == 5.0
-  expect_repeat(gauge, near(5.0, 2.0))
-  expect gauge.add_anchor(near(88.0, 2.0)) == :surprising and gauge.estimate.percent == 88.0
+  var run = Run(Settings { capacity: 1000 }, :full)
+  run.add_amount(-100, over: 1h)
+  expect run.add_anchor(near(5.0, 2.0)) == :surprising and run.gauge.estimate.percent == 5.0
+  expect_repeat(run.gauge, near(5.0, 2.0))
+  expect run.add_anchor(near(88.0, 2.0)) == :surprising and run.gauge.estimate.percent == 88.0
+}
+
+test "a follow-up corrects the estimate, and is paired with no anchor before it or after" {
+  var gauge = Gauge.new(Settings { capacity: 1000 }, near(85.0, 8.0))
+  gauge.add_amount(-550, over: 1h)
+  expect gauge.add_anchor(near(55.0, 8.0)) == :corrected
+  before = gauge.estimate.percent
+  expect gauge.add_anchor(near(20.0, 8.0)) == :corrected and gauge.estimate.percent < before - 5.0
+
+  gauge.add_amount(550, over: 1h)
+  expect gauge.add_anchor(near(85.0, 8.0)) == :corrected and gauge.capacity() == 1000.0
+}
+
+test "follow-ups don't keep a rest from ending after 24 hours" {
+  var gauge = Gauge.new(Settings { ..known_tank, bias_error: 10.0 }, near(50.0, 2.0))
+  for hour in 0..=24 {
+    outcome = gauge.add_anchor(near(if hour % 2 == 0 { 54.1 } else { 45.9 }, 2.0))
+    expect outcome == if hour == 24 { :bias_learned } else { :corrected }
+    gauge.add_amount(0, over: 1h)
+  }
 }
 
 // The numbers are few and whole, so that calls often land on the rule's edges.
@@ -143,15 +163,18 @@ test "repeats are just those that the rule in README.md gives" (calls: [Call; 40
       }
       :reading(level, error) => {
         seen = Level { percent: F64(level * 8), error: max(F64(error * 2), 0.001) }
-        is_repeat = last is some(earlier)
+        is_same_rest = last is some(earlier)
           and hours < 24
           and F64(points) < seen.error
           and seen.error >= earlier.error / 2.0
+
+        is_repeat = is_same_rest
+          and last is some(earlier)
           and (seen.percent - earlier.percent).abs() <= 4.0 * seen.error
 
         expect (gauge.add_anchor(near(seen.percent, F64(error * 2))) == :repeated) == is_repeat
-        if not is_repeat {
-          last = seen
+        if not is_repeat { last = seen }
+        if not is_same_rest {
           hours = 0
           points = 0
         }

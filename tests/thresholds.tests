@@ -86,6 +86,7 @@ test "so is a pair for the bias" {
   var gauge = Gauge.new(Settings { ..exact, bias_error: 1.0 }, near(50.0, 1.0))
   expect gauge.add_anchor(near(55.0, 1.0)) == :corrected
   gauge.add_amount(0, over: 20h)
+  stir(edit gauge, 10)
 
   edge = 50.0 + 4.0 * (2.0 + (20.0 * aged_error(20.0)).powi(2)).sqrt()
   expect outcome_of(gauge, near(edge - 0.001, 1.0)) == :bias_learned
@@ -309,4 +310,18 @@ test "a pair takes a doubt down to its own error plus its miss, and no lower tha
   gauge.add_amount(amount, over: 0s)
   expect gauge.add_anchor(near(percent, 4.0)) == :corrected
   expect is_close(capacity_doubt(gauge), doubt)
+}
+
+// Its errors come to 5 points over a flow of 10, so a move of 30 shows a scale of at least 2.
+test "while the capacity is in doubt, a pair's flow goes by how small the store has proved" {
+  (amount, outcome) = each((226, Outcome.capacity_learned), (224, Outcome.corrected))
+  var gauge = Gauge.new(Settings { ..exact, capacity_error: 50.0 }, :full)
+  expect gauge.add_anchor(:empty) == :surprising and gauge.add_anchor(:full) == :surprising
+  gauge.set_level(near(20.0, 3.0))
+  gauge.add_amount(100, over: 0s)
+  expect gauge.add_anchor(near(50.0, 4.0)) == :corrected
+
+  gauge.set_level(near(20.0, 3.0))
+  gauge.add_amount(amount, over: 0s)
+  expect gauge.add_anchor(near(65.0, 4.0)) == outcome
 }
