@@ -31,7 +31,7 @@ None.
 - After that weighing, the estimate's error is the smaller of the two. After full, empty or a surprising anchor, it's the anchor's own.
 - The capacity, the efficiency and the bias are learned from all the flow between two anchors, including what was counted while the estimate stood at 0 or 100. That flow also counts toward whether an anchor is surprising.
 - Whether an anchor is surprising, and what it teaches, go by what was stored. `flow_error` and wear go by the raw flow that wasn't at rest.
-- The efficiency stays as I set it until some inflow has been counted, and nothing is learned of it across a set level. An anchor that would take it past 10 or 100 leaves it there, and isn't surprising for that alone.
+- The efficiency stays as I set it until some inflow has been counted, and nothing is learned of it across a set level. An anchor that would take it past 10 or 100 leaves it there, and isn't surprising for that alone. The bias takes up the rest, along with the capacity if that's being relearned.
 - An anchor that counts again makes the gauge no surer than that anchor is. An anchor's error is at least 0.001 points, in the rule on repeats too.
 - Unless it's a repeat, an anchor that's over four standard deviations from what the flow predicts, or that would put the capacity out of its range, is surprising. It sets the estimate, teaches nothing, and makes the gauge forget earlier anchors and doubt what it has learned. It isn't remembered itself, since it may be false, so a lasting change is learned from two later ones. Each surprise doubles the errors of the capacity, the efficiency and the bias, to no less than their settings. The bias's stops at ten times its setting, the efficiency's at 100 points, and the capacity's at `max_capacity_factor` times 100%.
 - Each of the three is in doubt until its error is back to what it was before the surprise, or to its setting if that's less. Each pair of consecutive anchors since the latest surprise, leaving out follow-ups, gives a value for it, and its error is at most that of their weighted mean, plus its distance from that mean. A gauge that an earlier version saved is taken to be in doubt.

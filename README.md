@@ -106,8 +106,8 @@ This is how far from the truth the gauge ended, in either direction, as the mean
 | Keeps 70% | 8 | 1.6 | 2.0% | 12 | 2.9 |
 | Keeps 85% | 2 | 0.7 | 0.9% | 5 | 1.0 |
 | Keeps 85% | 8 | 1.7 | 2.2% | 10 | 2.9 |
-| Keeps 100% | 2 | 0.3 | 1.0% | 4 | 0.9 |
-| Keeps 100% | 8 | 1.9 | 2.7% | 10 | 3.1 |
+| Keeps 100% | 2 | 0.3 | 1.0% | 5 | 0.9 |
+| Keeps 100% | 8 | 2.0 | 2.9% | 10 | 3.1 |
 | Keeps 90%, and 80% for a second year | 2 | 0.6 | 1.1% | 7 | 1.0 |
 | Keeps 90%, and 80% for a second year | 8 | 1.2 | 3.5% | 16 | 3.0 |
 | Keeps 85%, with the default settings | 2 | 15.0 | 11.1% | 246 | 8.4 |

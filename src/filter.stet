@@ -246,23 +246,17 @@ fn Filter.drift_variance(self, stretch: Stretch) -> F64 {
 
 fn Filter.learn_scale(edit self, earlier: Mark, seen: Level, settings: Settings) -> Outcome {
   evidence = @evidence_between(earlier, seen, settings)
-  var gain = @best_gain(evidence)
-  scale = @scale + gain[1] * evidence.surprise
-
-  // A pair measures the bias and the efficiency times the scale, and their gains are right for
-  // those products only at the old scale. At the new one they would overshoot, or fall short.
-  rescaled = evidence.surprise * (@scale / scale)
-  bias = @bias + gain[2] * rescaled
+  moves_efficiency = settings.efficiency_error > 0.0
+  lesson = @lesson_of(evidence, moves_scale: true, moves_efficiency)
   factor = settings.max_capacity_factor
-  is_in_range = 1.0 / factor <= scale <= factor and -max_bias <= bias <= max_bias
+  is_in_range = 1.0 / factor <= lesson.scale <= factor and -max_bias <= lesson.bias <= max_bias
   if not (@is_plausible(evidence) and is_in_range) { return :surprising }
 
   before = copy self
-  moves_efficiency = settings.efficiency_error > 0.0
-  gain[3] = if moves_efficiency { @move_efficiency(gain[3], rescaled) } else { 0.0 }
-  @scale = scale
-  @bias = bias
-  @update_spread(evidence, gain)
+  @scale = lesson.scale
+  @bias = lesson.bias
+  if moves_efficiency { @efficiency = lesson.efficiency }
+  @update_spread(evidence, lesson.gain)
   @restate_spread(before, earlier.since, moves_efficiency)
   :capacity_learned
 }
@@ -286,19 +280,17 @@ fn Filter.learn_drift(edit self, earlier: Mark, seen: Level, settings: Settings)
     return :corrected
   }
 
-  gain = @best_gain(evidence)
-  bias = @bias + gain[2] * evidence.surprise
-  if not (@is_plausible(evidence) and -max_bias <= bias <= max_bias) { return :surprising }
-
-  before = copy self
-  @bias = bias
-
   // An idle store's noise would wear the efficiency down, so there has to be real inflow.
   shows_efficiency = settings.efficiency_error > 0.0
     and @spread.variance(scaled(only_efficiency, evidence.weights[3])) >= evidence.variance
 
-  used = if shows_efficiency { @move_efficiency(gain[3], evidence.surprise) } else { 0.0 }
-  @update_spread(evidence, [gain[0], 0.0, gain[2], used])
+  lesson = @lesson_of(evidence, moves_scale: false, moves_efficiency: shows_efficiency)
+  if not (@is_plausible(evidence) and -max_bias <= lesson.bias <= max_bias) { return :surprising }
+
+  before = copy self
+  @bias = lesson.bias
+  if shows_efficiency { @efficiency = lesson.efficiency }
+  @update_spread(evidence, lesson.gain)
 
   // Fair weights were already worked out for the new values.
   if not is_miscounted { @restate_spread(before, earlier.since, shows_efficiency) }
@@ -360,12 +352,40 @@ fn Filter.restate_spread(edit self, before: Filter, stretch: Stretch, has_moved_
   })
 }
 
-// Returns the gain that was really used, which is less if the efficiency stopped at an end. With
-// the whole gain, the filter would be sure of a value that it hadn't taken.
-fn Filter.move_efficiency(edit self, gain: F64, surprise: F64) -> F64 {
-  (from, wanted) = (@efficiency, @efficiency + gain * surprise)
-  @efficiency = wanted.clamp(10.0, 100.0)
-  if @efficiency == wanted { gain } else { (@efficiency - from) / surprise }
+// Where a pair would take the numbers, and the gain that takes them there. With any other gain, the
+// filter would be sure of values that it hadn't taken.
+data Lesson { scale: F64, bias: F64, efficiency: F64, gain: Vector }
+
+fn Filter.lesson_of(self, evidence: Evidence, moves_scale: Bool, moves_efficiency: Bool) -> Lesson {
+  best = @best_gain(evidence)
+  var gain = copy best
+  if not moves_scale { gain[1] = 0.0 }
+  if not moves_efficiency { gain[3] = 0.0 }
+
+  free = @lesson_by(gain, evidence.surprise)
+  end = free.efficiency.clamp(10.0, 100.0)
+  if end == free.efficiency or free.scale <= 0.0 { return free }
+
+  // The efficiency stops at its end, and the others have to explain what it can't, or that miss
+  // would come back with every cycle. Each moves as far as its error goes with the excess's.
+  var taught = copy self
+  taught.update_spread(evidence, best)
+  excess_weights = [0.0, if moves_scale { @efficiency - end } else { 0.0 }, 0.0, @scale]
+  excess = (free.efficiency - end) * free.scale
+  shares = taught.spread.covariances(excess_weights)
+  back = scaled(shares, excess / taught.spread.variance(excess_weights) / evidence.surprise)
+  if moves_scale { gain[1] -= back[1] }
+  gain[2] -= back[2]
+  gain[3] -= back[3]
+  Lesson { ..@lesson_by(gain, evidence.surprise), efficiency: end }
+}
+
+// A pair measures the bias and the efficiency times the scale, and their gains are right for those
+// products only at the old scale. At the new one they would overshoot, or fall short.
+fn Filter.lesson_by(self, gain: Vector, surprise: F64) -> Lesson {
+  scale = @scale + gain[1] * surprise
+  step = scaled(gain, surprise * (@scale / scale))
+  Lesson { scale, bias: @bias + step[2], efficiency: @efficiency + step[3], gain }
 }
 
 // One surprise may be a glitch, but a run of them means that the store or the sensor isn't what the
