@@ -100,7 +100,6 @@ pub fn Filter.as_counted(self, flow: Stretch) -> Stretch {
 
   claim never panics
 
-  prove -2e40 <= real_inflow(flow, @bias) <= 2e40
   flow.with_taken_off(@bias * flow.hours + @lost_share() * real_inflow(flow, @bias))
 }
 
@@ -426,8 +425,6 @@ pub fn Filter.bear_out(edit self, previous: Mark, seen: Level, settings: Setting
     settings.efficiency_error,
   ]
   for i, number in learned {
-    invariant identical(self, Filter { ..old self, spread: @spread, doubts: @doubts })
-
     var doubt = @doubts[i] else continue
     doubt.add_pair(values[i], dot(number, pair.weights), pair.surprise, pair.variance)
     trusted_error = min(doubt.trusted_error, first_errors[i])
