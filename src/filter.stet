@@ -339,15 +339,15 @@ fn Filter.restate_spread(edit self, before: Filter, stretch: Stretch, has_moved_
   (was, now) = (real_inflow(stretch, before.bias), real_inflow(stretch, @bias))
   is_charge = has_moved_efficiency and 0.0 < stretch.inflow < 2.0 * min(was, now)
 
-  // The old real inflow and its hours, for each point of the new. Anything but a charge says
-  // nothing of how long charges take, so they're taken to be too quick for the bias to matter.
-  (inflow, hours) = if is_charge { (was / now, stretch.inflow_hours / now) } else { (1.0, 0.0) }
+  // Anything but a charge says nothing of how long charges take, so they're taken to be too quick
+  // for the bias to matter.
+  (from, to, hours) = if is_charge { (was, now, stretch.inflow_hours) } else { (1.0, 1.0, 0.0) }
   @spread = @spread.after(error => {
     bias = (before.scale * error[2] + (before.bias - @bias) * error[1]) / @scale
-    by_efficiency = before.scale * inflow * error[3]
-    by_scale = (before.efficiency * inflow - @efficiency) * error[1]
+    by_efficiency = before.scale * from * error[3]
+    by_scale = (before.efficiency * from - @efficiency * to) * error[1]
     by_bias = hours * (@scale * @efficiency * bias - before.scale * before.efficiency * error[2])
-    [error[0], error[1], bias, (by_efficiency + by_scale + by_bias) / @scale]
+    [error[0], error[1], bias, (by_efficiency + by_scale + by_bias) / to / @scale]
   })
 }
 
