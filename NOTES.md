@@ -45,6 +45,6 @@ None.
 - Close anchors relearn the efficiency only if its error alone could show above theirs, over the inflow that the bias doesn't explain. So an idle store's anchors teach only the bias. An anchor that relearns the capacity may change the efficiency with no inflow in its pair, since it tells how much of an earlier charge was due to each.
 - The capacity is expected to wander by `capacity_error`, and the efficiency by `efficiency_error`, in four years or 1,000 full cycles, and the bias by `bias_error` in a year, so learning never stops.
 - With no flow, the display may move either way. If it's ahead of the estimate during a flow, it slows down but doesn't stop.
-- Saving and restoring makes no difference to what's a repeat. A gauge that an earlier version saved still opens, with a rest threshold of 0. If that version had no efficiency, it's fixed at 100, and if it knew nothing of repeats, the next reading counts. An earlier version may refuse a gauge that this one saved.
+- Saving and restoring makes no difference to what's a repeat, or to a doubt. A gauge that an earlier version saved still opens, with a rest threshold of 0. If that version had no efficiency, it's fixed at 100, and if it knew nothing of repeats, the next reading counts. An earlier version may refuse a gauge that this one saved.
 - A table needs two or more points, with distinct readings and a level that only rises or only falls. A reading that's past its ends by more than the reading's error is refused, and not taken for empty or full.
 - A table's anchor has an error that covers the level at any reading up to four errors away, so one that's near a plateau counts for little, like one that's on it.

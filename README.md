@@ -123,8 +123,9 @@ Each had the example's settings, really held 80,000, started full, and had a sen
 
 The limit is that lost inflow and a bias both look like charge that went missing, and it takes idle time or cycles of different sizes to tell them apart.
 - If the store never stands idle, or a rest threshold hides that time, the bias is several times further off, and the efficiency suffers with it.
-- If its cycles are all alike too, the two can't be told apart at all. The display is still right on those cycles, but would drift in an idle spell. So set `bias_error` as low as you honestly can, or, with no rest threshold, give an anchor before and after a long rest.
-- With 8-point readings, the efficiency is about three times further off than with 2-point ones. Near 100 it comes out low, since noise can't push it higher.
+- If its cycles are all alike too, the two can't be told apart at all, so the table's last rows depend on the first guesses. The display is still right on those cycles if they're deep enough to teach the capacity, but may drift in an idle spell. So set `bias_error` as low as you honestly can, or, with no rest threshold, give an anchor before and after a long rest.
+- Settings that are right stay right on such a routine. After five years of daily cycles, from 5 to 60 points deep and with readings of up to 8 points, the mean efficiency was within 5 points of the truth. If the cycles are too shallow to teach a capacity that's wrong, some of that error goes into the efficiency and the bias.
+- With 8-point readings, the efficiency is mostly two or three times further off than with 2-point ones. Near 100 it comes out low, since noise can't push it higher.
 - A sensor that jitters around 0 at rest loses a share of each positive sample and none of the negative ones, which is taken for a bias. Set a rest threshold, or average its samples before you give them.
 
 ## The first reading of a rest is the one that counts
@@ -136,14 +137,14 @@ A *reading* is a `:near` anchor that's given to `add_anchor`. It's part of the s
 - Their raw inflow plus outflow, in points of the learned capacity, is less than the new reading's error.
 - The new reading's error is at least half that of the last one that counted.
 
-It's then a repeat if those two levels differ by no more than four times the new reading's error. Otherwise it's a *follow-up*, which corrects the estimate and may be surprising, like any other anchor. But nothing is ever learned from it, since polling would pick out the noisiest readings to learn from.
+It's then a repeat if those two levels differ by no more than four times the new reading's error. Otherwise it's a *follow-up*, which corrects the estimate and may be surprising, like any other anchor. But nothing is ever learned from it, since polling would pick out the noisiest readings to learn from. With a fresh 8-point reading every minute, or every six seconds, the mean capacity of simulated stores stays within 10% of the truth.
 
 ## When an anchor is surprising
 An anchor that the flow can't explain sets the estimate, teaches nothing, and returns `:surprising`. It may be false, or the store may have changed. So the gauge doubts the capacity, the bias and the efficiency, and will believe a larger change in them.
 
 **The doubt is over when the anchors since the surprise have measured that number as well as it was known before, and agree with it.** Until then, it shrinks as far as they justify. If the capacity is only as well known as its default setting says, one 2-point reading a quarter of the way down from full is enough.
 
-The limit is that only anchors that could have shown a change count. Fulls alone say nothing of the capacity, and small moves or vague readings say little. So a second false reading with no true one since the first is believed, since that's just what a store that has shrunk looks like. If it's `min_span` from another anchor, it changes the capacity, and only anchors that far apart can change it back.
+The limit is that only anchors that could have shown a change count. Fulls alone say nothing of the capacity, and small moves or vague readings say little. So a second false reading with no true one since the first may be believed, since that's just what a store that has shrunk looks like. If it's `min_span` from another anchor, it changes the capacity, and only anchors that far apart can change it back.
 
 ## Learning the capacity from noisy readings
 Noise can push two readings `min_span` apart when the level has moved less, which would make the store seem small. So a pair teaches the capacity only if it's at least `min_span` apart, and also clears that span by a margin: by four of its errors going by its levels, or by one going by the flow between them. A pair's error is its two anchors' combined, so with 8-point readings that's 85 points by their levels or 51 by the flow. Full and empty need no margin.
@@ -218,6 +219,7 @@ These hold for any settings and any calls. Numbers are give or take rounding. In
 - Full, empty and a surprising anchor set the estimate outright, with their own error. Any other but a repeat is weighed against the estimate, each in inverse proportion to the square of its error.
 - No anchor leaves the estimate's error smaller than both its own and what it was, so repeating one can't make the gauge ever surer. Unless it's a repeat, the error is then no more than the anchor's own.
 - A repeat changes nothing. Any reading is a repeat if it's given again at once, however often. Full and empty are never repeats.
+- A follow-up never changes the capacity, the bias or the efficiency, and adds no anchor for a later one to learn from. Which readings are follow-ups is only tested.
 - A surprising anchor teaches nothing, and leaves no anchor for the next one to learn from.
 
 **What's learned**
@@ -228,12 +230,13 @@ These hold for any settings and any calls. Numbers are give or take rounding. In
 - `inflow_to_fill()`, at the gauge's efficiency, is just enough to bring the contents up to the capacity. It's never negative, and it's 0 when the estimate is 100.
 
 ## What's only tested or checked
-- The proofs limit when the gauge may learn. They don't say that it ever does, that what it learns is right, or how fast its uncertainty grows. That the estimate, its uncertainty, the capacity, the efficiency and the bias are close to the truth is tested on simulated stores. So are the figures on noisy readings and lost inflow, and that noise doesn't make a store seem much smaller. REVIEWS.md has cases in which it learns a wrong capacity and bias.
-- That the efficiency stays as it was set until some inflow is counted is tested on generated calls. That it isn't learned across `set_level`, and stops at 10 or 100 without a surprise, is tested by examples. So is that the default efficiency gives the answers of the version before it.
-- That anchors after a rest are judged and learned from as if nothing had flowed is tested by examples, and against a gauge with no threshold. That a rest still ages the store and the sensor, and counts toward ending a repeat, is tested by examples. So is that a threshold of 0 gives the other answers of the version before it.
-- Which other readings are repeats is tested against a model of the rule, and at each of its edges. That includes that the first reading after full, empty, `set_level` or the start always counts.
+- The proofs limit when the gauge may learn. They don't say that it ever does, that what it learns is right, or how fast its uncertainty grows. That the estimate, its uncertainty, the capacity, the efficiency and the bias are close to the truth is tested on simulated stores. So are the figures on noisy readings and lost inflow, and that noise doesn't make a store seem much smaller or less efficient, however it's polled. So is that a very old anchor does no harm, and that a cycle that's repeated comes out right. In REVIEWS.md, the first review's second and third bugs and the second review's fourth are still open.
+- That true readings end a doubt, and that a real change is learned all the same, is tested on simulated stores, against a gauge that had no false readings.
+- That the efficiency stays as it was set until some inflow is counted is tested on generated calls. That it isn't learned across `set_level`, and stops at 10 or 100 without a surprise, is tested by examples.
+- That anchors after a rest are judged and learned from as if nothing had flowed is tested by examples, and against a gauge with no threshold. That a rest still ages the store and the sensor, and counts toward ending a repeat, is tested by examples.
+- Which other readings are repeats or follow-ups is tested against a model of the rule, and at each of its edges. That includes that the first reading after full, empty, `set_level` or the start always counts.
 - That a pair of full and empty is never passed over as noise is tested by examples. It's proved only of the check for noise, and not that the pair reaches it. A later reading at the same whole percent takes the place of a full or an empty, and does need a margin.
 - Which anchors are surprising, which are remembered, which pairs are passed over as noise, and the rates of wear and aging are tested by examples, with each threshold tried at its edge.
 - Nothing about a `RestingTable` is proved. It's tested by examples, against a plain search, and for errors that cover the true level.
 - That the arithmetic of `add_anchor` always gives a number is checked on every call, which would panic otherwise. No generated input has made it, from any state that a reader accepts.
-- That cut-off bytes are refused, and that damaged ones are refused or keep the rules, is tested on one saved gauge. So is reading what earlier versions saved, on five.
+- That cut-off bytes are refused, and that damaged ones are refused or keep the rules, is tested on one saved gauge. So is reading what earlier versions saved, on seven.
