@@ -1,10 +1,6 @@
-import ./tests/helpers { restored, stir }
+import ./tests/helpers { is_close, near, restored, stir }
 
 const tank = Settings { capacity: 1000 }
-
-fn is_near(found: F64, expected: F64, tolerance: F64 = 1e-9) -> Bool {
-  (found - expected).abs() <= tolerance
-}
 
 test "inflow and outflow are totaled apart" {
   var gauge = Gauge.new(tank, :empty)
@@ -38,7 +34,7 @@ test "the estimate adds up the flow" {
   var gauge = Gauge.new(tank, :full)
   gauge.add_amount(-300, over: 1h)
   gauge.add_rate(100, over: 30m)
-  expect is_near(gauge.estimate.percent, 75.0)
+  expect is_close(gauge.estimate.percent, 75.0, 1e-9)
 }
 
 test "the estimate stops at each end, and leaves it when the flow turns around" {
@@ -46,10 +42,10 @@ test "the estimate stops at each end, and leaves it when the flow turns around" 
   gauge.add_amount(-1200, over: 1h)
   expect gauge.estimate.percent == 0.0
   gauge.add_amount(100, over: 1h)
-  expect is_near(gauge.estimate.percent, 10.0)
+  expect is_close(gauge.estimate.percent, 10.0, 1e-9)
   gauge.add_amount(5000, over: 1h)
   gauge.add_amount(-100, over: 1h)
-  expect is_near(gauge.estimate.percent, 90.0)
+  expect is_close(gauge.estimate.percent, 90.0, 1e-9)
 }
 
 test "the uncertainty grows with flow, and with idle time" {
@@ -58,11 +54,11 @@ test "the uncertainty grows with flow, and with idle time" {
 
   // The capacity's error of 20%, over half of it.
   busy.add_amount(-500, over: 1m)
-  expect is_near(busy.estimate.error, 10.0, 0.1)
+  expect is_close(busy.estimate.error, 10.0, 0.1)
 
   // The bias's error of 0.1% an hour.
   idle.add_amount(0, over: 100h)
-  expect is_near(idle.estimate.error, 10.0, 0.1)
+  expect is_close(idle.estimate.error, 10.0, 0.1)
 }
 
 test "it hardly matters how often the sensor is read" {
@@ -70,26 +66,24 @@ test "it hardly matters how often the sensor is read" {
   for _ in 0..6000 { often.add_rate(-6, over: 1m) }
   once.add_amount(-600, over: 100h)
   expect often.totals == once.totals
-  expect is_near(often.estimate.percent, once.estimate.percent)
-  expect is_near(often.estimate.error, once.estimate.error, 0.1)
+  expect is_close(often.estimate.percent, once.estimate.percent, 1e-9)
+  expect is_close(often.estimate.error, once.estimate.error, 0.1)
 }
 
 expect Gauge.new(tank, none).estimate == Level { percent: 50.0, error: 29.0 }
 
-fn near(percent: Percent, error: Percent = 1.0) -> Anchor { :near(Level { percent, error }) }
-
 test "an anchor is weighed against the count" {
   var gauge = Gauge.new(tank, near(50.0, 3.0))
   _ = gauge.add_anchor(near(55.0, 6.0))
-  expect is_near(gauge.estimate.percent, 51.0)
-  expect is_near(gauge.contents(), 510.0)
+  expect is_close(gauge.estimate.percent, 51.0, 1e-9)
+  expect is_close(gauge.contents(), 510.0, 1e-9)
 }
 
 test "full and empty set the estimate outright, and narrow its uncertainty" {
   var gauge = Gauge.new(tank, :full)
   gauge.add_amount(-900, over: 1h)
   _ = gauge.add_anchor(:empty)
-  expect gauge.estimate.percent == 0.0 and is_near(gauge.estimate.error, 0.5)
+  expect gauge.estimate.percent == 0.0 and is_close(gauge.estimate.error, 0.5, 1e-9)
   expect gauge.totals.outflow == Total { units: 900 }
 }
 
@@ -108,7 +102,7 @@ test "repeating an anchor makes the gauge no surer" {
     expect gauge.add_anchor(near(60.0, 2.0)) == :corrected
   }
 
-  expect is_near(gauge.estimate.percent, 60.0) and is_near(gauge.estimate.error, 2.0)
+  expect is_close(gauge.estimate.percent, 60.0, 1e-9) and is_close(gauge.estimate.error, 2.0, 1e-9)
 }
 
 test "a repeated anchor makes the gauge no surer, though it teaches the bias" {
@@ -118,7 +112,7 @@ test "a repeated anchor makes the gauge no surer, though it teaches the bias" {
   gauge.add_amount(0, over: 20m)
   stir(edit gauge, 10)
   expect gauge.add_anchor(near(60.0, 2.0)) == :bias_learned
-  expect is_near(gauge.estimate.error, 2.0)
+  expect is_close(gauge.estimate.error, 2.0, 1e-9)
 }
 
 test "anchors that have no error can be repeated" {
@@ -136,9 +130,9 @@ test "the bias is learned from one full to the next, and then taken out of the f
     _ = gauge.add_anchor(:full)
   }
 
-  expect is_near(gauge.bias(), 2.0, 0.05) and gauge.capacity() == 1000.0
+  expect is_close(gauge.bias(), 2.0, 0.05) and gauge.capacity() == 1000.0
   gauge.add_rate(-30 + 2, over: 10h)
-  expect is_near(gauge.estimate.percent, 70.0, 0.05)
+  expect is_close(gauge.estimate.percent, 70.0, 0.05)
 }
 
 test "a reading that settles slowly at rest isn't mistaken for a bias" {
@@ -158,10 +152,10 @@ test "the capacity is learned from one run from full to empty" {
   var gauge = Gauge.new(tank, :full)
   gauge.add_amount(-800, over: 1h)
   expect gauge.add_anchor(:empty) == :capacity_learned
-  expect is_near(gauge.capacity(), 800.0, 5.0)
+  expect is_close(gauge.capacity(), 800.0, 5.0)
   gauge.add_amount(400, over: 1h)
-  expect is_near(gauge.estimate.percent, 50.0, 0.5)
-  expect is_near(gauge.contents(), 400.0 - gauge.bias())
+  expect is_close(gauge.estimate.percent, 50.0, 0.5)
+  expect is_close(gauge.contents(), 400.0 - gauge.bias(), 1e-9)
 }
 
 test "full and empty teach at any span, however little flow was counted" {
@@ -175,7 +169,7 @@ test "full and empty teach at any span, however little flow was counted" {
   (start, sign, end) = each((Anchor.full, -1, Anchor.empty), (Anchor.empty, 1, Anchor.full))
   var gauge = Gauge.new(settings, start)
   gauge.add_amount(sign * amount, over: 5h)
-  expect gauge.add_anchor(end) == :capacity_learned and is_near(gauge.capacity(), capacity, 0.5)
+  expect gauge.add_anchor(end) == :capacity_learned and is_close(gauge.capacity(), capacity, 0.5)
 }
 
 test "vague readings of 100 and 0 aren't taken for full and empty" {
@@ -204,14 +198,15 @@ test "anchors have to be min_span apart to change the capacity" {
   short.add_amount(-480, over: 1h)
   long.add_amount(-480, over: 1h)
   expect short.add_anchor(near(60.001)) == :corrected and short.capacity() == 1000.0
-  expect long.add_anchor(near(60.0)) == :capacity_learned and is_near(long.capacity(), 1200.0, 10.0)
+  expect long.add_anchor(near(60.0)) == :capacity_learned
+    and is_close(long.capacity(), 1200.0, 10.0)
 }
 
 test "readings that only their noise may have put far apart don't change the capacity" {
   var gauge = Gauge.new(tank, near(30.0, 8.0))
   gauge.add_amount(200, over: 1h)
   expect gauge.add_anchor(near(70.0, 8.0)) == :corrected
-  expect is_near(gauge.estimate.percent, 61.124, 0.0005) and gauge.capacity() == 1000.0
+  expect is_close(gauge.estimate.percent, 61.124, 0.0005) and gauge.capacity() == 1000.0
 }
 
 test "close anchors never change the capacity, however much flows between them" {
@@ -235,7 +230,7 @@ test "small steps add up to a wide enough span, even if it doesn't begin at the 
 
   gauge.add_amount(-120, over: 10m)
   expect gauge.add_anchor(near(30.0)) == :capacity_learned
-  expect is_near(gauge.capacity(), 1200.0, 10.0)
+  expect is_close(gauge.capacity(), 1200.0, 10.0)
 
   // That span has been used up.
   stir(edit gauge, 10)
@@ -248,7 +243,7 @@ test "the most telling of the far anchors is the one that's used" {
   expect gauge.add_anchor(near(65.0, 8.0)) == :corrected  // It's really at 75.
   gauge.add_amount(-600, over: 30m)
   expect gauge.add_anchor(:empty) == :capacity_learned
-  expect is_near(gauge.capacity(), 800.0, 5.0)
+  expect is_close(gauge.capacity(), 800.0, 5.0)
 }
 
 test "an unknown start isn't an anchor" {
@@ -318,14 +313,14 @@ test "a store that's suddenly smaller is believed the second time that it's empt
   expect cycle(edit gauge, 700, times: 1) == [:surprising, :corrected]
   gauge.add_amount(-700, over: 5h)
   expect gauge.add_anchor(:empty) == :capacity_learned
-  expect is_near(gauge.capacity(), 700.0, 5.0)
+  expect is_close(gauge.capacity(), 700.0, 5.0)
 }
 
 test "a capacity far from the nominal is learned in the end" {
   capacity = each(120, 300, 3000, 8000)
   var gauge = Gauge.new(tank, :full)
   _ = cycle(edit gauge, capacity, times: 10)
-  expect is_near(gauge.capacity() / F64(capacity), 1.0, 0.01)
+  expect is_close(gauge.capacity() / F64(capacity), 1.0, 0.01)
 }
 
 test "a bias far past its setting is learned in the end" {
@@ -335,7 +330,7 @@ test "a bias far past its setting is learned in the end" {
     _ = gauge.add_anchor(:full)
   }
 
-  expect is_near(gauge.bias(), 20.0, 0.2)
+  expect is_close(gauge.bias(), 20.0, 0.2)
 }
 
 test "a capacity and a bias that are said to be known never change" {
@@ -352,7 +347,7 @@ test "endless surprises leave the gauge able to learn" {
   }
 
   _ = cycle(edit gauge, 800, times: 2)
-  expect is_near(gauge.capacity(), 800.0, 5.0)
+  expect is_close(gauge.capacity(), 800.0, 5.0)
 }
 
 test "the bias is learned though anchors are frequent" {
@@ -362,7 +357,7 @@ test "the bias is learned though anchors are frequent" {
     expect gauge.add_anchor(near(60.0)) != :surprising
   }
 
-  expect is_near(gauge.bias(), 2.0, 0.05)
+  expect is_close(gauge.bias(), 2.0, 0.05)
 }
 
 test "vague anchors between good ones don't keep the bias from being learned" {
@@ -374,7 +369,7 @@ test "vague anchors between good ones don't keep the bias from being learned" {
     _ = gauge.add_anchor(near(90.0, 25.0))
   }
 
-  expect is_near(gauge.bias(), 2.0, 0.05)
+  expect is_close(gauge.bias(), 2.0, 0.05)
 }
 
 // A gauge whose display shows one level, just after an anchor has put the estimate at another.
@@ -396,8 +391,8 @@ test "with nothing to correct, the display is the estimate" {
 test "at rest, the display absorbs a correction at its own speed" {
   var gauge = corrected_gauge(50.0, each(40.0, 60.0))
   gauge.add_amount(0, over: 3m)
-  expect is_near((gauge.display - 50.0).abs(), 3.0)
-  expect is_near((gauge.display - gauge.estimate.percent).abs(), 7.0)
+  expect is_close((gauge.display - 50.0).abs(), 3.0, 1e-9)
+  expect is_close((gauge.display - gauge.estimate.percent).abs(), 7.0, 1e-9)
   gauge.add_amount(0, over: 8m)
   expect gauge.display == gauge.estimate.percent
 }
@@ -412,7 +407,7 @@ test "a display that's behind catches up at twice the flow's speed" {
   sign = each(-1, 1)
   var gauge = corrected_gauge(50.0, 50.0 + F64(sign * 10))
   gauge.add_amount(sign * 40, over: 0s)
-  expect is_near(gauge.display, 50.0 + F64(sign * 8))
+  expect is_close(gauge.display, 50.0 + F64(sign * 8), 1e-9)
   gauge.add_amount(sign * 70, over: 0s)
   expect gauge.display == gauge.estimate.percent
 }
@@ -453,7 +448,7 @@ test "a refill that the sensor can't see is shown at once, and isn't learned fro
   // It still starts a span.
   softener.add_amount(-800, over: 24h)
   expect softener.add_anchor(:empty) == :capacity_learned
-  expect is_near(softener.capacity(), 800.0, 10.0)
+  expect is_close(softener.capacity(), 800.0, 10.0)
 }
 
 test "after a vague anchor, a span is used again only by a much better one" {
@@ -464,17 +459,17 @@ test "after a vague anchor, a span is used again only by a much better one" {
   expect gauge.add_anchor(near(20.0, 12.0)) == :corrected
   gauge.add_amount(-240, over: 10m)
   expect gauge.add_anchor(:empty) == :capacity_learned
-  expect is_near(gauge.capacity(), 800.0, 2.0)
+  expect is_close(gauge.capacity(), 800.0, 2.0)
 }
 
 test "a reading that agrees leaves the estimate alone, though the count ran past full" {
   var gauge = Gauge.new(Settings { capacity: 3000 }, :full)
   gauge.add_rate(3, over: 168h)
   gauge.add_amount(-900, over: 1h)
-  expect is_near(gauge.estimate.percent, 70.0)
+  expect is_close(gauge.estimate.percent, 70.0, 1e-9)
 
   expect gauge.add_anchor(near(70.0, 15.0)) == :bias_learned
-  expect is_near(gauge.estimate.percent, 70.0) and 1.0 <= gauge.bias() <= 3.0
+  expect is_close(gauge.estimate.percent, 70.0, 1e-9) and 1.0 <= gauge.bias() <= 3.0
 
   gauge.add_amount(0, over: 1h)
   expect 69.8 <= gauge.estimate.percent <= 70.0 and 69.8 <= gauge.display <= 70.0
@@ -484,7 +479,7 @@ test "a lower reading lowers the estimate, though the count ran past full" {
   var gauge = Gauge.new(tank, none)
   gauge.add_amount(850, over: 5h)
   gauge.add_amount(-300, over: 1h)
-  expect is_near(gauge.estimate.percent, 70.0) and is_near(gauge.estimate.error, 33.6, 0.1)
+  expect is_close(gauge.estimate.percent, 70.0, 1e-9) and is_close(gauge.estimate.error, 33.6, 0.1)
   _ = gauge.add_anchor(near(60.0, 25.0))
   expect 62.0 <= gauge.estimate.percent <= 65.0
 }
@@ -493,7 +488,7 @@ test "a reading isn't overshot after the count ran past empty, and that flow is 
   var gauge = Gauge.new(tank, :full)
   gauge.add_amount(-1200, over: 5h)
   gauge.add_amount(120, over: 1h)
-  expect is_near(gauge.estimate.percent, 12.0)
+  expect is_close(gauge.estimate.percent, 12.0, 1e-9)
   expect gauge.add_anchor(near(10.0, 15.0)) == :capacity_learned
   expect 10.0 <= gauge.estimate.percent <= 11.0 and 1100.0 <= gauge.capacity() <= 1250.0
 }
@@ -502,11 +497,11 @@ test "a restored gauge weighs a reading against its estimate, and again if it co
   var saved = Gauge.new(tank, near(50.0))
   saved.add_amount(700, over: 1h)
   saved.add_amount(-200, over: 1h)
-  var gauge = bytes.try_decode<Gauge>(bytes.encode(saved)) else panic("it didn't read back")
-  expect is_near(gauge.estimate.percent, 80.0)
+  var gauge = restored(bytes.encode(saved))
+  expect is_close(gauge.estimate.percent, 80.0, 1e-9)
   for _ in 0..2 {
     expect gauge.add_anchor(near(80.0, 10.0)) != :repeated
-    expect is_near(gauge.estimate.percent, 80.0)
+    expect is_close(gauge.estimate.percent, 80.0, 1e-9)
     stir(edit gauge, 60)
   }
 }
@@ -540,12 +535,12 @@ test "a vague reading doesn't make the gauge sure, after a round trip that touch
   var gauge = Gauge.new(tank, near(50.0))
   gauge.add_amount(700, over: 1h)
   gauge.add_amount(-700, over: 1h)
-  expect is_near(gauge.estimate.percent, 30.0) and is_near(gauge.estimate.error, 14.0, 0.1)
+  expect is_close(gauge.estimate.percent, 30.0, 1e-9) and is_close(gauge.estimate.error, 14.0, 0.1)
 
   // The flow cancels out, but the estimate still lacks the 20 points that were counted past full.
   _ = gauge.add_anchor(near(30.0, 25.0))
-  expect is_near(gauge.estimate.percent, 30.0) and is_near(gauge.estimate.error, 14.0, 0.1)
-  expect gauge.add_anchor(near(50.0)) == :corrected and is_near(gauge.estimate.percent, 50.0, 0.2)
+  expect is_close(gauge.estimate.percent, 30.0, 1e-9) and is_close(gauge.estimate.error, 14.0, 0.1)
+  expect gauge.add_anchor(near(50.0)) == :corrected and is_close(gauge.estimate.percent, 50.0, 0.2)
 }
 
 test "after a reading, the next is judged from the new estimate, and not from an old overshoot" {
@@ -560,10 +555,10 @@ test "after a reading, the next is judged from the new estimate, and not from an
 const saved_by_first_version: [u8] = embed "tests/saved_by_first_version.bin"
 
 test "a gauge that the first version saved carries on from its estimate" {
-  var gauge = bytes.try_decode<Gauge>(saved_by_first_version) else panic("it didn't read back")
-  expect is_near(gauge.estimate.percent, 80.0)
+  var gauge = restored(saved_by_first_version)
+  expect is_close(gauge.estimate.percent, 80.0, 1e-9)
   _ = gauge.add_anchor(near(80.0, 10.0))
-  expect is_near(gauge.estimate.percent, 80.0)
+  expect is_close(gauge.estimate.percent, 80.0, 1e-9)
 }
 
 // Saved before errors had a limit. It learned from 800 out between full and empty, and then counted
@@ -571,13 +566,13 @@ test "a gauge that the first version saved carries on from its estimate" {
 const saved_with_huge_error: [u8] = embed "tests/saved_with_huge_error.bin"
 
 test "a gauge that was saved with an error past the limit carries on" {
-  var gauge = bytes.try_decode<Gauge>(saved_with_huge_error) else panic("it didn't read back")
-  expect gauge.totals.inflow.units == 1 << 62 and is_near(gauge.capacity(), 800.0, 5.0)
+  var gauge = restored(saved_with_huge_error)
+  expect gauge.totals.inflow.units == 1 << 62 and is_close(gauge.capacity(), 800.0, 5.0)
   expect gauge.estimate == Level { percent: 100.0, error: 100.0 }
 
   _ = gauge.add_anchor(:full)
   gauge.add_amount(-80, over: 1m)
-  expect is_near(gauge.estimate.percent, 90.0, 0.1)
+  expect is_close(gauge.estimate.percent, 90.0, 0.1)
 }
 
 // Saved by the last version whose doubt never ended. It has learned all three numbers, and has just

@@ -1,11 +1,10 @@
 import random
+import ../tests/helpers { near }
 
 fn table_of(pairs: [(Reading, Percent)], reading_error: Magnitude = 0.0) -> RestingTable {
   points = pairs.map(((reading, percent)) => Point { reading, percent })
   RestingTable.new(points, reading_error, table_error: 0.0)
 }
-
-fn near(percent: Percent, error: Percent) -> Anchor { :near(Level { percent, error }) }
 
 // In millivolts, with a plateau in the middle.
 const cell: [(Reading, Percent); 4] = [

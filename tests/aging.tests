@@ -1,16 +1,10 @@
 // A store that spends a long time on shallow cycles while its sensor or its efficiency drifts, and
 // is then charged to full. The only anchor that's far from that full is from before the drift.
 
-import gauge { Anchor, Level, Percent, Settings }
-import ./helpers { Run, restored }
+import gauge { Anchor, Settings }
+import ./helpers { Run, is_close, near, restored }
 
 const battery = Settings { capacity: 100_000 }
-
-fn near(percent: Percent, error: Percent) -> Anchor { :near(Level { percent, error }) }
-
-fn is_close(found: F64, expected: F64, tolerance: F64) -> Bool {
-  (found - expected).abs() <= tolerance
-}
 
 test "a full that agrees with the gauge leaves the capacity and the bias, after a year of drift" {
   var run = Run(Settings { ..battery, capacity_error: each(20.0, 0.0) }, near(55.0, 2.0))

@@ -1,8 +1,8 @@
 // A simulated battery that loses some of its charge, is worn, and has a biased sensor.
 
-import bytes
 import gauge { Anchor, Gauge, Level, Outcome, Percent, Settings }
 import random
+import ./helpers { Run, mean, root_mean_square }
 
 const real_capacity = 80_000.0
 const real_bias = 50.0
@@ -23,7 +23,7 @@ data Trial {
 type Battery {
   trial: Trial,
   rng: random.Rng,
-  gauge: Gauge,
+  run: Run,
   percent: F64 = 100.0,
   efficiency: F64 = 100.0,
   // How far the display was from the truth after each hour, and what came of each anchor.
@@ -32,7 +32,8 @@ type Battery {
 }
 
 fn Trial.run(self, seed: Int) -> Battery {
-  var battery = Battery { trial: self, rng: random.new(seed), gauge: Gauge.new(@settings, :full) }
+  run = Run { gauge: Gauge.new(@settings, :full), restarts: @restarts }
+  var battery = Battery { trial: self, rng: random.new(seed), run }
   for efficiency in @efficiencies {
     battery.efficiency = efficiency
     for day in 0..364 {
@@ -64,22 +65,12 @@ fn Battery.move_to(edit self, take percent: F64, hours: Int) {
   rate = (flow + real_bias).round().to_int() else panic("the rate is small")
   for _ in 0..hours {
     @percent += step
-    @gauge.add_rate(rate, over: 1h)
-    @restart_if_asked()
-    @misses.push(@gauge.display - @percent)
+    @run.add_rate(rate, over: 1h)
+    @misses.push(@run.gauge.display - @percent)
   }
 }
 
-fn Battery.give(edit self, anchor: Anchor) {
-  @outcomes.push(@gauge.add_anchor(anchor))
-  @restart_if_asked()
-}
-
-fn Battery.restart_if_asked(edit self) {
-  if @trial.restarts {
-    @gauge = bytes.try_decode<Gauge>(bytes.encode(@gauge)) else panic("it didn't read back")
-  }
-}
+fn Battery.give(edit self, anchor: Anchor) { @outcomes.push(@run.add_anchor(anchor)) }
 
 // How far each answer ends from the truth, in either direction, so that errors can't cancel.
 data Misses {
@@ -93,18 +84,14 @@ data Misses {
 fn Trial.misses(self) -> Misses {
   batteries = List.filled_by(20, seed => @run(seed))
   Misses {
-    efficiency: mean(batteries.map(one => (one.gauge.efficiency() - one.efficiency).abs())),
+    efficiency: mean(batteries.map(one => (one.run.gauge.efficiency() - one.efficiency).abs())),
     capacity: mean(
-      batteries.map(one => 100.0 * (one.gauge.capacity() / real_capacity - 1.0).abs())
+      batteries.map(one => 100.0 * (one.run.gauge.capacity() / real_capacity - 1.0).abs())
     ),
-    bias: mean(batteries.map(one => (one.gauge.bias() - real_bias).abs())),
+    bias: mean(batteries.map(one => (one.run.gauge.bias() - real_bias).abs())),
     display: mean(batteries.map(one => root_mean_square(one.misses.last_items(182 * 24)))),
   }
 }
-
-fn mean(xs: [F64]) -> F64 { xs.sum() / F64(xs.size) }
-
-fn root_mean_square(xs: [F64]) -> F64 { mean(xs.map(x => x * x)).sqrt() }
 
 test "with 2-point readings, the efficiency, the capacity and the bias are all learned" {
   misses = Trial { efficiencies: [each(70.0, 85.0, 100.0)] }.misses()
@@ -122,9 +109,9 @@ test "an efficiency that drops after a year is followed" {
 }
 
 test "a gauge that's saved and restored after every call gives the same answers" {
-  (kept, restored) = (Trial {}.run(1), Trial { restarts: true }.run(1))
-  expect restored.gauge == kept.gauge and restored.misses == kept.misses
-  expect restored.outcomes == kept.outcomes and kept.outcomes.has(:efficiency_learned)
+  (kept, restarted) = (Trial {}.run(1), Trial { restarts: true }.run(1))
+  expect restarted.run.gauge == kept.run.gauge and restarted.misses == kept.misses
+  expect restarted.outcomes == kept.outcomes and kept.outcomes.has(:efficiency_learned)
 }
 
 test "a year of standing idle with a biased and noisy sensor leaves the efficiency alone" {

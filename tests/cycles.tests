@@ -1,10 +1,8 @@
 // A store that goes through the very same cycle over and over. Whatever the gauge then puts down to
 // the capacity, the efficiency or the bias, together they have to add up to that cycle.
 
-import gauge { Gauge, Level, Settings }
-import ./helpers { Run }
-
-fn is_close(found: F64, expected: F64) -> Bool { (found - expected).abs() <= 2.0 }
+import gauge { Gauge, Settings }
+import ./helpers { Run, is_close, near }
 
 test "the estimate is right all through a cycle from full to empty, once it's been seen enough" {
   (efficiency, drawn, charged) = each((90.0, 125, 147), (100.0, 408, 392))
@@ -12,7 +10,7 @@ test "the estimate is right all through a cycle from full to empty, once it's be
   for cycle in 1..=400 {
     for (amount, percent) in [(-drawn, 50.0), (-drawn, 0.0), (charged, 50.0), (charged, 100.0)] {
       run.add_amount(amount, over: 4h)
-      if cycle >= 20 { expect is_close(run.gauge.estimate.percent, percent) }
+      if cycle >= 20 { expect is_close(run.gauge.estimate.percent, percent, 2.0) }
       if percent == 0.0 { _ = run.add_anchor(:empty) }
       if percent == 100.0 { _ = run.add_anchor(:full) }
     }
@@ -41,10 +39,10 @@ test "so it is for any store and sensor, with an efficiency that's at either end
     for (amount, from, to) in [(-half, 100.0, low), (half * 100 / efficiency, low, 100.0)] {
       for percent in [(from + to) / 2.0, to] {
         gauge.add_amount(amount + bias * hours / 2, over: hours * 30m)
-        if cycle >= 30 { expect is_close(gauge.estimate.percent, percent) }
+        if cycle >= 30 { expect is_close(gauge.estimate.percent, percent, 2.0) }
       }
 
-      _ = gauge.add_anchor(:near(Level { percent: to, error: 0.5 }))
+      _ = gauge.add_anchor(near(to, 0.5))
     }
   }
 }

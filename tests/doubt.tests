@@ -1,13 +1,11 @@
 // A surprise makes the gauge doubt what it has learned, until true anchors have borne it out.
 
-import gauge { Anchor, Gauge, Level, Outcome, Percent, Settings }
+import gauge { Gauge, Outcome, Percent, Settings }
 import random
-import ./helpers { Run }
+import ./helpers { Run, near }
 
 // A unit is a tenth of a point.
 const tank = Settings { capacity: 1000 }
-
-fn near(percent: Percent, error: Percent) -> Anchor { :near(Level { percent, error }) }
 
 fn draw(edit run: Run) {
   run.add_amount(-250, over: 8h)

@@ -1,17 +1,11 @@
 // A store that keeps only a share of what flows in.
 
-import bytes
-import gauge { Anchor, Efficiency, Gauge, Level, Outcome, Percent, Settings, Total }
+import gauge { Efficiency, Gauge, Outcome, Settings, Total }
+import ./helpers { is_close, near, restored }
 
 // A unit is a tenth of a point.
 const tank = Settings { capacity: 1000 }
 const known_tank = Settings { ..tank, capacity_error: 0.0, bias_error: 0.0, flow_error: 0.0 }
-
-fn near(percent: Percent, error: Percent) -> Anchor { :near(Level { percent, error }) }
-
-fn is_close(found: F64, expected: F64, tolerance: F64 = 0.005) -> Bool {
-  (found - expected).abs() <= tolerance
-}
 
 expect Gauge.new(tank, none).efficiency() == 100.0
 expect Efficiency.of(10.0) == 10.0 and Efficiency.of(100.0) == 100.0
@@ -25,30 +19,33 @@ test "only the efficiency's share of an inflow is stored, and the total has all 
     for _ in 0..300 { gauge.add_rate(100, over: 1m) }
   }
 
-  expect is_close(gauge.estimate.percent, 60.0) and is_close(gauge.estimate.error, 1.0)
-  expect is_close(gauge.display, 60.0) and is_close(gauge.contents(), 600.0)
-  expect gauge.totals.inflow == Total { units: 500 } and is_close(gauge.inflow_to_fill(), 500.0)
+  expect is_close(gauge.estimate.percent, 60.0, 0.005)
+    and is_close(gauge.estimate.error, 1.0, 0.005)
+  expect is_close(gauge.display, 60.0, 0.005) and is_close(gauge.contents(), 600.0, 0.005)
+  expect gauge.totals.inflow == Total { units: 500 }
+    and is_close(gauge.inflow_to_fill(), 500.0, 0.005)
 
   gauge.add_amount(-300, over: 1h)
-  expect is_close(gauge.estimate.percent, 30.0) and is_close(gauge.inflow_to_fill(), 875.0)
+  expect is_close(gauge.estimate.percent, 30.0, 0.005)
+    and is_close(gauge.inflow_to_fill(), 875.0, 0.005)
 }
 
 test "the bias is what the sensor reports, and comes off before the efficiency" {
   var gauge =
     Gauge.new(Settings { ..known_tank, efficiency: 80.0, bias_error: 10.0 }, near(50.0, 0.1))
   gauge.add_rate(2, over: 100h)
-  expect gauge.add_anchor(near(50.0, 0.1)) == :bias_learned and is_close(gauge.bias(), 2.0)
-  expect is_close(gauge.inflow_to_fill(), 625.0)  // It leaves the bias out.
+  expect gauge.add_anchor(near(50.0, 0.1)) == :bias_learned and is_close(gauge.bias(), 2.0, 0.005)
+  expect is_close(gauge.inflow_to_fill(), 625.0, 0.005)  // It leaves the bias out.
   gauge.add_amount(102, over: 1h)
-  expect is_close(gauge.estimate.percent, 58.0)
+  expect is_close(gauge.estimate.percent, 58.0, 0.005)
   gauge.add_amount(-98, over: 1h)
-  expect is_close(gauge.estimate.percent, 48.0)
+  expect is_close(gauge.estimate.percent, 48.0, 0.005)
 
   // It's the sign supplied that counts, and not that of the flow less the bias.
   gauge.add_rate(1, over: 10h)
-  expect is_close(gauge.estimate.percent, 47.2)
+  expect is_close(gauge.estimate.percent, 47.2, 0.005)
   gauge.add_rate(0, over: 10h)
-  expect is_close(gauge.estimate.percent, 45.2)
+  expect is_close(gauge.estimate.percent, 45.2, 0.005)
 }
 
 test "inflow that wasn't stored doesn't make full surprising" {
@@ -67,7 +64,7 @@ test "the capacity is what can be drawn out, and not what it takes to fill" {
 
   expect gauge.inflow_to_fill() == 0.0
   gauge.set_level(:empty)
-  expect is_close(gauge.inflow_to_fill(), gauge.capacity() / 0.8)
+  expect is_close(gauge.inflow_to_fill(), gauge.capacity() / 0.8, 0.005)
 }
 
 test "a repeat goes by the raw flow" {
@@ -83,7 +80,7 @@ test "a pair clears its margin by the flow that was stored" {
   var gauge = Gauge.new(settings, near(25.0, 8.0))
   gauge.add_amount(600, over: 1h)
   expect gauge.add_anchor(near(70.0, 8.0)) == :corrected
-  expect is_close(gauge.estimate.percent, 64.17) and gauge.capacity() == 1000.0
+  expect is_close(gauge.estimate.percent, 64.17, 0.005) and gauge.capacity() == 1000.0
 
   // These two errors come to 5 points, so the edge is at 45.
   (amount, outcome) = each((900, Outcome.capacity_learned), (899, Outcome.corrected))
@@ -96,12 +93,12 @@ test "the efficiency's error adds to the estimate's for an inflow, and not for a
   settings = Settings { ..known_tank, efficiency: 80.0, efficiency_error: 10.0 }
   var filled = Gauge.new(settings, near(20.0, 1.0))
   filled.add_amount(500, over: 1h)
-  expect is_close(filled.estimate.percent, 60.0) and 5.0 <= filled.estimate.error <= 5.2
+  expect is_close(filled.estimate.percent, 60.0, 0.005) and 5.0 <= filled.estimate.error <= 5.2
 
   filled.set_level(near(80.0, 1.0))
   var drawn = each(Gauge.new(settings, near(80.0, 1.0)), filled)
   drawn.add_amount(-500, over: 1h)
-  expect is_close(drawn.estimate.percent, 30.0) and drawn.estimate.error == 1.0
+  expect is_close(drawn.estimate.percent, 30.0, 0.005) and drawn.estimate.error == 1.0
 }
 
 // It has gone from full to what should be full again, and hasn't been told so yet.
@@ -123,7 +120,7 @@ test "the efficiency is learned from one full to the next, and then goes into th
 
   gauge.set_level(:empty)
   gauge.add_amount(1000, over: 1h)
-  expect is_close(gauge.estimate.percent, gauge.efficiency())
+  expect is_close(gauge.estimate.percent, gauge.efficiency(), 0.005)
 }
 
 test "the efficiency stops at 100 and at 10, and that isn't surprising" {
@@ -231,7 +228,7 @@ const saved_before_efficiency: [u8] = embed "saved_before_efficiency.bin"
 // Until it learns, the figures are that version's answers to the same calls. After that they're
 // within 2% of those.
 test "a gauge that was saved with no efficiency carries on as it would have" {
-  var gauge = bytes.try_decode<Gauge>(saved_before_efficiency) else panic("it didn't read back")
+  var gauge = restored(saved_before_efficiency)
   expect gauge.settings == tank and gauge.efficiency() == 100.0
 
   gauge.add_amount(500, over: 5h)

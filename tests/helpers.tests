@@ -1,5 +1,23 @@
+// What the tests share. None of it is used by the gauge.
+
 import bytes
-import gauge { Anchor, Gauge, Outcome, Settings }
+import gauge { Anchor, Gauge, Level, Outcome, Percent, Settings }
+
+pub fn near(percent: Percent, error: Percent = 1.0) -> Anchor { :near(Level { percent, error }) }
+
+// The tolerance is in the numbers' own unit.
+pub fn is_close(found: F64, expected: F64, tolerance: F64) -> Bool {
+  (found - expected).abs() <= tolerance
+}
+
+// The tolerance is a share of what's expected.
+pub fn is_relatively_close(found: F64, expected: F64, share: F64) -> Bool {
+  (found / expected - 1.0).abs() <= share
+}
+
+pub fn mean(xs: [F64]) -> F64 { xs.sum() / F64(xs.size) }
+
+pub fn root_mean_square(xs: [F64]) -> F64 { mean(xs.map(x => x * x)).sqrt() }
 
 // A flow out and back in, which takes no time. It keeps the next reading from being a repeat, if
 // its error is no more than twice the amount.
@@ -13,7 +31,7 @@ pub fn restored(saved: [u8]) -> Gauge {
 }
 
 // A gauge that may be saved and restored after every call.
-pub type Run { pub gauge: Gauge, restarts: Bool }
+pub data Run { gauge: Gauge, restarts: Bool }
 
 // A test that calls this is run both ways.
 pub fn Run.new(settings: Settings, start: Anchor) -> Run {

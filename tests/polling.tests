@@ -3,6 +3,7 @@
 
 import gauge { Anchor, Gauge, Level, Percent, Settings }
 import random
+import ./helpers { mean }
 
 const nominal = 100_000
 
@@ -45,8 +46,8 @@ fn Trial.learned_capacity(self, seed: Int) -> F64 {
 
 // How far the mean capacity of so many stores is from the truth, in percent.
 fn Trial.miss(self, stores: Int) -> F64 {
-  mean = List.filled_by(stores, seed => @learned_capacity(seed)).sum() / F64(stores)
-  100.0 * (mean / @capacity - 1.0).abs()
+  learned = mean(List.filled_by(stores, seed => @learned_capacity(seed)))
+  100.0 * (learned / @capacity - 1.0).abs()
 }
 
 test "a reading each minute of every rest leaves a store its size" {

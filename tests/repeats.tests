@@ -1,8 +1,8 @@
 // A reading that's given again, before anything much has changed, counts only once.
 
 import bytes
-import gauge { Anchor, Gauge, Level, Percent, Settings, Total }
-import ./helpers { Run, restored }
+import gauge { Anchor, Gauge, Level, Settings, Total }
+import ./helpers { Run, is_close, near, restored }
 
 // A unit is a tenth of a point, and the flow is known exactly.
 const known_tank = Settings {
@@ -12,10 +12,6 @@ const known_tank = Settings {
   flow_error: 0.0,
 }
 
-fn near(percent: Percent, error: Percent) -> Anchor { :near(Level { percent, error }) }
-
-fn is_close(found: F64, expected: F64) -> Bool { (found - expected).abs() <= 0.0005 }
-
 test "polling one reading all night leaves the estimate where the first put it" {
   var gauge = Gauge.new(known_tank, near(50.0, 1.0))
   for minute in 0..480 {
@@ -23,9 +19,9 @@ test "polling one reading all night leaves the estimate where the first put it" 
     expect gauge.add_anchor(near(58.0, 8.0)) == if minute == 0 { :corrected } else { :repeated }
   }
 
-  expect is_close(gauge.estimate.percent, 50.123) and gauge.estimate.error == 1.0
+  expect is_close(gauge.estimate.percent, 50.123, 0.0005) and gauge.estimate.error == 1.0
   expect gauge.add_anchor(near(50.0, 1.0)) == :corrected
-  expect is_close(gauge.estimate.percent, 50.062)
+  expect is_close(gauge.estimate.percent, 50.062, 0.0005)
 }
 
 fn after_one_reading() -> Gauge {
@@ -41,7 +37,8 @@ fn expect_repeat(gauge: Gauge, anchor: Anchor) {
 
 fn expect_counted(gauge: Gauge, anchor: Anchor, estimate: F64) {
   var tried = copy gauge
-  expect tried.add_anchor(anchor) == :corrected and is_close(tried.estimate.percent, estimate)
+  expect tried.add_anchor(anchor) == :corrected
+    and is_close(tried.estimate.percent, estimate, 0.0005)
 }
 
 test "a reading counts again after 24 hours, however they were sampled" {
@@ -66,7 +63,7 @@ test "a reading counts again once the flow both ways comes to its error" {
 test "that flow is in points of the learned capacity" {
   var gauge = Gauge.new(Settings { ..known_tank, capacity_error: 100.0, end_error: 0.0 }, :full)
   gauge.add_amount(-500, over: 1h)
-  expect gauge.add_anchor(:empty) == :capacity_learned and is_close(gauge.capacity(), 500.0)
+  expect gauge.add_anchor(:empty) == :capacity_learned and is_close(gauge.capacity(), 500.0, 0.0005)
   expect gauge.add_anchor(near(0.0, 8.0)) == :corrected
   gauge.add_amount(39, over: 1h)
   expect_repeat(gauge, near(8.0, 8.0))
@@ -101,7 +98,8 @@ test "saving and restoring makes no difference to what's a repeat" {
     gauge = restored(bytes.encode(gauge))
   }
 
-  expect is_close(gauge.estimate.percent, 50.923) and gauge.totals.inflow == Total { units: 8 }
+  expect is_close(gauge.estimate.percent, 50.923, 0.0005)
+    and gauge.totals.inflow == Total { units: 8 }
 }
 
 // The gauge of `after_one_reading`, as saved by the last version that knew nothing of repeats.

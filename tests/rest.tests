@@ -1,17 +1,11 @@
 // A flow that's under the rest threshold is only the sensor's flicker.
 
-import gauge { Anchor, Gauge, Level, Outcome, Percent, Settings, Threshold, Total, Totals }
-import ./helpers { Run, restored, stir }
+import gauge { Anchor, Gauge, Level, Outcome, Settings, Threshold, Total, Totals }
+import ./helpers { Run, is_close, near, restored, stir }
 
 // A unit is a tenth of a point.
 const tank = Settings { capacity: 1000, rest_threshold: 5 }
 const biased_tank = Settings { ..tank, capacity_error: 0.0, flow_error: 0.0, bias_error: 10.0 }
-
-fn near(percent: Percent, error: Percent) -> Anchor { :near(Level { percent, error }) }
-
-fn is_close(found: F64, expected: F64, tolerance: F64 = 0.005) -> Bool {
-  (found - expected).abs() <= tolerance
-}
 
 expect Settings { capacity: 1000 }.rest_threshold == 0
 expect Threshold.of(0) == 0 and Threshold.of(-1) is none
@@ -34,7 +28,7 @@ test "a month's flicker loses nothing to the efficiency" {
     gauge.add_rate(if hour % 2 == 0 { 4 } else { -4 }, over: 1h)
   }
 
-  expect is_close(gauge.estimate.percent, percent)
+  expect is_close(gauge.estimate.percent, percent, 0.005)
   if rest_threshold == 5 {
     expect gauge.estimate == Level { percent: 60.0, error: 1.0 } and gauge.display == 60.0
   }
@@ -44,7 +38,7 @@ test "a rate that's exactly at the threshold counts in full" {
   (rate, percent) = each((5, 65.0), (-5, 55.0))
   var gauge = Gauge.new(tank, near(60.0, 1.0))
   gauge.add_rate(rate, over: 10h)
-  expect is_close(gauge.estimate.percent, percent)
+  expect is_close(gauge.estimate.percent, percent, 0.005)
 }
 
 test "an amount goes by its rate, and is never at rest over no time" {
@@ -59,7 +53,7 @@ test "an amount goes by its rate, and is never at rest over no time" {
 
   var gauge = Gauge.new(tank, near(60.0, 1.0))
   gauge.add_amount(amount, over)
-  expect is_close(gauge.estimate.percent, percent)
+  expect is_close(gauge.estimate.percent, percent, 0.005)
 }
 
 test "the edge is exact at the largest threshold" {
@@ -80,11 +74,11 @@ test "a learned bias doesn't move the estimate at rest" {
   var run = Run(Settings { ..biased_tank, rest_threshold }, :full)
   run.add_amount(-480, over: 10h)
   run.add_amount(520, over: 10h)
-  expect run.add_anchor(:full) == :bias_learned and is_close(run.gauge.bias(), 2.0)
+  expect run.add_anchor(:full) == :bias_learned and is_close(run.gauge.bias(), 2.0, 0.005)
   run.add_amount(-98, over: 1h)
-  expect is_close(run.gauge.estimate.percent, 90.0)
+  expect is_close(run.gauge.estimate.percent, 90.0, 0.005)
   run.add_rate(0, over: 100h)
-  expect is_close(run.gauge.estimate.percent, percent)
+  expect is_close(run.gauge.estimate.percent, percent, 0.005)
 }
 
 test "a rest between two anchors has no part in the bias" {
@@ -93,7 +87,7 @@ test "a rest between two anchors has no part in the bias" {
   run.add_amount(-480, over: 10h)
   run.add_rate(4, over: 100h)
   run.add_amount(520, over: 10h)
-  expect run.add_anchor(:full) == :bias_learned and is_close(run.gauge.bias(), bias)
+  expect run.add_anchor(:full) == :bias_learned and is_close(run.gauge.bias(), bias, 0.005)
 }
 
 test "a rest alone teaches no bias" {
@@ -101,7 +95,7 @@ test "a rest alone teaches no bias" {
     each((5, Outcome.corrected, 0.0), (0, Outcome.bias_learned, 2.0))
   var run = Run(Settings { ..biased_tank, rest_threshold }, near(50.0, 0.1))
   run.add_rate(2, over: 100h)
-  expect run.add_anchor(near(50.0, 0.1)) == outcome and is_close(run.gauge.bias(), bias)
+  expect run.add_anchor(near(50.0, 0.1)) == outcome and is_close(run.gauge.bias(), bias, 0.005)
 }
 
 test "a rest between two anchors has no part in the capacity" {
@@ -140,7 +134,7 @@ test "at rest, the display closes a gap at its set speed" {
   var run = with_gap(sign)
   for closed in [3, 5] {
     run.add_rate(sign * size, over: 3m)
-    expect is_close(run.gauge.display, 60.0 + F64(sign * closed))
+    expect is_close(run.gauge.display, 60.0 + F64(sign * closed), 0.005)
     expect run.gauge.estimate.percent == 60.0 + F64(sign * 5)
   }
 }
@@ -153,7 +147,7 @@ test "but it waits rather than move against the flow that was supplied" {
   run.add_amount(-sign * 2, over: 1h)
   expect run.gauge.display == 60.0
   run.add_rate(sign * 2, over: 3m)
-  expect is_close(run.gauge.display, 60.0 + F64(sign * 3))
+  expect is_close(run.gauge.display, 60.0 + F64(sign * 3), 0.005)
 }
 
 test "a rest's time and its raw flow both count toward ending a repeat" {

@@ -3,6 +3,7 @@
 
 import gauge { Efficiency, Gauge, Level, Percent, Settings }
 import random
+import ./helpers { mean, near }
 
 const capacity = 100_000
 
@@ -13,7 +14,7 @@ data Routine { depth: F64, error: Percent = 1.0, efficiency: Efficiency = 80.0 }
 fn Routine.run(self, days: Int, seed: Int) -> Gauge {
   settings = Settings { capacity, efficiency: @efficiency, efficiency_error: 10.0 }
   var rng = random.new(seed)
-  var gauge = Gauge.new(settings, :near(Level { percent: 80.0, error: 1.0 }))
+  var gauge = Gauge.new(settings, near(80.0, 1.0))
   for _ in 0..days {
     for (points, end) in [(-@depth, 80.0 - @depth), (@depth * 100.0 / @efficiency, 80.0)] {
       amount = (points / 100.0 * F64(capacity)).round().to_int() else panic("the amount is small")
@@ -29,8 +30,6 @@ fn Routine.run(self, days: Int, seed: Int) -> Gauge {
 }
 
 fn Routine.gauges(self, days: Int) -> List<Gauge> { List.filled_by(20, seed => @run(days, seed)) }
-
-fn mean(xs: [F64]) -> F64 { xs.sum() / F64(xs.size) }
 
 fn mean_efficiency(gauges: [Gauge]) -> F64 { mean(gauges.map(gauge => gauge.efficiency())) }
 

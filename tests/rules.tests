@@ -3,6 +3,7 @@
 
 import bytes
 import gauge { Anchor, Gauge, Level, Percent, Settings, Total }
+import ./helpers { near, restored }
 
 type Call =
   | amount(Int, Duration)
@@ -123,9 +124,9 @@ fn carry_on(take gauge: Gauge, take record: Record, calls: [Call]) {
         record.anchors = [percent_of(anchor)]
       }
       :restart => {
-        restored = bytes.try_decode<Gauge>(bytes.encode(gauge)) else panic("it didn't read back")
-        expect restored == gauge
-        gauge = restored
+        reopened = restored(bytes.encode(gauge))
+        expect reopened == gauge
+        gauge = reopened
       }
     }
 
@@ -180,8 +181,6 @@ test "the rules hold when the same calls are made over and over" (
   check_calls(settings, none, repeated)
   check_calls(without_threshold(settings), none, repeated)
 }
-
-fn near(percent: Percent, error: Percent) -> Anchor { :near(Level { percent, error }) }
 
 // Each poll is up to 255 seconds after the one before, and up to two errors from the first reading.
 test "a rest that's polled leaves any gauge as one reading would" (

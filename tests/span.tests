@@ -3,6 +3,7 @@
 
 import gauge { Anchor, Gauge, Level, Percent, Settings, Span }
 import random
+import ./helpers { mean }
 
 const nominal = 100_000
 const default_span = Settings { capacity: nominal }.min_span
@@ -49,8 +50,6 @@ fn Trial.shortfall(self, seed: Int) -> F64 {
 fn Trial.shortfalls(self, stores: Int) -> List<F64> {
   List.filled_by(stores, seed => @shortfall(seed))
 }
-
-fn mean(xs: [F64]) -> F64 { xs.sum() / F64(xs.size) }
 
 // How far the mean capacity of 30 stores is from the truth, in percent.
 fn Trial.miss(self) -> F64 { mean(@shortfalls(stores: 30)).abs() }

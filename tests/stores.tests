@@ -2,6 +2,7 @@
 
 import gauge { Anchor, Gauge, Level, Settings }
 import random
+import ./helpers { root_mean_square }
 
 const nominal = 100_000
 
@@ -95,8 +96,6 @@ test "a battery that's never full or empty" {
 
   expect root_mean_square(capacity_misses) < 0.025 and root_mean_square(bias_misses) < 16.0
 }
-
-fn root_mean_square(xs: [F64]) -> F64 { (xs.sum(x => x * x) / F64(xs.size)).sqrt() }
 
 test "a battery that's only ever anchored at full learns its bias, and not its capacity" {
   var store = Store.new(each(0..20))

@@ -1,16 +1,12 @@
 // The thresholds and rates in NOTES.md, each tried just to either side of its edge.
 
-import gauge { Anchor, Gauge, Level, Outcome, Percent, Settings }
-import ./helpers { stir }
+import gauge { Anchor, Gauge, Outcome, Percent, Settings }
+import ./helpers { is_relatively_close, near, stir }
 
 // A unit is a tenth of a point. Each test turns on only the errors that it's about.
 const exact = Settings { capacity: 1000, capacity_error: 0.0, bias_error: 0.0, flow_error: 0.0 }
 const uncertain = Settings { ..exact, capacity_error: 20.0, bias_error: 1.0 }
 const year = 365 * 24h
-
-fn near(percent: Percent, error: Percent) -> Anchor { :near(Level { percent, error }) }
-
-fn is_close(found: F64, expected: F64) -> Bool { (found / expected - 1.0).abs() <= 1e-5 }
 
 fn outcome_of(gauge: Gauge, anchor: Anchor) -> Outcome {
   var tried = copy gauge
@@ -37,7 +33,7 @@ test "the error that flow has added counts toward those four" {
 test "an anchor is judged by the error that the one before it left" {
   var gauge = Gauge.new(exact, near(50.0, 12.0))
   _ = gauge.add_anchor(near(50.0, 3.0))
-  expect is_close(gauge.estimate.error, 3.0)
+  expect is_relatively_close(gauge.estimate.error, 3.0, 1e-5)
   expect outcome_of(gauge, near(69.999, 4.0)) == :corrected
   expect outcome_of(gauge, near(70.001, 4.0)) == :surprising
 }
@@ -122,7 +118,11 @@ test "a capacity just inside its factor is learned, and one just outside is surp
   var gauge = Gauge.new(settings, :full)
   gauge.add_amount(-amount, over: 1h)
   expect gauge.add_anchor(:empty) == outcome
-  expect is_close(gauge.capacity(), if outcome is :surprising { 1000.0 } else { F64(amount) })
+  expect is_relatively_close(
+    gauge.capacity(),
+    if outcome is :surprising { 1000.0 } else { F64(amount) },
+    1e-5,
+  )
 }
 
 // It has learned its capacity from 90 down to 45, where the anchor's error was 4.
@@ -170,14 +170,15 @@ fn bias_doubt(gauge: Gauge) -> F64 {
 
 test "a new gauge is as unsure as its settings say" {
   gauge = Gauge.new(Settings { ..exact, capacity_error: 7.0, bias_error: 3.0 }, :full)
-  expect is_close(capacity_doubt(gauge), 7.0) and is_close(bias_doubt(gauge), 3.0)
+  expect is_relatively_close(capacity_doubt(gauge), 7.0, 1e-5)
+    and is_relatively_close(bias_doubt(gauge), 3.0, 1e-5)
 }
 
 // Independent errors add as their squares, so one more of the same size makes it sqrt(2) times.
 test "the capacity is expected to wander by its error in four years" {
   var gauge = Gauge.new(uncertain, :full)
   for _ in 0..48 { gauge.add_amount(0, over: year / 12) }
-  expect is_close(capacity_doubt(gauge), 20.0 * F64(2.0).sqrt())
+  expect is_relatively_close(capacity_doubt(gauge), 20.0 * F64(2.0).sqrt(), 1e-5)
 }
 
 test "or in 1,000 full cycles" {
@@ -187,21 +188,21 @@ test "or in 1,000 full cycles" {
     gauge.add_amount(1000, over: 0s)
   }
 
-  expect is_close(capacity_doubt(gauge), 20.0 * F64(2.0).sqrt())
-  expect is_close(bias_doubt(gauge), 1.0)
+  expect is_relatively_close(capacity_doubt(gauge), 20.0 * F64(2.0).sqrt(), 1e-5)
+  expect is_relatively_close(bias_doubt(gauge), 1.0, 1e-5)
 }
 
 test "the bias is expected to wander by its error in a year" {
   var gauge = Gauge.new(uncertain, :full)
   for _ in 0..12 { gauge.add_amount(0, over: year / 12) }
-  expect is_close(bias_doubt(gauge), F64(2.0).sqrt())
+  expect is_relatively_close(bias_doubt(gauge), F64(2.0).sqrt(), 1e-5)
 }
 
 test "a rest ages the store by its time, and not by its flicker" {
   (settings, doubt) = each((uncertain, 20.0), (lossy, 10.0))
   var gauge = Gauge.new(Settings { ..settings, rest_threshold: 100 }, :full)
   for _ in 0..48 { gauge.add_rate(99, over: year / 12) }
-  expect is_close(capacity_doubt(gauge), doubt * F64(2.0).sqrt())
+  expect is_relatively_close(capacity_doubt(gauge), doubt * F64(2.0).sqrt(), 1e-5)
 }
 
 test "and it ages the sensor" {
@@ -210,7 +211,11 @@ test "and it ages the sensor" {
 
   // As in `bias_doubt`, but with a flow that counts.
   gauge.add_rate(5, over: 6m)
-  expect is_close(100.0 * (gauge.estimate.error.powi(2) - 1e-6).sqrt(), F64(2.0).sqrt())
+  expect is_relatively_close(
+    100.0 * (gauge.estimate.error.powi(2) - 1e-6).sqrt(),
+    F64(2.0).sqrt(),
+    1e-5,
+  )
 }
 
 test "each surprise doubles the doubt of the capacity and of the bias, up to a limit" {
@@ -218,7 +223,8 @@ test "each surprise doubles the doubt of the capacity and of the bias, up to a l
   doubts = [(40.0, 2.0), (80.0, 4.0), (160.0, 8.0), (320.0, 10.0), (640.0, 10.0), (1000.0, 10.0)]
   for i, (capacity, bias) in doubts {
     expect gauge.add_anchor(if i % 2 == 0 { :empty } else { :full }) == :surprising
-    expect is_close(capacity_doubt(gauge), capacity) and is_close(bias_doubt(gauge), bias)
+    expect is_relatively_close(capacity_doubt(gauge), capacity, 1e-5)
+      and is_relatively_close(bias_doubt(gauge), bias, 1e-5)
   }
 }
 
@@ -231,7 +237,8 @@ test "one surprise makes a gauge that had learned as unsure as a new one" {
   expect capacity_doubt(gauge) < 1.0 and bias_doubt(gauge) < 0.1
 
   expect gauge.add_anchor(:full) == :surprising
-  expect is_close(capacity_doubt(gauge), 20.0) and is_close(bias_doubt(gauge), 1.0)
+  expect is_relatively_close(capacity_doubt(gauge), 20.0, 1e-5)
+    and is_relatively_close(bias_doubt(gauge), 1.0, 1e-5)
 }
 
 test "flow that was counted past full counts toward a surprise" {
@@ -241,7 +248,7 @@ test "flow that was counted past full counts toward a surprise" {
   gauge.add_amount(-400, over: 1h)
 
   // The reading agrees with the estimate, but the flow predicts about 20 points more.
-  expect is_close(gauge.estimate.percent, 60.0)
+  expect is_relatively_close(gauge.estimate.percent, 60.0, 1e-5)
   expect gauge.add_anchor(near(60.0, 4.0)) == outcome
 }
 
@@ -252,21 +259,21 @@ fn efficiency_doubt(gauge: Gauge) -> F64 { capacity_doubt(gauge) }
 
 test "the efficiency is expected to wander by its error in four years, or 1,000 full cycles" {
   var gauge = Gauge.new(lossy, :full)
-  expect is_close(efficiency_doubt(gauge), 10.0)
+  expect is_relatively_close(efficiency_doubt(gauge), 10.0, 1e-5)
   (amount, over) = each((0, year / 500), (1000, 0s))
   for _ in 0..1000 {
     gauge.add_amount(-amount, over)
     gauge.add_amount(amount, over)
   }
 
-  expect is_close(efficiency_doubt(gauge), 10.0 * F64(2.0).sqrt())
+  expect is_relatively_close(efficiency_doubt(gauge), 10.0 * F64(2.0).sqrt(), 1e-5)
 }
 
 test "each surprise doubles the doubt of the efficiency, up to a limit, and leaves it as it is" {
   var gauge = Gauge.new(lossy, :full)
   for i, doubt in [20.0, 40.0, 80.0, 100.0, 100.0] {
     expect gauge.add_anchor(if i % 2 == 0 { :empty } else { :full }) == :surprising
-    expect is_close(efficiency_doubt(gauge), doubt) and gauge.efficiency() == 80.0
+    expect is_relatively_close(efficiency_doubt(gauge), doubt, 1e-5) and gauge.efficiency() == 80.0
   }
 }
 
@@ -288,7 +295,7 @@ test "of two far anchors, one with no inflow since it measures the capacity bett
   expect gauge.add_anchor(near(99.0, 1.5)) == :corrected
   gauge.add_amount(-990, over: 0s)
   expect gauge.add_anchor(:empty) == :capacity_learned
-  expect is_close(gauge.capacity(), 1000.0) and gauge.efficiency() == 80.0
+  expect is_relatively_close(gauge.capacity(), 1000.0, 1e-5) and gauge.efficiency() == 80.0
 }
 
 test "one surprise makes a gauge that had learned its efficiency as unsure of it as a new one" {
@@ -296,7 +303,8 @@ test "one surprise makes a gauge that had learned its efficiency as unsure of it
   gauge.add_amount(-800, over: 1h)
   gauge.add_amount(1000, over: 1h)
   expect gauge.add_anchor(:full) == :efficiency_learned and efficiency_doubt(gauge) < 1.0
-  expect gauge.add_anchor(:empty) == :surprising and is_close(efficiency_doubt(gauge), 10.0)
+  expect gauge.add_anchor(:empty) == :surprising
+    and is_relatively_close(efficiency_doubt(gauge), 10.0, 1e-5)
 }
 
 // The pair's errors come to 5 points, which is half of a move of 10, and a sixth of a move of 30.
@@ -305,11 +313,11 @@ test "a pair takes a doubt down to its own error plus its miss, and no lower tha
   var gauge = Gauge.new(Settings { ..exact, capacity_error: 20.0 }, :full)
   expect gauge.add_anchor(:empty) == :surprising and gauge.add_anchor(:full) == :surprising
   gauge.set_level(near(20.0, 3.0))
-  expect is_close(capacity_doubt(gauge), 80.0)
+  expect is_relatively_close(capacity_doubt(gauge), 80.0, 1e-5)
 
   gauge.add_amount(amount, over: 0s)
   expect gauge.add_anchor(near(percent, 4.0)) == :corrected
-  expect is_close(capacity_doubt(gauge), doubt)
+  expect is_relatively_close(capacity_doubt(gauge), doubt, 1e-5)
 }
 
 // Its errors come to 5 points over a flow of 10, so a move of 30 shows a scale of at least 2.
