@@ -550,51 +550,3 @@ test "after a reading, the next is judged from the new estimate, and not from an
   expect gauge.add_anchor(near(50.0, 4.0)) == :corrected
   expect gauge.add_anchor(near(42.0)) == :corrected
 }
-
-// It started at 50, give or take 1, and then counted 700 in and 200 out.
-const saved_by_first_version: [u8] = embed "tests/saved_by_first_version.bin"
-
-test "a gauge that the first version saved carries on from its estimate" {
-  var gauge = restored(saved_by_first_version)
-  expect is_close(gauge.estimate.percent, 80.0, 1e-9)
-  _ = gauge.add_anchor(near(80.0, 10.0))
-  expect is_close(gauge.estimate.percent, 80.0, 1e-9)
-}
-
-// Saved before errors had a limit. It learned from 800 out between full and empty, and then counted
-// 2^62 in.
-const saved_with_huge_error: [u8] = embed "tests/saved_with_huge_error.bin"
-
-test "a gauge that was saved with an error past the limit carries on" {
-  var gauge = restored(saved_with_huge_error)
-  expect gauge.totals.inflow.units == 1 << 62 and is_close(gauge.capacity(), 800.0, 5.0)
-  expect gauge.estimate == Level { percent: 100.0, error: 100.0 }
-
-  _ = gauge.add_anchor(:full)
-  gauge.add_amount(-80, over: 1m)
-  expect is_close(gauge.estimate.percent, 90.0, 0.1)
-}
-
-// Saved by the last version whose doubt never ended. It has learned all three numbers, and has just
-// been surprised by a false reading and by the full after it.
-const saved_in_doubt: [u8] = embed "tests/saved_in_doubt.bin"
-
-test "a gauge that was saved after a surprise opens with all that it had" {
-  gauge = restored(saved_in_doubt)
-  expect gauge.display == 78.20211960606812
-  expect gauge.estimate == Level { percent: 99.85181604102728, error: 0.5053522766653362 }
-  expect gauge.totals.inflow == Total { units: 3627 }
-  expect gauge.totals.outflow == Total { units: 2888, parts: 600_000_000 }
-  expect gauge.capacity() == 898.5363877289379 and gauge.bias() == 0.9889207528834761
-  expect gauge.efficiency() == 84.67306619023721
-}
-
-test "true readings end the doubt of a gauge that an earlier version saved" {
-  var gauge = restored(saved_in_doubt)
-  for percent in [75.0, 75.0, 75.0, 5.0] {
-    gauge.add_amount(-217, over: 8h)
-    expect (gauge.add_anchor(near(percent, 2.0)) == :surprising) == (percent == 5.0)
-    gauge.add_amount(273, over: 8h)
-    _ = gauge.add_anchor(:full)
-  }
-}

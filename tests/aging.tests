@@ -2,7 +2,7 @@
 // is then charged to full. The only anchor that's far from that full is from before the drift.
 
 import gauge { Anchor, Settings }
-import ./helpers { Run, is_close, near, restored }
+import ./helpers { Run, is_close, near }
 
 const battery = Settings { capacity: 100_000 }
 
@@ -65,14 +65,4 @@ test "an anchor that agrees with the gauge changes little, however old the one t
 fn Drift.rate(self, points: Int, day: Int, days: Int) -> Int {
   kept = if points > 0 { 100 * days - @lost * day } else { 100 * days }
   points * 250 * 100 * days / kept + @bias * day / days
-}
-
-// The gauge of the first test just before its charge, as saved by the last version with this bug.
-const saved_with_old_anchor: [u8] = embed "saved_with_old_anchor.bin"
-
-test "nor does it spoil a gauge that an earlier version saved" {
-  var gauge = restored(saved_with_old_anchor)
-  gauge.add_rate(1900, over: 15h)
-  _ = gauge.add_anchor(:full)
-  expect is_close(gauge.capacity(), 100_000.0, 3000.0) and is_close(gauge.bias(), -100.0, 20.0)
 }

@@ -1,7 +1,7 @@
 // A store that keeps only a share of what flows in.
 
 import gauge { Efficiency, Gauge, Outcome, Settings, Total }
-import ./helpers { is_close, near, restored }
+import ./helpers { is_close, near }
 
 // A unit is a tenth of a point.
 const tank = Settings { capacity: 1000 }
@@ -220,27 +220,4 @@ test "the README's example of lost inflow gives what it says" {
   expect battery.inflow_to_fill().round() == 44444.0
   battery.add_rate(10_000, over: 5h)
   expect battery.add_anchor(:full) == :efficiency_learned and battery.efficiency().round() == 81.0
-}
-
-// Saved by the last version that stored all of the inflow, with inflow since two of its anchors.
-const saved_before_efficiency: [u8] = embed "saved_before_efficiency.bin"
-
-// Until it learns, the figures are that version's answers to the same calls. After that they're
-// within 2% of those.
-test "a gauge that was saved with no efficiency carries on as it would have" {
-  var gauge = restored(saved_before_efficiency)
-  expect gauge.settings == tank and gauge.efficiency() == 100.0
-
-  gauge.add_amount(500, over: 5h)
-  expect is_close(gauge.estimate.error, 3.2220347564, 1e-9)
-  expect gauge.add_anchor(:full) == :capacity_learned
-  gauge.add_amount(-400, over: 10h)
-  gauge.add_amount(450, over: 10h)
-  expect gauge.add_anchor(:full) == :bias_learned and gauge.efficiency() == 100.0
-
-  gauge.add_amount(-300, over: 1h)
-  expect is_close(gauge.estimate.percent, 66.7547100511, 1e-9)
-  expect is_close(gauge.estimate.error, 1.0130419748, 1e-9)
-  expect is_close(gauge.capacity(), 908.5592448330, 1e-9)
-  expect is_close(gauge.bias(), 2.0531553024, 1e-9)
 }

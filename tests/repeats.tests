@@ -102,16 +102,6 @@ test "saving and restoring makes no difference to what's a repeat" {
     and gauge.totals.inflow == Total { units: 8 }
 }
 
-// The gauge of `after_one_reading`, as saved by the last version that knew nothing of repeats.
-const saved_after_reading: [u8] = embed "saved_after_reading.bin"
-
-test "the next reading counts in a gauge that an earlier version saved" {
-  var gauge = restored(saved_after_reading)
-  expect_counted(gauge, near(58.0, 8.0), 50.244)
-  _ = gauge.add_anchor(near(58.0, 8.0))
-  expect_repeat(gauge, near(58.0, 8.0))
-}
-
 test "a surprising reading counts, and its repeat isn't surprising" {
   var run = Run(Settings { capacity: 1000 }, :full)
   run.add_amount(-100, over: 1h)

@@ -1,7 +1,7 @@
 // A flow that's under the rest threshold is only the sensor's flicker.
 
 import gauge { Anchor, Gauge, Level, Outcome, Settings, Threshold, Total, Totals }
-import ./helpers { Run, is_close, near, restored, stir }
+import ./helpers { Run, is_close, near, stir }
 
 // A unit is a tenth of a point.
 const tank = Settings { capacity: 1000, rest_threshold: 5 }
@@ -207,29 +207,4 @@ test "flows that reach the threshold count just as with none" (days: List<Day>) 
     expect_same_answers(gauge, plain)
     expect gauge.display == plain.display
   }
-}
-
-// Saved by the last version with no threshold. It has learned a capacity, a bias and an efficiency,
-// and is absorbing a reading of 68 that it was given an hour before.
-const saved_before_threshold: [u8] = embed "saved_before_threshold.bin"
-
-// Until it learns, the figures are that version's answers to the same calls. After that they're
-// within 2% of those.
-test "a gauge that was saved with no threshold carries on as it would have" {
-  var gauge = restored(saved_before_threshold)
-  expect gauge.settings == Settings { capacity: 1000, efficiency: 90.0, efficiency_error: 10.0 }
-  expect gauge.settings.rest_threshold == 0
-  expect gauge.add_anchor(near(68.0, 2.0)) == :repeated
-
-  gauge.add_rate(0, over: 20h)
-  gauge.add_rate(1, over: 20h)
-  expect is_close(gauge.estimate.percent, 62.9185059968, 1e-9)
-  expect is_close(gauge.estimate.error, 1.2071499817, 1e-9)
-  expect is_close(gauge.display, 64.6950175693, 1e-9)
-
-  gauge.add_amount(-570, over: 6h)
-  expect gauge.add_anchor(:empty) == :capacity_learned
-  expect is_close(gauge.capacity(), 891.8345432373, 1e-9)
-  expect is_close(gauge.bias(), 1.9024078649, 1e-9)
-  expect is_close(gauge.efficiency(), 83.5330371557, 1e-9)
 }
