@@ -2,10 +2,7 @@
 
 import gauge { Gauge, Outcome, Percent, Settings }
 import random
-import ./helpers { Run, near }
-
-// A unit is a tenth of a point.
-const tank = Settings { capacity: 1000 }
+import ./helpers { Run, near, tank }
 
 fn draw(edit run: Run) {
   run.add_amount(-250, over: 8h)

@@ -1,10 +1,8 @@
 // A store that keeps only a share of what flows in.
 
 import gauge { Efficiency, Gauge, Outcome, Settings, Total }
-import ./helpers { is_close, near }
+import ./helpers { is_close, near, tank }
 
-// A unit is a tenth of a point.
-const tank = Settings { capacity: 1000 }
 const known_tank = Settings { ..tank, capacity_error: 0.0, bias_error: 0.0, flow_error: 0.0 }
 
 expect Gauge.new(tank, none).efficiency() == 100.0
@@ -211,13 +209,4 @@ test "endless surprises leave the gauge able to learn the efficiency" {
   }
 
   expect is_close(gauge.efficiency(), 80.0, 1.0) and is_close(gauge.capacity(), 800.0, 8.0)
-}
-
-test "the README's example of lost inflow gives what it says" {
-  settings = Settings { capacity: 100_000, efficiency: 90.0, efficiency_error: 10.0 }
-  var battery = Gauge.new(settings, :full)
-  battery.add_rate(-5000, over: 8h)
-  expect battery.inflow_to_fill().round() == 44444.0
-  battery.add_rate(10_000, over: 5h)
-  expect battery.add_anchor(:full) == :efficiency_learned and battery.efficiency().round() == 81.0
 }

@@ -3,6 +3,9 @@
 import bytes
 import gauge { Anchor, Gauge, Level, Outcome, Percent, Settings }
 
+// A unit is a tenth of a point.
+pub const tank = Settings { capacity: 1000 }
+
 pub fn near(percent: Percent, error: Percent = 1.0) -> Anchor { :near(Level { percent, error }) }
 
 // The tolerance is in the numbers' own unit.
@@ -24,6 +27,19 @@ pub fn root_mean_square(xs: [F64]) -> F64 { mean(xs.map(x => x * x)).sqrt() }
 pub fn stir(edit gauge: Gauge, amount: Int) {
   gauge.add_amount(-amount, over: 0s)
   gauge.add_amount(amount, over: 0s)
+}
+
+// Empties and refills a store of this capacity, and returns what came of each anchor.
+pub fn cycle(edit gauge: Gauge, capacity: Int, times: Int) -> List<Outcome> {
+  var outcomes = List<Outcome>()
+  for _ in 0..times {
+    gauge.add_amount(-capacity, over: 5h)
+    outcomes.push(gauge.add_anchor(:empty))
+    gauge.add_amount(capacity, over: 5h)
+    outcomes.push(gauge.add_anchor(:full))
+  }
+
+  outcomes
 }
 
 pub fn restored(saved: [u8]) -> Gauge {

@@ -1,9 +1,7 @@
 // Gauges that earlier versions saved, oldest first. Each has to open, and carry on.
 
 import gauge { Gauge, Level, Settings, Total }
-import ./helpers { is_close, near, restored }
-
-const tank = Settings { capacity: 1000 }
+import ./helpers { is_close, near, restored, tank }
 
 // It started at 50, give or take 1, and then counted 700 in and 200 out.
 const saved_by_first_version: [u8] = embed "saves/by_first_version.bin"
