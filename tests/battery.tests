@@ -99,7 +99,7 @@ test "with 2-point readings, the efficiency, the capacity and the bias are all l
   expect misses.bias <= 15.0 and misses.display < 2.0
 }
 
-test "with 8-point readings, they're learned less well" {
+test "with 8-point readings, the efficiency and the capacity are learned, but less well" {
   misses = Trial { efficiencies: [each(70.0, 85.0, 100.0)], error: 8.0 }.misses()
   expect misses.efficiency <= 3.0 and misses.capacity <= 4.0 and misses.display < 4.5
 }

@@ -18,7 +18,7 @@ test "the estimate is right all through a cycle from full to empty, once it's be
 }
 
 // The deep cycles teach the capacity, and the shallow ones can't, so theirs is said to be known.
-test "so it is for any store and sensor, with an efficiency that's at either end or between" {
+test "a cycle that's repeated comes out right for any store, sensor and efficiency" {
   set_time_limit(120s)
   (depth, capacity) = each((100, 2500), (100, 6000), (100, 10_000), (100, 30_000), (30, 10_000))
   (efficiency, guess) = each((100, 100.0), (100, 70.0), (95, 90.0), (70, 90.0), (10, 15.0))

@@ -118,7 +118,7 @@ test "shallow cycles between the deep ones don't keep a real change from being l
   expect (gauge.capacity() / F64(capacity) - 1.0).abs() <= 0.06
 }
 
-test "nor do frequent anchors keep a real change in the bias from being learned" {
+test "frequent anchors don't keep a real change in the bias from being learned" {
   (rate, over) = (each(-20, 5, 20), each(10m, 1h, 10h))
   var gauge = Gauge.new(tank, :full)
   for bias in [0, rate] {

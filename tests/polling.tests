@@ -28,7 +28,7 @@ test "a reading each minute of every rest leaves a store its size" {
   expect trial.miss(stores: 30) <= 10.0
 }
 
-test "so does polling ten times as often, or while the store is in use" {
+test "polling every six seconds, or while the store is in use, leaves it its size" {
   set_time_limit(300s)
   (readings_in_pause, readings_on_the_way) = each((4800, 0), (1, 2400), (480, 240))
   trial = Trial { ..polled_store(low: each(20.0, 30.0)), readings_in_pause, readings_on_the_way }

@@ -60,7 +60,7 @@ test "a reading counts again once the flow both ways comes to its error" {
   expect_counted(gauge, near(58.0, 8.0), 50.244)
 }
 
-test "that flow is in points of the learned capacity" {
+test "the flow that makes a reading count again is in points of the learned capacity" {
   var gauge = Gauge.new(Settings { ..known_tank, capacity_error: 100.0, end_error: 0.0 }, :full)
   gauge.add_amount(-500, over: 1h)
   expect gauge.add_anchor(:empty) == :capacity_learned and is_close(gauge.capacity(), 500.0, 0.0005)

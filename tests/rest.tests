@@ -140,7 +140,7 @@ test "at rest, the display closes a gap at its set speed" {
 }
 
 // This is rule 1 in NOTES.md, which covers a flow at rest too.
-test "but it waits rather than move against the flow that was supplied" {
+test "at rest, the display waits rather than move against the flow that was supplied" {
   sign = each(-1, 1)
   var run = with_gap(sign)
   run.add_rate(-sign * 2, over: 3m)
