@@ -60,6 +60,13 @@ expect table_of([(1.0, 0.0), (1.0, 100.0)]) fails :not_monotonic
 expect table_of([(1.0, 50.0), (2.0, 50.0)]) fails :not_monotonic
 expect table_of([(1.0, 0.0), (2.0, 60.0), (3.0, 50.0)]) fails :not_monotonic
 
+expect "{TableError.too_few_points}" == "a table needs at least two points"
+
+expect "{TableError.not_monotonic}"
+  == "a table's level must only rise or only fall, with no reading given twice"
+
+expect "{TableError.outside_table}" == "the reading is outside the table"
+
 test "a higher reading in a rising table never gives a lower level" (
   readings: [Reading; 4],
   percents: [Percent; 4],

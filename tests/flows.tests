@@ -1,6 +1,6 @@
 // What flows alone do to the totals, the estimate and its error.
 
-import gauge { Gauge, Total }
+import gauge { FlowError, Gauge, Total }
 import ./helpers { is_close, tank }
 
 test "inflow and outflow are totaled apart" {
@@ -30,6 +30,9 @@ test "a refused flow changes nothing" {
   expect gauge.add_amount(Int.min_value(), over: 1s) fails :total_too_large
   expect gauge == before
 }
+
+expect "{FlowError.negative_duration}" == "a flow can't last for a negative time"
+expect "{FlowError.total_too_large}" == "a total would reach 2^63 units"
 
 test "the estimate adds up the flow" {
   var gauge = Gauge.new(tank, :full)

@@ -30,12 +30,12 @@ pub fn stir(edit gauge: Gauge, amount: Int) {
 }
 
 // Empties and refills a store of this capacity, and returns what came of each anchor.
-pub fn cycle(edit gauge: Gauge, capacity: Int, times: Int) -> List<Outcome> {
+pub fn cycle(edit gauge: Gauge, capacity: Int, times: Int, over: Duration = 5h) -> List<Outcome> {
   var outcomes = List<Outcome>()
   for _ in 0..times {
-    gauge.add_amount(-capacity, over: 5h)
+    gauge.add_amount(-capacity, over)
     outcomes.push(gauge.add_anchor(:empty))
-    gauge.add_amount(capacity, over: 5h)
+    gauge.add_amount(capacity, over)
     outcomes.push(gauge.add_anchor(:full))
   }
 
