@@ -12,7 +12,7 @@ fn main() {
   battery.add_rate(-600, over: 2h)
   Console.print(battery.display.to_fixed(0))  // 60
 
-  // After a rest, the voltage says that it's really half full.
+  // Once it has settled, the voltage says that it's really half full.
   points = [Point { reading: 3.4, percent: 0.0 }, Point { reading: 4.2, percent: 100.0 }]
   voltages = RestingTable.new(points, reading_error: 0.005)
   battery.add_rate(0, over: 30m)
@@ -119,21 +119,21 @@ This is how far from the truth the gauge ended, in either direction, as the mean
 | Keeps 70%, never idle, every day alike | 2 | 0.3 | 0.6% | 10 | 0.5 |
 | Keeps 70%, never idle, every day alike | 8 | 1.3 | 1.5% | 44 | 0.8 |
 
-Each had the example's settings, really held 80,000, started full, and had a sensor with a bias of 50 that was read hourly. On a working day it was drawn to a level from 20 to 55, rested, read, and charged to a level from 60 to 95, or every seventh day to full. Fourteen working days alternated with 14 idle ones, for 364 days. Where every day was alike, it went from full to 40 and back.
+Each had the example's settings, really held 80,000, started full, and had a sensor with a bias of 50 that was read hourly. On a working day it was drawn to a level from 20 to 55, left to settle, read, and charged to a level from 60 to 95, or every seventh day to full. Fourteen working days alternated with 14 idle ones, for 364 days. Where every day was alike, it went from full to 40 and back.
 
 The limit is that lost inflow and a bias both look like charge that went missing, and it takes idle time or cycles of different sizes to tell them apart.
 - If the store never stands idle, or a rest threshold hides that time, the bias is several times further off, and the efficiency suffers with it.
-- If its cycles are all alike too, the two can't be told apart at all, so the table's last rows depend on the first guesses. The display is still right on those cycles if they're deep enough to teach the capacity, but may drift in an idle spell. So set `bias_error` as low as you honestly can, or, with no rest threshold, give an anchor before and after a long rest.
+- If its cycles are all alike too, the two can't be told apart at all, so the table's last rows depend on the first guesses. The display is still right on those cycles if they're deep enough to teach the capacity, but may drift in an idle spell. So set `bias_error` as low as you honestly can, or, with no rest threshold, give an anchor before and after a long idle spell.
 - Settings that are right stay right on such a routine. After five years of daily cycles, from 5 to 60 points deep and with readings of up to 8 points, the mean efficiency was within 5 points of the truth. If the cycles are too shallow to teach a capacity that's wrong, some of that error goes into the efficiency and the bias.
 - With 8-point readings, the efficiency is mostly two or three times further off than with 2-point ones. Near 100 it comes out low, since noise can't push it higher.
 - A sensor that jitters around 0 at rest loses a share of each positive sample and none of the negative ones, which is taken for a bias. Set a rest threshold, or average its samples before you give them.
 
-## The first reading of a rest is the one that counts
+## The first reading of a series is the one that counts
 So let the store settle before you give it. After that you may poll as often as you like, since a *repeat* changes nothing at all, and returns `:repeated`.
 
-A *reading* is a `:near` anchor that's given to `add_anchor`. It's part of the same rest when all of these hold:
+A *reading* is a `:near` anchor that's given to `add_anchor`. It's part of the same series when all of these hold:
 - The last anchor that counted was a reading, and no level has been set since. Every anchor counts, surprising or not, except a repeat.
-- The flows since the first reading of that rest have lasted less than 24 hours in all.
+- The flows since the first reading of that series have lasted less than 24 hours in all.
 - Their raw inflow plus outflow, in points of the learned capacity, is less than the new reading's error.
 - The new reading's error is at least half that of the last one that counted.
 

@@ -13,9 +13,9 @@ import ./src/anchor as anchors { favors_surer, is_between, level_of, weigh, weig
 import ./src/display { Direction, Step, closes_in, direction_of, follow, keeps_moving }
 import ./src/filter { Filter }
 import ./src/history { History, Mark }
-import ./src/last_reading { LastReading }
 import ./src/pair { is_clearly_far }
 import ./src/resting_table
+import ./src/series { Series }
 import ./src/settings as configuration
 import ./src/stretch { Stretch }
 import ./src/total { parts_per_unit }
@@ -67,8 +67,8 @@ pub type Gauge {
   pub readonly display: Percent,
   filter: Filter,
   history: History,
-  // The last anchor that counted, if that was a reading and no level has been set since.
-  last_reading: LastReading? = none,
+  // There's one if the last anchor that counted was a reading, and no level has been set since.
+  series: Series? = none,
 }
   // The capacity is within its factor of the nominal. Saved bytes that break this are refused.
   claim 1.0 / @settings.max_capacity_factor <= @filter.scale <= @settings.max_capacity_factor
@@ -92,11 +92,14 @@ pub type Gauge {
 
   // Nothing but an anchor can make the next reading a repeat.
   claim every method except [add_anchor] {
-    if (old @last_reading) is none { @last_reading is none }
+    if (old @series) is none { @series is none }
   }
 
 // So that a gauge can be saved, and carry on after a restart with all that it has learned.
-pub Gauge is Bytes { is_saved = true }
+pub Gauge is Bytes {
+  is_saved = true
+  series as "last_reading"
+}
 
 pub proof fn reads_back(gauge: Gauge) {
   claim bytes.try_decode<Gauge>(bytes.encode(gauge)) is some(restored)
@@ -113,7 +116,7 @@ pub fn Gauge.new(settings: Settings, start: Anchor?) -> Gauge {
   claim result.totals.inflow.in_parts() == 0 and result.totals.outflow.in_parts() == 0
   claim result.capacity() == F64(settings.capacity) and result.bias() == 0.0
   claim result.efficiency() == settings.efficiency
-  claim result.last_reading is none
+  claim result.series is none
 
   claim result.display == result.estimate.percent and result.filter.level == result.estimate.percent
   claim if start is some(anchor) {
@@ -199,7 +202,7 @@ fn Gauge.add_flow(
 
   if over < 0s { fail :negative_duration }
   @totals = total.with_flow(@totals, parts) else fail :total_too_large
-  if edit @last_reading is some(last) { last.age += over }
+  if edit @series is some(series) { series.age += over }
 
   from = @estimate.percent
   if is_at_rest {
@@ -280,20 +283,20 @@ spec fn Gauge.is_catching_up(self, earlier: Gauge, direction: Direction, over: D
 
 // Corrects the gauge at a moment when the level is known. That moment is the end of the latest
 // flow, so record the flow up to now first. The display doesn't move until the flows that follow.
-// It's the first reading of a rest that counts, so let the store settle before giving one.
+// It's the first reading of a series that counts, so let the store settle before giving one.
 pub fn Gauge.add_anchor(edit self, anchor: Anchor) -> Outcome {
   // A repeat changes nothing, and any reading is a repeat if it's given again at once.
   claim (result is :repeated) == (old self).is_repeat(anchor)
   claim if result is :repeated { identical(self, old self) }
   claim if anchor is :near(_) { @is_repeat(anchor) }
 
-  // Only the first reading of a rest is learned from, whatever the later ones say.
-  spec is_later = (old self).is_same_rest(anchor)
+  // Only the first reading of a series is learned from, whatever the later ones say.
+  spec is_later = (old self).continues_series(anchor)
   claim if is_later { result is :repeated | :corrected | :surprising }
   claim if is_later and result is not :surprising { identical(@history, old @history) }
 
   // Full and empty always count, and so does the reading after one.
-  claim if anchor is :full | :empty { result is not :repeated and @last_reading is none }
+  claim if anchor is :full | :empty { result is not :repeated and @series is none }
 
   claim @display == old @display
   claim if anchor is :full { @estimate.percent == 100.0 }
@@ -351,7 +354,7 @@ pub fn Gauge.add_anchor(edit self, anchor: Anchor) -> Outcome {
   claim if result is :surprising { @history.is_empty() }
   claim if (old @history).is_empty() { result is :corrected | :surprising | :repeated }
 
-  // Any other is remembered, unless it's later in a rest, and no level is made up.
+  // Any other is remembered, unless it's later in a series, and no level is made up.
   claim if result is not :surprising and not is_later { @history.has(anchor.percent()) }
   claim every mark in @history.marks {
     mark.level.percent == anchor.percent() or (old @history).has(mark.level.percent)
@@ -363,7 +366,7 @@ pub fn Gauge.add_anchor(edit self, anchor: Anchor) -> Outcome {
 
   // Polling finds a reading that's too far out to be a repeat sooner or later, and its noise is
   // then all that it adds. So it's paired with no other anchor, now or later.
-  is_follow_up = @is_same_rest(anchor)
+  is_follow_up = @continues_series(anchor)
   outcome = if is_follow_up {
     @filter.learn(seen, [], none, @settings)
   } else {
@@ -389,11 +392,11 @@ pub fn Gauge.add_anchor(edit self, anchor: Anchor) -> Outcome {
     @filter.correct_level(seen, @estimate)
   }
 
-  // A follow-up doesn't start the rest again, or polling could keep one from ever ending.
-  @last_reading = if is_follow_up and @last_reading is some(last) {
-    LastReading { ..last, level: seen }
+  // A follow-up doesn't start the series again, or polling could keep one from ever ending.
+  @series = if is_follow_up and @series is some(series) {
+    Series { ..series, last_counted: seen }
   } else if anchor is :near(_) {
-    LastReading { level: seen, totals: @totals }
+    Series { last_counted: seen, totals_at_start: @totals }
   } else {
     none
   }
@@ -401,16 +404,16 @@ pub fn Gauge.add_anchor(edit self, anchor: Anchor) -> Outcome {
   outcome
 }
 
-fn Gauge.is_same_rest(self, anchor: Anchor) -> Bool {
+fn Gauge.continues_series(self, anchor: Anchor) -> Bool {
   anchor is :near(_)
-    and @last_reading is some(last)
-    and last.is_same_rest(level_of(anchor, @settings), @totals, @capacity())
+    and @series is some(series)
+    and series.is_continued_by(level_of(anchor, @settings), @totals, @capacity())
 }
 
 fn Gauge.is_repeat(self, anchor: Anchor) -> Bool {
-  @is_same_rest(anchor)
-    and @last_reading is some(last)
-    and last.agrees_with(level_of(anchor, @settings))
+  @continues_series(anchor)
+    and @series is some(series)
+    and series.agrees_with(level_of(anchor, @settings))
 }
 
 spec fn Gauge.is_far(self, a: Percent, b: Percent) -> Bool { (a - b).abs() >= @settings.min_span }
@@ -429,13 +432,13 @@ pub fn Gauge.set_level(edit self, anchor: Anchor) {
   claim @estimate == level_of(anchor, @settings) and @filter.level == @estimate.percent
   claim @history.has(anchor.percent())
   claim every mark in @history.marks { mark.level.percent == anchor.percent() }
-  claim @last_reading is none
+  claim @series is none
 
   seen = level_of(anchor, @settings)
   @filter.set_level(seen)
   @history = History.new()
   @history.add_anchor(seen)
-  @last_reading = none
+  @series = none
   @estimate = seen
   @display = seen.percent
 }

@@ -1,5 +1,5 @@
 // A worn battery with a biased current sensor, over a month of daily use. The gauge is told only
-// the label's capacity, the sensor's readings, a voltage at rest and when the charger finishes.
+// the label's capacity, the sensor's readings, a settled voltage and when the charger finishes.
 
 import gauge { Gauge, Point, RestingTable, Settings }
 

@@ -28,10 +28,10 @@ const wear_capacities = 2000.0
 const sensor_aging_hours = 365.0 * 24.0
 
 // Surprises widen the bias's error to at most this many times its setting.
-const max_bias_doubt = 10.0
+const max_bias_widening = 10.0
 
 // They widen the efficiency's to at most this many points, which is the most that can be set.
-const max_efficiency_doubt = 100.0
+const max_efficiency_error = 100.0
 
 // No sensor can report more: it's over 2^63 units each microsecond, for a capacity of 1.
 const max_bias = 4e30
@@ -396,8 +396,8 @@ fn Filter.doubt(edit self, settings: Settings) {
   }
 
   @widen(only_scale, first_scale_error(settings), settings.max_capacity_factor)
-  @widen(only_bias, first_bias_error(settings), first_bias_error(settings) * max_bias_doubt)
-  @widen(only_efficiency, settings.efficiency_error, max_efficiency_doubt)
+  @widen(only_bias, first_bias_error(settings), first_bias_error(settings) * max_bias_widening)
+  @widen(only_efficiency, settings.efficiency_error, max_efficiency_error)
 }
 
 // Doubles one number's error, to no less than `least`, and no further than `most`.

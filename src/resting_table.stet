@@ -1,4 +1,4 @@
-// Turns a reading that's taken at rest, such as a battery's voltage, into an anchor.
+// Turns a reading of a store that has settled, such as a battery's voltage, into an anchor.
 
 import ./anchor { Anchor, Level, max_surprise }
 import ./settings { Magnitude, Percent }

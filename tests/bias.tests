@@ -47,7 +47,7 @@ test "vague anchors between good ones don't keep the bias from being learned" {
   expect is_close(gauge.bias(), 2.0, 0.05)
 }
 
-test "a reading that settles slowly at rest isn't mistaken for a bias" {
+test "a reading that settles slowly in an idle store isn't mistaken for a bias" {
   amount = each(0, 5)  // With 5, each reading counts.
   var gauge = Gauge.new(tank, near(60.0))
   for second in 0..7200 {

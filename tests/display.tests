@@ -19,7 +19,7 @@ test "with nothing to correct, the display is the estimate" {
   }
 }
 
-test "at rest, the display absorbs a correction at its own speed" {
+test "with no flow, the display absorbs a correction at its own speed" {
   var gauge = corrected_gauge(50.0, each(40.0, 60.0))
   gauge.add_amount(0, over: 3m)
   expect is_close((gauge.display - 50.0).abs(), 3.0, 1e-9)

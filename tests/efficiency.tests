@@ -203,7 +203,7 @@ test "endless surprises leave the gauge able to learn the efficiency" {
     gauge.add_amount(1000, over: 5h)
     _ = gauge.add_anchor(:full)
 
-    // With no rest, a bias would explain cycles that are all alike just as well.
+    // With no idle time, a bias would explain cycles that are all alike just as well.
     gauge.add_amount(0, over: 24h)
     _ = gauge.add_anchor(:full)
   }

@@ -16,7 +16,7 @@ fn polled_store(low: F64) -> Trial {
   }
 }
 
-test "a reading each minute of every rest leaves a store its size" {
+test "a reading each minute of every pause leaves a store its size" {
   set_time_limit(120s)
   trial = each(
     polled_store(low: 30.0),
@@ -42,29 +42,29 @@ test "a store that's far smaller than its nominal is still learned, though it's 
 }
 
 // Each reading's noise is up to 2.56 errors either way, so that polls are often far apart.
-data Rest { level: u8, first_noise: i8, later_noise: [i8; 4] }
+data Series { level: u8, first_noise: i8, later_noise: [i8; 4] }
 
 fn noisy(percent: Int, noise: i8) -> Anchor {
   :near(Level { percent: F64(percent) + 2.0 * F64(noise) / 50.0, error: 2.0 })
 }
 
-test "whatever the polls of a rest say, the gauge learns what it would from the first" (
-  rests: [Rest; 12],
+test "whatever the polls of a series say, the gauge learns what it would from the first" (
+  pauses: [Series; 12],
 ) {
   var once = Gauge.new(Settings { capacity: 1000, efficiency_error: 10.0 }, :full), percent = 100
   var polled = copy once
-  for rest in rests {
-    next = 10 + Int(rest.level) % 80
+  for series in pauses {
+    next = 10 + Int(series.level) % 80
     once.add_amount(10 * (next - percent), over: 24h)
     polled.add_amount(10 * (next - percent), over: 24h)
     percent = next
 
-    first = noisy(percent, rest.first_noise)
+    first = noisy(percent, series.first_noise)
     var outcomes = List.filled(1, once.add_anchor(first))
     outcomes.push(polled.add_anchor(first))
-    for noise in rest.later_noise { outcomes.push(polled.add_anchor(noisy(percent, noise))) }
+    for noise in series.later_noise { outcomes.push(polled.add_anchor(noisy(percent, noise))) }
 
-    // A surprise is news, even in the middle of a rest.
+    // A surprise is news, even in the middle of a series.
     if outcomes.has(:surprising) { return }
     expect (polled.capacity() - once.capacity()).abs() <= 1e-6
     expect (polled.bias() - once.bias()).abs() <= 1e-6

@@ -121,7 +121,7 @@ test "a follow-up corrects the estimate, and is paired with no anchor before it 
   expect gauge.add_anchor(near(85.0, 8.0)) == :corrected and gauge.capacity() == 1000.0
 }
 
-test "follow-ups don't keep a rest from ending after 24 hours" {
+test "follow-ups don't keep a series from ending after 24 hours" {
   var gauge = Gauge.new(Settings { ..known_tank, bias_error: 10.0 }, near(50.0, 2.0))
   for hour in 0..=24 {
     outcome = gauge.add_anchor(near(if hour % 2 == 0 { 54.1 } else { 45.9 }, 2.0))
@@ -151,18 +151,18 @@ test "repeats are just those that the rule in README.md gives" (calls: [Call; 40
       }
       :reading(level, error) => {
         seen = Level { percent: F64(level * 8), error: max(F64(error * 2), 0.001) }
-        is_same_rest = last is some(earlier)
+        is_same_series = last is some(earlier)
           and hours < 24
           and F64(points) < seen.error
           and seen.error >= earlier.error / 2.0
 
-        is_repeat = is_same_rest
+        is_repeat = is_same_series
           and last is some(earlier)
           and (seen.percent - earlier.percent).abs() <= 4.0 * seen.error
 
         expect (gauge.add_anchor(near(seen.percent, F64(error * 2))) == :repeated) == is_repeat
         if not is_repeat { last = seen }
-        if not is_same_rest {
+        if not is_same_series {
           hours = 0
           points = 0
         }

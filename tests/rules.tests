@@ -183,13 +183,13 @@ test "the rules hold when the same calls are made over and over" (
 }
 
 // Each poll is up to 255 seconds after the one before, and up to two errors from the first reading.
-test "a rest that's polled leaves any gauge as one reading would" (
+test "a series of polls leaves any gauge as one reading would" (
   start: Gauge,
   first: Level,
   polls: [(u8, i8); 20],
 ) {
   var once = copy start
-  once.add_amount(0, over: 24h)  // Any earlier rest is over.
+  once.add_amount(0, over: 24h)  // Any earlier series is over.
   _ = once.add_anchor(:near(first))
   var polled = copy once
   for (seconds, noise) in polls {

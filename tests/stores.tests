@@ -52,7 +52,7 @@ fn Store.reach(edit self, end: Anchor) {
   _ = @gauge.add_anchor(end)
 }
 
-fn Store.rest(edit self, error: F64) {
+fn Store.pause_and_read(edit self, error: F64) {
   @move_to(@percent, hours: @rng.between(1, 10))
   percent = (@percent + error * @rng.normal()).clamp(0.0, 100.0)
   _ = @gauge.add_anchor(:near(Level { percent, error }))
@@ -65,12 +65,12 @@ fn Store.bias_miss(self) -> F64 { (@gauge.bias() - @bias).abs() }
 // A normal error is over two standard deviations about one time in twenty.
 fn Store.has_honest_errors(self) -> Bool { @misses * 10 <= @checks }
 
-test "a battery that's charged to full, and rests part way down" {
+test "a battery that's charged to full, and is read part way down" {
   var store = Store.new(each(0..20))
   for day in 0..100 {
     if day == 80 { store.worst_display = 0.0 }
     store.wander(10.0, 80.0)
-    store.rest(error: 2.0)
+    store.pause_and_read(error: 2.0)
     store.reach(:full)
   }
 
@@ -86,7 +86,7 @@ test "a battery that's never full or empty" {
     for day in 0..200 {
       if day == 180 { store.worst_display = 0.0 }
       store.wander(10.0, 90.0)
-      store.rest(error: 2.0)
+      store.pause_and_read(error: 2.0)
     }
 
     expect store.worst_display < 6.0 and store.has_honest_errors()
@@ -123,7 +123,7 @@ test "a store that wears, with a sensor that ages, is followed" {
 test "a vague anchor on the way doesn't waste a run from full to empty" {
   var store = Store.new(each(0..20))
   store.move_to(45.0, hours: 1)
-  store.rest(error: 12.0)
+  store.pause_and_read(error: 12.0)
   store.reach(:empty)
   expect store.capacity_miss() < 0.04
 }

@@ -210,7 +210,7 @@ test "the efficiency is learned once it could show above the two anchors' errors
 // How fast errors grow.
 
 // How unsure a gauge is of its capacity, in percent, going by the error that a quick flow adds.
-fn capacity_doubt(gauge: Gauge) -> F64 {
+fn capacity_error_of(gauge: Gauge) -> F64 {
   var tried = copy gauge
   tried.set_level(near(50.0, 0.0))
   tried.add_amount(10, over: 0s)
@@ -218,7 +218,7 @@ fn capacity_doubt(gauge: Gauge) -> F64 {
 }
 
 // How unsure it is of its bias, in units per hour, going by the error that idle time adds.
-fn bias_doubt(gauge: Gauge) -> F64 {
+fn bias_error_of(gauge: Gauge) -> F64 {
   var tried = copy gauge
   tried.set_level(near(50.0, 0.0))
   tried.add_amount(0, over: 6m)
@@ -226,19 +226,19 @@ fn bias_doubt(gauge: Gauge) -> F64 {
 }
 
 // With a known capacity, the error that a quick inflow adds is all the efficiency's.
-fn efficiency_doubt(gauge: Gauge) -> F64 { capacity_doubt(gauge) }
+fn efficiency_error_of(gauge: Gauge) -> F64 { capacity_error_of(gauge) }
 
 test "a new gauge is as unsure as its settings say" {
   gauge = Gauge.new(Settings { ..exact, capacity_error: 7.0, bias_error: 3.0 }, :full)
-  expect is_relatively_close(capacity_doubt(gauge), 7.0, 1e-5)
-    and is_relatively_close(bias_doubt(gauge), 3.0, 1e-5)
+  expect is_relatively_close(capacity_error_of(gauge), 7.0, 1e-5)
+    and is_relatively_close(bias_error_of(gauge), 3.0, 1e-5)
 }
 
 // Independent errors add as their squares, so one more of the same size makes it sqrt(2) times.
 test "the capacity is expected to wander by its error in four years" {
   var gauge = Gauge.new(uncertain, :full)
   for _ in 0..48 { gauge.add_amount(0, over: year / 12) }
-  expect is_relatively_close(capacity_doubt(gauge), 20.0 * F64(2.0).sqrt(), 1e-5)
+  expect is_relatively_close(capacity_error_of(gauge), 20.0 * F64(2.0).sqrt(), 1e-5)
 }
 
 test "the capacity is expected to wander by its error in 1,000 full cycles" {
@@ -248,40 +248,40 @@ test "the capacity is expected to wander by its error in 1,000 full cycles" {
     gauge.add_amount(1000, over: 0s)
   }
 
-  expect is_relatively_close(capacity_doubt(gauge), 20.0 * F64(2.0).sqrt(), 1e-5)
-  expect is_relatively_close(bias_doubt(gauge), 1.0, 1e-5)
+  expect is_relatively_close(capacity_error_of(gauge), 20.0 * F64(2.0).sqrt(), 1e-5)
+  expect is_relatively_close(bias_error_of(gauge), 1.0, 1e-5)
 }
 
 test "the bias is expected to wander by its error in a year" {
   var gauge = Gauge.new(uncertain, :full)
   for _ in 0..12 { gauge.add_amount(0, over: year / 12) }
-  expect is_relatively_close(bias_doubt(gauge), F64(2.0).sqrt(), 1e-5)
+  expect is_relatively_close(bias_error_of(gauge), F64(2.0).sqrt(), 1e-5)
 }
 
 test "the efficiency is expected to wander by its error in four years, or 1,000 full cycles" {
   var gauge = Gauge.new(lossy, :full)
-  expect is_relatively_close(efficiency_doubt(gauge), 10.0, 1e-5)
+  expect is_relatively_close(efficiency_error_of(gauge), 10.0, 1e-5)
   (amount, over) = each((0, year / 500), (1000, 0s))
   for _ in 0..1000 {
     gauge.add_amount(-amount, over)
     gauge.add_amount(amount, over)
   }
 
-  expect is_relatively_close(efficiency_doubt(gauge), 10.0 * F64(2.0).sqrt(), 1e-5)
+  expect is_relatively_close(efficiency_error_of(gauge), 10.0 * F64(2.0).sqrt(), 1e-5)
 }
 
 test "a rest ages the store by its time, and not by its flicker" {
-  (settings, doubt) = each((uncertain, 20.0), (lossy, 10.0))
+  (settings, error) = each((uncertain, 20.0), (lossy, 10.0))
   var gauge = Gauge.new(Settings { ..settings, rest_threshold: 100 }, :full)
   for _ in 0..48 { gauge.add_rate(99, over: year / 12) }
-  expect is_relatively_close(capacity_doubt(gauge), doubt * F64(2.0).sqrt(), 1e-5)
+  expect is_relatively_close(capacity_error_of(gauge), error * F64(2.0).sqrt(), 1e-5)
 }
 
 test "a rest ages the sensor" {
   var gauge = Gauge.new(Settings { ..exact, bias_error: 1.0, rest_threshold: 5 }, near(50.0, 0.0))
   for _ in 0..12 { gauge.add_rate(4, over: year / 12) }
 
-  // As in `bias_doubt`, but with a flow that counts.
+  // As in `bias_error_of`, but with a flow that counts.
   gauge.add_rate(5, over: 6m)
   expect is_relatively_close(
     100.0 * (gauge.estimate.error.powi(2) - 1e-6).sqrt(),
@@ -292,21 +292,22 @@ test "a rest ages the sensor" {
 
 // How far a doubt raises errors, and how it ends.
 
-test "each surprise doubles the doubt of the capacity and of the bias, up to a limit" {
+test "each surprise doubles the error of the capacity and of the bias, up to a limit" {
   var gauge = Gauge.new(uncertain, :full)
-  doubts = [(40.0, 2.0), (80.0, 4.0), (160.0, 8.0), (320.0, 10.0), (640.0, 10.0), (1000.0, 10.0)]
-  for i, (capacity, bias) in doubts {
+  errors = [(40.0, 2.0), (80.0, 4.0), (160.0, 8.0), (320.0, 10.0), (640.0, 10.0), (1000.0, 10.0)]
+  for i, (capacity, bias) in errors {
     expect gauge.add_anchor(if i % 2 == 0 { :empty } else { :full }) == :surprising
-    expect is_relatively_close(capacity_doubt(gauge), capacity, 1e-5)
-      and is_relatively_close(bias_doubt(gauge), bias, 1e-5)
+    expect is_relatively_close(capacity_error_of(gauge), capacity, 1e-5)
+      and is_relatively_close(bias_error_of(gauge), bias, 1e-5)
   }
 }
 
-test "each surprise doubles the doubt of the efficiency, up to a limit, and leaves it as it is" {
+test "each surprise doubles the error of the efficiency, up to a limit, and leaves it as it is" {
   var gauge = Gauge.new(lossy, :full)
-  for i, doubt in [20.0, 40.0, 80.0, 100.0, 100.0] {
+  for i, error in [20.0, 40.0, 80.0, 100.0, 100.0] {
     expect gauge.add_anchor(if i % 2 == 0 { :empty } else { :full }) == :surprising
-    expect is_relatively_close(efficiency_doubt(gauge), doubt, 1e-5) and gauge.efficiency() == 80.0
+    expect is_relatively_close(efficiency_error_of(gauge), error, 1e-5)
+      and gauge.efficiency() == 80.0
   }
 }
 
@@ -316,31 +317,31 @@ test "one surprise makes a gauge that had learned as unsure as a new one" {
   expect gauge.add_anchor(:full) == :bias_learned
   gauge.add_amount(-1000, over: 1h)
   expect gauge.add_anchor(:empty) == :capacity_learned
-  expect capacity_doubt(gauge) < 1.0 and bias_doubt(gauge) < 0.1
+  expect capacity_error_of(gauge) < 1.0 and bias_error_of(gauge) < 0.1
 
   expect gauge.add_anchor(:full) == :surprising
-  expect is_relatively_close(capacity_doubt(gauge), 20.0, 1e-5)
-    and is_relatively_close(bias_doubt(gauge), 1.0, 1e-5)
+  expect is_relatively_close(capacity_error_of(gauge), 20.0, 1e-5)
+    and is_relatively_close(bias_error_of(gauge), 1.0, 1e-5)
 }
 
 test "one surprise makes a gauge that had learned its efficiency as unsure of it as a new one" {
   var gauge = Gauge.new(lossy, :full)
   gauge.add_amount(-800, over: 1h)
   gauge.add_amount(1000, over: 1h)
-  expect gauge.add_anchor(:full) == :efficiency_learned and efficiency_doubt(gauge) < 1.0
+  expect gauge.add_anchor(:full) == :efficiency_learned and efficiency_error_of(gauge) < 1.0
   expect gauge.add_anchor(:empty) == :surprising
-    and is_relatively_close(efficiency_doubt(gauge), 10.0, 1e-5)
+    and is_relatively_close(efficiency_error_of(gauge), 10.0, 1e-5)
 }
 
 // The pair's errors come to 5 points, which is half of a move of 10, and a sixth of a move of 30.
-test "a pair takes a doubt down to its own error plus its miss, and no lower than it began" {
-  (amount, percent, doubt) = each((100, 30.0, 50.0), (100, 31.0, 60.0), (300, 50.0, 20.0))
+test "a pair takes a doubted error down to its own plus its miss, and no lower than it began" {
+  (amount, percent, error) = each((100, 30.0, 50.0), (100, 31.0, 60.0), (300, 50.0, 20.0))
   var gauge = Gauge.new(Settings { ..exact, capacity_error: 20.0 }, :full)
   expect gauge.add_anchor(:empty) == :surprising and gauge.add_anchor(:full) == :surprising
   gauge.set_level(near(20.0, 3.0))
-  expect is_relatively_close(capacity_doubt(gauge), 80.0, 1e-5)
+  expect is_relatively_close(capacity_error_of(gauge), 80.0, 1e-5)
 
   gauge.add_amount(amount, over: 0s)
   expect gauge.add_anchor(near(percent, 4.0)) == :corrected
-  expect is_relatively_close(capacity_doubt(gauge), doubt, 1e-5)
+  expect is_relatively_close(capacity_error_of(gauge), error, 1e-5)
 }
