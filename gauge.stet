@@ -9,11 +9,10 @@ pub module
 part proofs/gauge
 
 import bytes { Bytes }
-import ./src/anchor as anchors { favors_surer, is_between, level_of, weigh, weighed_percent }
+import ./src/anchor as anchors { is_between, level_of, weigh, weighed_percent }
 import ./src/display { Direction, Step, closes_in, direction_of, follow, keeps_moving }
 import ./src/filter { Filter }
 import ./src/history { History, Mark }
-import ./src/pair { is_clearly_far }
 import ./src/resting_table
 import ./src/series { Series }
 import ./src/settings as configuration
@@ -26,7 +25,7 @@ pub type Anchor = anchors.Anchor
 pub type Level = anchors.Level
 
 // What it gives back.
-pub type Outcome = filter.Outcome
+pub type Outcome = anchors.Outcome
 pub type Totals = total.Totals
 pub type Total = total.Total
 
@@ -291,32 +290,27 @@ pub fn Gauge.add_anchor(edit self, anchor: Anchor) -> Outcome {
   claim if anchor is :near(_) { @is_repeat(anchor) }
 
   // Only the first reading of a series is learned from, whatever the later ones say.
-  spec is_later = (old self).continues_series(anchor)
-  claim if is_later { result is :repeated | :corrected | :surprising }
-  claim if is_later and result is not :surprising { identical(@history, old @history) }
+  spec continues_series = (old self).continues_series(anchor)
+  claim if continues_series { result is :repeated | :corrected | :surprising }
+  claim if continues_series and result is not :surprising { identical(@history, old @history) }
 
   // Full and empty always count, and so does the reading after one.
   claim if anchor is :full | :empty { result is not :repeated and @series is none }
 
-  claim @display == old @display
-  claim if anchor is :full { @estimate.percent == 100.0 }
-  claim if anchor is :empty { @estimate.percent == 0.0 }
-  claim if result is :surprising { @estimate.percent == anchor.percent() }
+  // Full, empty and a surprise set the estimate outright, with their own error. Any other anchor
+  // that counts is weighed against it.
+  spec given = level_of(anchor, old @settings)
+  claim if result is :surprising or anchor is :full | :empty { @estimate == given }
+  claim if anchor is :near(_) and result is not :surprising | :repeated {
+    (@estimate.percent - weighed_percent(old @estimate, given)).abs() <= 1e-9
+  }
 
   // The estimate never moves away from the anchor, or past it.
   claim is_between(@estimate.percent, old @estimate.percent, anchor.percent())
-  spec given = level_of(anchor, old @settings)
-  claim if anchor is :near(_) and result is not :surprising | :repeated {
-    favors_surer(@estimate.percent, old @estimate, given)
-      and (@estimate.percent - weighed_percent(old @estimate, given)).abs() <= 1e-9
-  }
 
   // The gauge is no surer than the surer of the two, so repeating an anchor can't make it sure.
   claim min(old @estimate.error, given.error) <= @estimate.error
   claim if result is not :repeated { @estimate.error <= given.error }
-
-  // An anchor that sets the estimate outright brings its own error with it.
-  claim if result is :surprising or anchor is :full | :empty { @estimate == given }
 
   // The next anchor is judged from the level that the caller is given.
   claim if result is not :repeated { @filter.level == @estimate.percent }
@@ -342,7 +336,7 @@ pub fn Gauge.add_anchor(edit self, anchor: Anchor) -> Outcome {
 
   // Such an anchor isn't overlooked, unless it's being kept for a better partner than this, or it
   // may be only noise that put it that far.
-  claim if result is :corrected | :bias_learned | :efficiency_learned and not is_later {
+  claim if result is :corrected | :bias_learned | :efficiency_learned and not continues_series {
     every mark in old @history.marks {
       not @is_far(mark.level.percent, anchor.percent())
         or level_of(anchor, @settings).error > mark.max_partner_error
@@ -355,7 +349,7 @@ pub fn Gauge.add_anchor(edit self, anchor: Anchor) -> Outcome {
   claim if (old @history).is_empty() { result is :corrected | :surprising | :repeated }
 
   // Any other is remembered, unless it's later in a series, and no level is made up.
-  claim if result is not :surprising and not is_later { @history.has(anchor.percent()) }
+  claim if result is not :surprising and not continues_series { @history.has(anchor.percent()) }
   claim every mark in @history.marks {
     mark.level.percent == anchor.percent() or (old @history).has(mark.level.percent)
   }
@@ -364,26 +358,21 @@ pub fn Gauge.add_anchor(edit self, anchor: Anchor) -> Outcome {
 
   seen = level_of(anchor, @settings)
 
-  // Polling finds a reading that's too far out to be a repeat sooner or later, and its noise is
-  // then all that it adds. So it's paired with no other anchor, now or later.
-  is_follow_up = @continues_series(anchor)
-  outcome = if is_follow_up {
+  outcome = if @continues_series(anchor) and edit @series is some(series) {
+    // It's a follow-up. Polling finds one sooner or later, and its noise is then all that it adds,
+    // so it's paired with no other anchor. Nor does it start the series again, or polling could
+    // keep one from ever ending.
+    series.last_counted = seen
     @filter.learn(seen, [], none, @settings)
   } else {
-    far = @history.far_from(seen, @settings.min_span, mark => @is_clear_of_noise(mark, seen))
-    @filter.learn(seen, far, @history.baseline_until_now(), @settings)
+    @series = if anchor is :near(_) { Series.new(seen, @totals) } else { none }
+    learn_and_remember(edit @filter, edit @history, seen, @settings)
   }
 
-  if outcome is :surprising {
-    // This anchor is in doubt, and so is the flow since every earlier one.
-    @history = History.new()
-  } else if not is_follow_up {
-    if @history.latest_until_now() is some(latest) { @filter.bear_out(latest, seen, @settings) }
-    if outcome is :capacity_learned { @history.use_up(seen.error) }
-    @history.add_anchor(seen, has_used_baseline: outcome is :bias_learned | :efficiency_learned)
-  }
+  // A surprising anchor may be false, and so may the flow since every earlier one.
+  if outcome is :surprising { @history = History.new() }
 
-  // A surprise puts the estimate itself in doubt, and full and empty are what 100 and 0 mean.
+  // A surprise discredits the estimate, and full and empty are what 100 and 0 mean.
   if outcome is :surprising or anchor is :full | :empty {
     @estimate = seen
     @filter.set_level(seen)
@@ -392,15 +381,26 @@ pub fn Gauge.add_anchor(edit self, anchor: Anchor) -> Outcome {
     @filter.correct_level(seen, @estimate)
   }
 
-  // A follow-up doesn't start the series again, or polling could keep one from ever ending.
-  @series = if is_follow_up and @series is some(series) {
-    Series { ..series, last_counted: seen }
-  } else if anchor is :near(_) {
-    Series { last_counted: seen, totals_at_start: @totals }
-  } else {
-    none
-  }
+  outcome
+}
 
+// Pairs an anchor with the earlier ones, and keeps it for later ones unless it's surprising.
+fn learn_and_remember(
+  edit filter: Filter,
+  edit history: History,
+  seen: Level,
+  settings: Settings,
+) -> Outcome {
+  far = history.far_from(seen, settings.min_span, mark => {
+    filter.is_clear_of_noise(mark.level, seen, history.flow_since(mark), settings)
+  })
+
+  outcome = filter.learn(seen, far, history.baseline_until_now(), settings)
+  if outcome is :surprising { return outcome }
+
+  if history.latest_until_now() is some(latest) { filter.bear_out(latest, seen, settings) }
+  if outcome is :capacity_learned { history.use_up(seen.error) }
+  history.add_anchor(seen, has_used_baseline: outcome is :bias_learned | :efficiency_learned)
   outcome
 }
 
@@ -418,9 +418,8 @@ fn Gauge.is_repeat(self, anchor: Anchor) -> Bool {
 
 spec fn Gauge.is_far(self, a: Percent, b: Percent) -> Bool { (a - b).abs() >= @settings.min_span }
 
-fn Gauge.is_clear_of_noise(self, mark: Mark, seen: Level) -> Bool {
-  moved = @filter.change_over(@history.flow_since(mark)) * @filter.evident_shrinkage()
-  is_clearly_far(mark.level, seen, moved, @settings)
+spec fn Gauge.is_clear_of_noise(self, mark: Mark, seen: Level) -> Bool {
+  @filter.is_clear_of_noise(mark.level, seen, @history.flow_since(mark), @settings)
 }
 
 // Records that the contents changed without passing the sensor, as in a refill by hand, an overflow

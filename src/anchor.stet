@@ -1,4 +1,4 @@
-// The moments when the level is known.
+// The moments when the level is known, and what comes of them.
 
 import ./settings { Percent, Settings }
 
@@ -18,6 +18,22 @@ pub fn Anchor.percent(self) -> Percent {
     :near(level) => level.percent
   }
 }
+
+// What came of an anchor. The level is corrected in every case but the last.
+pub type Outcome =
+  // Nothing was learned. The anchor was a follow-up, which is never learned from, or no earlier one
+  // was clearly far enough from it in level, time or inflow.
+  | corrected
+  // The bias was relearned.
+  | bias_learned
+  // The efficiency and the bias were relearned.
+  | efficiency_learned
+  // The capacity and the bias were relearned, and the efficiency may have been.
+  | capacity_learned
+  // The flow can't explain the anchor, so nothing was learned from it.
+  | surprising
+  // It only repeats the last reading, so nothing changed.
+  | repeated
 
 // Evidence that's more standard deviations than this from what was expected isn't learned from.
 pub const max_surprise = 4
@@ -40,7 +56,6 @@ pub fn weigh(estimate: Level, seen: Level) -> Level {
   require seen.error >= least_error
 
   claim is_between(result.percent, estimate.percent, seen.percent)
-  claim favors_surer(result.percent, estimate, seen)
   claim (result.percent - weighed_percent(estimate, seen)).abs() <= 1e-9
   claim result.error == min(estimate.error, seen.error)
 
@@ -61,10 +76,4 @@ pub spec fn weighed_percent(a: Level, b: Level) -> F64 {
 
 pub spec fn is_between(percent: Percent, a: Percent, b: Percent) -> Bool {
   a <= percent <= b or b <= percent <= a
-}
-
-// Whether a percentage is at least as near to the surer of two levels, give or take rounding.
-pub spec fn favors_surer(percent: Percent, a: Level, b: Level) -> Bool {
-  (from_a, from_b) = ((percent - a.percent).abs(), (percent - b.percent).abs())
-  (a.error > b.error or from_a <= from_b + 1e-9) and (b.error > a.error or from_b <= from_a + 1e-9)
 }

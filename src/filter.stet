@@ -13,7 +13,7 @@
 // flow between them.
 
 import bytes { Bytes }
-import ./anchor { Level, max_surprise }
+import ./anchor { Level, Outcome, max_surprise }
 import ./doubt { Doubt, unknown_doubt }
 import ./history { Mark }
 import ./pair { is_clearly_far }
@@ -158,21 +158,6 @@ pub fn Filter.age(edit self, stretch: Stretch, settings: Settings) {
 fn flow_variance(stretch: Stretch, settings: Settings) -> F64 {
   settings.flow_error * settings.flow_error * stretch.both_ways / 100.0
 }
-
-// What came of an anchor. The level is corrected in every case but the last.
-pub type Outcome =
-  // No earlier anchor was clearly far enough away, in level, time or inflow, to learn from.
-  | corrected
-  // The bias was relearned.
-  | bias_learned
-  // The efficiency and the bias were relearned.
-  | efficiency_learned
-  // The capacity and the bias were relearned, and the efficiency may have been.
-  | capacity_learned
-  // The flow can't explain the anchor, so nothing was learned from it.
-  | surprising
-  // It only repeats the last reading, so nothing changed.
-  | repeated
 
 // Learns what it can from an anchor, and leaves the level to `set_level` or `correct_level`.
 // `far` is the earlier anchors that are far enough from this one to learn the scale from. If there
@@ -434,9 +419,21 @@ pub fn Filter.bear_out(edit self, previous: Mark, seen: Level, settings: Setting
   }
 }
 
+// Whether two anchors with this flow between them are further apart than their noise could put
+// them.
+pub fn Filter.is_clear_of_noise(
+  self,
+  a: Level,
+  b: Level,
+  flow: Stretch,
+  settings: Settings,
+) -> Bool {
+  is_clearly_far(a, b, @change_over(flow) * @evident_shrinkage(), settings)
+}
+
 // How many times smaller than its learned capacity the anchors since a surprise have shown the
 // store to be, or else 1. Going by what was learned, such a store would never seem to move far.
-pub fn Filter.evident_shrinkage(self) -> F64 {
+fn Filter.evident_shrinkage(self) -> F64 {
   least_scale = @doubts[0]?.least_value() else return 1.0
   max(least_scale / @scale, 1.0)
 }

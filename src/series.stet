@@ -27,6 +27,10 @@ pub Series is Bytes {
   totals_at_start as "totals"
 }
 
+pub fn Series.new(first: Level, totals: Totals) -> Series {
+  Series { last_counted: first, totals_at_start: totals }
+}
+
 // Whether too little has changed for a reading to begin a new series, whatever its level. `totals`
 // and `capacity` are the gauge's as they are now.
 pub fn Series.is_continued_by(self, seen: Level, totals: Totals, capacity: F64) -> Bool {
