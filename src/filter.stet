@@ -1,12 +1,8 @@
 // An extended Kalman filter for the level, the capacity, the sensor's bias and the efficiency.
 //
-// It estimates these four numbers, in this order:
-// - level, in percent of the real capacity. It isn't kept between 0 and 100, since an overshoot is
-//   part of the error that the next anchor has to explain. So it only serves to tell whether an
-//   anchor is surprising, and the gauge's estimate is never taken from it.
-// - scale, which is the nominal capacity divided by the real one.
-// - bias, in percent of the nominal capacity per hour.
-// - efficiency, in percent.
+// numbers.stet says what each is measured in. The level isn't kept between 0 and 100, since an
+// overshoot is part of the error that the next anchor has to explain. So it only serves to tell
+// whether an anchor is surprising, and the gauge's estimate is never taken from it.
 //
 // A flow adds `scale * (flow - bias * hours)` to the level, times the efficiency if it's inflow.
 // One anchor corrects only the level. The other three are learned from pairs of anchors, and the
@@ -16,8 +12,12 @@ import bytes { Bytes }
 import ./anchor { Level, Outcome, max_surprise }
 import ./doubt { Doubt, unknown_doubt }
 import ./history { Mark }
+import ./numbers {
+  bias_at, efficiency_at, level_at, only_bias, only_efficiency, only_level, only_scale, scale_at,
+  vector_of, with_level,
+}
 import ./pair { is_clearly_far }
-import ./settings { Efficiency, Settings, percent_of_nominal }
+import ./settings { Efficiency, Settings, max_efficiency, min_efficiency, percent_of_nominal }
 import ./spread { Spread, Vector, dot, is_within, scaled, sum }
 import ./stretch { Stretch }
 
@@ -35,11 +35,6 @@ const max_efficiency_error = 100.0
 
 // No sensor can report more: it's over 2^63 units each microsecond, for a capacity of 1.
 const max_bias = 4e30
-
-const only_level: Vector = [1.0, 0.0, 0.0, 0.0]
-const only_scale: Vector = [0.0, 1.0, 0.0, 0.0]
-const only_bias: Vector = [0.0, 0.0, 1.0, 0.0]
-const only_efficiency: Vector = [0.0, 0.0, 0.0, 1.0]
 
 // The three that are learned, and that a surprise puts in doubt.
 const learned = [only_scale, only_bias, only_efficiency]
@@ -61,10 +56,10 @@ pub Filter is Bytes
 
 pub fn Filter.new(start: Level, settings: Settings) -> Filter {
   spread = Spread.of([
-    [start.error, 0.0, 0.0, 0.0],
-    [0.0, first_scale_error(settings), 0.0, 0.0],
-    [0.0, 0.0, first_bias_error(settings), 0.0],
-    [0.0, 0.0, 0.0, settings.efficiency_error],
+    vector_of(level: start.error),
+    vector_of(scale: first_scale_error(settings)),
+    vector_of(bias: first_bias_error(settings)),
+    vector_of(efficiency: settings.efficiency_error),
   ])
 
   Filter {
@@ -116,7 +111,11 @@ fn real_inflow(stretch: Stretch, bias: F64) -> F64 { stretch.inflow - bias * str
 // How far an error in each number would throw off a change in level over a stretch.
 fn Filter.sensitivity(self, change: F64, stretch: Stretch) -> Vector {
   biased_hours = stretch.hours - @lost_share() * stretch.inflow_hours
-  [0.0, change / @scale, -@scale * biased_hours, @scale * real_inflow(stretch, @bias) / 100.0]
+  vector_of(
+    scale: change / @scale,
+    bias: -@scale * biased_hours,
+    efficiency: @scale * real_inflow(stretch, @bias) / 100.0,
+  )
 }
 
 // Adds a stretch of flow to the level. Variances grow in proportion to flow and to time, so the
@@ -136,7 +135,7 @@ pub fn Filter.advance(edit self, stretch: Stretch, settings: Settings) {
   weights = @sensitivity(change, stretch)
   prove is_within(weights, 5e46)
   @level += change
-  @spread = @spread.after(error => [error[0] + dot(weights, error), error[1], error[2], error[3]])
+  @spread = @spread.after(error => with_level(error, error[level_at] + dot(weights, error)))
   prove 0.0 <= flow_variance(stretch, settings) <= 1e35
   @spread.add(scaled(only_level, flow_variance(stretch, settings).sqrt()))
 }
@@ -203,14 +202,14 @@ pub fn Filter.learn(
 // Replaces the level, and keeps what's known of the other numbers.
 pub fn Filter.set_level(edit self, seen: Level) {
   @level = seen.percent
-  @spread = @spread.after(error => [0.0, error[1], error[2], error[3]])
+  @spread = @spread.after(error => with_level(error, 0.0))
   @spread.add(scaled(only_level, seen.error))
 }
 
 // `weighed` is the anchor combined with the gauge's estimate, which the level carries on from.
 pub fn Filter.correct_level(edit self, seen: Level, weighed: Level) {
   evidence = @evidence_of(seen)
-  @update_spread(evidence, scaled(only_level, @best_gain(evidence)[0]))
+  @update_spread(evidence, scaled(only_level, @best_gain(evidence)[level_at]))
   @level = weighed.percent
   @raise_error(only_level, weighed.error)
 }
@@ -266,7 +265,8 @@ fn Filter.learn_drift(edit self, earlier: Mark, seen: Level, settings: Settings)
 
   // An idle store's noise would wear the efficiency down, so there has to be real inflow.
   shows_efficiency = settings.efficiency_error > 0.0
-    and @spread.variance(scaled(only_efficiency, evidence.weights[3])) >= evidence.variance
+    and @spread.variance(scaled(only_efficiency, evidence.weights[efficiency_at]))
+      >= evidence.variance
 
   lesson = @lesson_of(evidence, moves_scale: false, moves_efficiency: shows_efficiency)
   if not (@is_plausible(evidence) and -max_bias <= lesson.bias <= max_bias) { return :surprising }
@@ -294,11 +294,11 @@ fn Filter.with_fair_blame(
   seen_change: F64,
   stretch: Stretch,
 ) -> Evidence {
-  pair.weights[1] = seen_change / @scale
-  pair.weights[3] = 0.0
+  pair.weights[scale_at] = seen_change / @scale
+  pair.weights[efficiency_at] = 0.0
   for _ in 0..2 {
-    bias = @bias + @best_gain(pair)[2] * pair.surprise
-    pair.weights[3] = @scale * real_inflow(stretch, bias) / 100.0
+    bias = @bias + @best_gain(pair)[bias_at] * pair.surprise
+    pair.weights[efficiency_at] = @scale * real_inflow(stretch, bias) / 100.0
   }
 
   pair
@@ -308,12 +308,12 @@ fn Filter.with_fair_blame(
 // than its noise and the scale can explain, or the scale would take twice the noise in blame for a
 // move that mostly wasn't seen, or most of what was taken for inflow was the bias.
 fn Filter.is_miscounted(self, pair: Evidence, fair: Evidence) -> Bool {
-  seen_move = fair.weights[1]
-  unseen_move = pair.weights[1] - seen_move
+  seen_move = fair.weights[scale_at]
+  unseen_move = pair.weights[scale_at] - seen_move
   unseen_variance = @spread.variance(scaled(only_scale, unseen_move))
   not @is_plausible(Evidence { ..pair, weights: scaled(only_scale, seen_move) })
     or (unseen_move.abs() > seen_move.abs() and unseen_variance > 4.0 * pair.variance)
-    or 2.0 * fair.weights[3].abs() < pair.weights[3].abs()
+    or 2.0 * fair.weights[efficiency_at].abs() < pair.weights[efficiency_at].abs()
 }
 
 // Restates the errors for numbers that have just moved from `before`, so that what pairs measure is
@@ -322,17 +322,24 @@ fn Filter.is_miscounted(self, pair: Evidence, fair: Evidence) -> Bool {
 // can't, and the two would creep together on its noise.
 fn Filter.restate_spread(edit self, before: Filter, stretch: Stretch, has_moved_efficiency: Bool) {
   (was, now) = (real_inflow(stretch, before.bias), real_inflow(stretch, @bias))
+
+  // It's a charge only if over half of its inflow was real, by the old bias and by the new. If it
+  // was mostly the bias, `now` could be near 0 or under it, and would blow the errors up.
   is_charge = has_moved_efficiency and 0.0 < stretch.inflow < 2.0 * min(was, now)
 
   // Anything but a charge says nothing of how long charges take, so they're taken to be too quick
   // for the bias to matter.
   (from, to, hours) = if is_charge { (was, now, stretch.inflow_hours) } else { (1.0, 1.0, 0.0) }
   @spread = @spread.after(error => {
-    bias = (before.scale * error[2] + (before.bias - @bias) * error[1]) / @scale
-    by_efficiency = before.scale * from * error[3]
-    by_scale = (before.efficiency * from - @efficiency * to) * error[1]
-    by_bias = hours * (@scale * @efficiency * bias - before.scale * before.efficiency * error[2])
-    [error[0], error[1], bias, (by_efficiency + by_scale + by_bias) / to / @scale]
+    [level, scale, old_bias, old_efficiency] = error
+    bias = (before.scale * old_bias + (before.bias - @bias) * scale) / @scale
+    by_efficiency = before.scale * from * old_efficiency
+    by_scale = (before.efficiency * from - @efficiency * to) * scale
+    by_bias = hours * (@scale * @efficiency * bias - before.scale * before.efficiency * old_bias)
+
+    // The division by `to` has to come last. A reader accepts an inflow so small that `hours / to`
+    // is infinite, and that times an error of 0 isn't a number.
+    vector_of(level, scale, bias, efficiency: (by_efficiency + by_scale + by_bias) / to / @scale)
   })
 }
 
@@ -343,33 +350,34 @@ data Lesson { scale: F64, bias: F64, efficiency: F64, gain: Vector }
 fn Filter.lesson_of(self, evidence: Evidence, moves_scale: Bool, moves_efficiency: Bool) -> Lesson {
   best = @best_gain(evidence)
   var gain = copy best
-  if not moves_scale { gain[1] = 0.0 }
-  if not moves_efficiency { gain[3] = 0.0 }
+  if not moves_scale { gain[scale_at] = 0.0 }
+  if not moves_efficiency { gain[efficiency_at] = 0.0 }
 
   free = @lesson_by(gain, evidence.surprise)
-  end = free.efficiency.clamp(10.0, 100.0)
+  end = free.efficiency.clamp(min_efficiency, max_efficiency)
   if end == free.efficiency or free.scale <= 0.0 { return free }
 
   // The efficiency stops at its end, and the others have to explain what it can't, or that miss
   // would come back with every cycle. Each moves as far as its error goes with the excess's.
   var taught = copy self
   taught.update_spread(evidence, best)
-  excess_weights = [0.0, if moves_scale { @efficiency - end } else { 0.0 }, 0.0, @scale]
+  excess_weights =
+    vector_of(scale: if moves_scale { @efficiency - end } else { 0.0 }, efficiency: @scale)
   excess = (free.efficiency - end) * free.scale
   shares = taught.spread.covariances(excess_weights)
   back = scaled(shares, excess / taught.spread.variance(excess_weights) / evidence.surprise)
-  if moves_scale { gain[1] -= back[1] }
-  gain[2] -= back[2]
-  gain[3] -= back[3]
+  if moves_scale { gain[scale_at] -= back[scale_at] }
+  gain[bias_at] -= back[bias_at]
+  gain[efficiency_at] -= back[efficiency_at]
   Lesson { ..@lesson_by(gain, evidence.surprise), efficiency: end }
 }
 
 // A pair measures the bias and the efficiency times the scale, and their gains are right for those
 // products only at the old scale. At the new one they would overshoot, or fall short.
 fn Filter.lesson_by(self, gain: Vector, surprise: F64) -> Lesson {
-  scale = @scale + gain[1] * surprise
+  scale = @scale + gain[scale_at] * surprise
   step = scaled(gain, surprise * (@scale / scale))
-  Lesson { scale, bias: @bias + step[2], efficiency: @efficiency + step[3], gain }
+  Lesson { scale, bias: @bias + step[bias_at], efficiency: @efficiency + step[efficiency_at], gain }
 }
 
 // One surprise may be a glitch, but a run of them means that the store or the sensor isn't what the

@@ -7,8 +7,11 @@ pub type Magnitude = F64 where 0.0 <= it <= 1e19
 
 pub type Capacity = Int where it >= 1
 pub type Span = F64 where 0.0 < it <= 100.0
-pub type Efficiency = F64 where 10.0 <= it <= 100.0
 pub type Threshold = Int where it >= 0
+
+pub const min_efficiency = 10.0
+pub const max_efficiency = 100.0
+pub type Efficiency = F64 where min_efficiency <= it <= max_efficiency
 
 // Flows are multiplied by up to this much, so it's limited to keep the filter's numbers finite.
 pub type Factor = F64 where 1.0 < it <= 1000.0

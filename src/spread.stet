@@ -95,24 +95,24 @@ pub inline fn Spread.add(edit self, source: Vector) {
 
   claim never panics
 
-  var rest = limited(source)
+  var left = limited(source)
   for i in 0..4 {
-    invariant is_within(rest, max_error)
+    invariant is_within(left, max_error)
 
-    if rest[i] == 0.0 { continue }
+    if left[i] == 0.0 { continue }
     kept = @sources[i]
 
     // This rotation would only swap the two. It's common, since `of` starts from no error.
     if kept[i] == 0.0 {
-      @sources[i] = rest
-      rest = kept
+      @sources[i] = left
+      left = kept
       continue
     }
 
-    (cosine, sine) = unit_vector(kept[i], rest[i])
-    @sources[i] = combined(kept, cosine, rest, sine)
-    rest = combined(rest, cosine, kept, -sine)
-    rest[i] = 0.0
+    (cosine, sine) = unit_vector(kept[i], left[i])
+    @sources[i] = combined(kept, cosine, left, sine)
+    left = combined(left, cosine, kept, -sine)
+    left[i] = 0.0
   }
 }
 
