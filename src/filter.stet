@@ -9,16 +9,19 @@
 // flow between them.
 
 import bytes { Bytes }
-import ./anchor { Level, Outcome, max_surprise }
-import ./doubt { Doubt, unknown_doubt }
+import ./anchor { Level, Outcome }
+import ./doubt {
+  Doubts, evident_shrinkage, is_in_doubt, lower_doubts, no_doubts, raise_doubts, unknown_doubts,
+}
+import ./evidence { Evidence }
 import ./history { Mark }
 import ./numbers {
-  bias_at, efficiency_at, level_at, only_bias, only_efficiency, only_level, only_scale, scale_at,
-  vector_of, with_level,
+  bias_at, efficiency_at, first_errors, level_at, only_bias, only_efficiency, only_level,
+  only_scale, scale_at, vector_of, with_level,
 }
 import ./pair { is_clearly_far }
-import ./settings { Efficiency, Settings, max_efficiency, min_efficiency, percent_of_nominal }
-import ./spread { Spread, Vector, dot, is_within, scaled, sum }
+import ./settings { Efficiency, Settings, max_efficiency, min_efficiency }
+import ./spread { Spread, Vector, dot, is_within, scaled }
 import ./stretch { Stretch }
 
 // Stores wear and sensors age. Each is expected to wander by as much as its setting's error in this
@@ -27,17 +30,8 @@ const wear_hours = 4.0 * 365.0 * 24.0
 const wear_capacities = 2000.0
 const sensor_aging_hours = 365.0 * 24.0
 
-// Surprises widen the bias's error to at most this many times its setting.
-const max_bias_widening = 10.0
-
-// They widen the efficiency's to at most this many points, which is the most that can be set.
-const max_efficiency_error = 100.0
-
 // No sensor can report more: it's over 2^63 units each microsecond, for a capacity of 1.
 const max_bias = 4e30
-
-// The three that are learned, and that a surprise puts in doubt.
-const learned = [only_scale, only_bias, only_efficiency]
 
 pub type Filter {
   pub readonly level: F64,
@@ -45,8 +39,7 @@ pub type Filter {
   pub readonly bias: F64,
   pub readonly efficiency: Efficiency = 100.0,
   spread: Spread,
-  // For each of `learned`, until anchors have borne it out.
-  doubts: [Doubt?; 3] = [unknown_doubt, unknown_doubt, unknown_doubt],
+  doubts: Doubts = unknown_doubts,
 }
   claim @level == @level  // It isn't NaN.
   claim 0.001 <= @scale <= 1000.0
@@ -55,11 +48,12 @@ pub type Filter {
 pub Filter is Bytes
 
 pub fn Filter.new(start: Level, settings: Settings) -> Filter {
+  first = first_errors(settings)
   spread = Spread.of([
     vector_of(level: start.error),
-    vector_of(scale: first_scale_error(settings)),
-    vector_of(bias: first_bias_error(settings)),
-    vector_of(efficiency: settings.efficiency_error),
+    vector_of(scale: first[scale_at]),
+    vector_of(bias: first[bias_at]),
+    vector_of(efficiency: first[efficiency_at]),
   ])
 
   Filter {
@@ -68,14 +62,8 @@ pub fn Filter.new(start: Level, settings: Settings) -> Filter {
     bias: 0.0,
     efficiency: settings.efficiency,
     spread,
-    doubts: [none, none, none],
+    doubts: no_doubts,
   }
-}
-
-fn first_scale_error(settings: Settings) -> F64 { settings.capacity_error / 100.0 }
-
-fn first_bias_error(settings: Settings) -> F64 {
-  if settings.bias_error is some(error) { percent_of_nominal(settings, error) } else { 0.1 }
 }
 
 pub fn Filter.level_error(self) -> F64 {
@@ -149,9 +137,10 @@ pub fn Filter.age(edit self, stretch: Stretch, settings: Settings) {
 
   wear = stretch.hours / wear_hours + stretch.both_ways / 100.0 / wear_capacities
   aging = stretch.hours / sensor_aging_hours
-  @spread.add(scaled(only_scale, first_scale_error(settings) * wear.sqrt()))
-  @spread.add(scaled(only_bias, first_bias_error(settings) * aging.sqrt()))
-  @spread.add(scaled(only_efficiency, settings.efficiency_error * wear.sqrt()))
+  first = first_errors(settings)
+  @spread.add(scaled(only_scale, first[scale_at] * wear.sqrt()))
+  @spread.add(scaled(only_bias, first[bias_at] * aging.sqrt()))
+  @spread.add(scaled(only_efficiency, first[efficiency_at] * wear.sqrt()))
 }
 
 fn flow_variance(stretch: Stretch, settings: Settings) -> F64 {
@@ -185,7 +174,7 @@ pub fn Filter.learn(
   claim if result is :corrected | :bias_learned | :efficiency_learned { far.is_empty() }
   claim if result is :bias_learned | :efficiency_learned { baseline is not none }
 
-  outcome: Outcome = if not @is_plausible(@evidence_of(seen)) {
+  outcome: Outcome = if not @evidence_of(seen).is_plausible(@spread) {
     :surprising
   } else if far.min_by(mark => @scale_noise(mark, seen, settings)) is some(earlier) {
     @learn_scale(earlier, seen, settings)
@@ -195,7 +184,7 @@ pub fn Filter.learn(
     :corrected
   }
 
-  if outcome is :surprising { @doubt(settings) }
+  if outcome is :surprising { raise_doubts(edit @doubts, edit @spread, settings) }
   outcome
 }
 
@@ -207,11 +196,12 @@ pub fn Filter.set_level(edit self, seen: Level) {
 }
 
 // `weighed` is the anchor combined with the gauge's estimate, which the level carries on from.
+// Learning leaves the level alone, so that an anchor moves it only once.
 pub fn Filter.correct_level(edit self, seen: Level, weighed: Level) {
   evidence = @evidence_of(seen)
-  @update_spread(evidence, scaled(only_level, @best_gain(evidence)[level_at]))
+  evidence.update(edit @spread, scaled(only_level, evidence.best_gain(@spread)[level_at]))
   @level = weighed.percent
-  @raise_error(only_level, weighed.error)
+  @spread.raise_error(only_level, weighed.error)
 }
 
 // How poor a measure of the scale a pair of anchors is. Old ones suffer from the unknown bias, and
@@ -233,13 +223,13 @@ fn Filter.learn_scale(edit self, earlier: Mark, seen: Level, settings: Settings)
   lesson = @lesson_of(evidence, moves_scale: true, moves_efficiency)
   factor = settings.max_capacity_factor
   is_in_range = 1.0 / factor <= lesson.scale <= factor and -max_bias <= lesson.bias <= max_bias
-  if not (@is_plausible(evidence) and is_in_range) { return :surprising }
+  if not (evidence.is_plausible(@spread) and is_in_range) { return :surprising }
 
   before = copy self
   @scale = lesson.scale
   @bias = lesson.bias
   if moves_efficiency { @efficiency = lesson.efficiency }
-  @update_spread(evidence, lesson.gain)
+  evidence.update(edit @spread, lesson.gain)
   @restate_spread(before, earlier.since, moves_efficiency)
   :capacity_learned
 }
@@ -269,12 +259,14 @@ fn Filter.learn_drift(edit self, earlier: Mark, seen: Level, settings: Settings)
       >= evidence.variance
 
   lesson = @lesson_of(evidence, moves_scale: false, moves_efficiency: shows_efficiency)
-  if not (@is_plausible(evidence) and -max_bias <= lesson.bias <= max_bias) { return :surprising }
+  if not (evidence.is_plausible(@spread) and -max_bias <= lesson.bias <= max_bias) {
+    return :surprising
+  }
 
   before = copy self
   @bias = lesson.bias
   if shows_efficiency { @efficiency = lesson.efficiency }
-  @update_spread(evidence, lesson.gain)
+  evidence.update(edit @spread, lesson.gain)
 
   // Fair weights were already worked out for the new values.
   if not is_miscounted { @restate_spread(before, earlier.since, shows_efficiency) }
@@ -297,7 +289,7 @@ fn Filter.with_fair_blame(
   pair.weights[scale_at] = seen_change / @scale
   pair.weights[efficiency_at] = 0.0
   for _ in 0..2 {
-    bias = @bias + @best_gain(pair)[bias_at] * pair.surprise
+    bias = @bias + pair.best_gain(@spread)[bias_at] * pair.surprise
     pair.weights[efficiency_at] = @scale * real_inflow(stretch, bias) / 100.0
   }
 
@@ -311,7 +303,7 @@ fn Filter.is_miscounted(self, pair: Evidence, fair: Evidence) -> Bool {
   seen_move = fair.weights[scale_at]
   unseen_move = pair.weights[scale_at] - seen_move
   unseen_variance = @spread.variance(scaled(only_scale, unseen_move))
-  not @is_plausible(Evidence { ..pair, weights: scaled(only_scale, seen_move) })
+  not Evidence { ..pair, weights: scaled(only_scale, seen_move) }.is_plausible(@spread)
     or (unseen_move.abs() > seen_move.abs() and unseen_variance > 4.0 * pair.variance)
     or 2.0 * fair.weights[efficiency_at].abs() < pair.weights[efficiency_at].abs()
 }
@@ -348,7 +340,7 @@ fn Filter.restate_spread(edit self, before: Filter, stretch: Stretch, has_moved_
 data Lesson { scale: F64, bias: F64, efficiency: F64, gain: Vector }
 
 fn Filter.lesson_of(self, evidence: Evidence, moves_scale: Bool, moves_efficiency: Bool) -> Lesson {
-  best = @best_gain(evidence)
+  best = evidence.best_gain(@spread)
   var gain = copy best
   if not moves_scale { gain[scale_at] = 0.0 }
   if not moves_efficiency { gain[efficiency_at] = 0.0 }
@@ -359,13 +351,13 @@ fn Filter.lesson_of(self, evidence: Evidence, moves_scale: Bool, moves_efficienc
 
   // The efficiency stops at its end, and the others have to explain what it can't, or that miss
   // would come back with every cycle. Each moves as far as its error goes with the excess's.
-  var taught = copy self
-  taught.update_spread(evidence, best)
+  var taught = copy @spread
+  evidence.update(edit taught, best)
   excess_weights =
     vector_of(scale: if moves_scale { @efficiency - end } else { 0.0 }, efficiency: @scale)
   excess = (free.efficiency - end) * free.scale
-  shares = taught.spread.covariances(excess_weights)
-  back = scaled(shares, excess / taught.spread.variance(excess_weights) / evidence.surprise)
+  shares = taught.covariances(excess_weights)
+  back = scaled(shares, excess / taught.variance(excess_weights) / evidence.surprise)
   if moves_scale { gain[scale_at] -= back[scale_at] }
   gain[bias_at] -= back[bias_at]
   gain[efficiency_at] -= back[efficiency_at]
@@ -380,51 +372,15 @@ fn Filter.lesson_by(self, gain: Vector, surprise: F64) -> Lesson {
   Lesson { scale, bias: @bias + step[bias_at], efficiency: @efficiency + step[efficiency_at], gain }
 }
 
-// One surprise may be a glitch, but a run of them means that the store or the sensor isn't what the
-// filter thinks. So each one makes it less sure, until it's able to learn the truth.
-fn Filter.doubt(edit self, settings: Settings) {
-  for i, number in learned {
-    trusted_error = @doubts[i]?.trusted_error else @spread.variance(number).sqrt()
-    @doubts[i] = Doubt.new(trusted_error)
-  }
-
-  @widen(only_scale, first_scale_error(settings), settings.max_capacity_factor)
-  @widen(only_bias, first_bias_error(settings), first_bias_error(settings) * max_bias_widening)
-  @widen(only_efficiency, settings.efficiency_error, max_efficiency_error)
-}
-
-// Doubles one number's error, to no less than `least`, and no further than `most`.
-fn Filter.widen(edit self, number: Vector, least: F64, most: F64) {
-  @raise_error(number, (2.0 * @spread.variance(number).sqrt()).clamp(least, most))
-}
-
-fn Filter.raise_error(edit self, number: Vector, error: F64) {
-  missing = error.powi(2) - @spread.variance(number)
-  if missing > 0.0 { @spread.add(scaled(number, missing.sqrt())) }
-}
-
-// Takes back as much of each doubt as the anchors since the surprise have shown to be needless, now
-// that `seen` has followed `previous`. Close pairs count too, though they can't teach the scale.
+// Lets a pair of consecutive anchors count toward ending any doubt. Close pairs count too, though
+// they can't teach the scale.
 pub fn Filter.bear_out(edit self, previous: Mark, seen: Level, settings: Settings) {
   claim identical(self, Filter { ..old self, spread: @spread, doubts: @doubts })
 
-  if @doubts.all(doubt => doubt is none) { return }
-
+  if not is_in_doubt(@doubts) { return }
+  values = vector_of(@level, @scale, @bias, @efficiency)
   pair = @evidence_between(previous, seen, settings)
-  values = [@scale, @bias, @efficiency]
-  first_errors = [
-    first_scale_error(settings),
-    first_bias_error(settings),
-    settings.efficiency_error,
-  ]
-  for i, number in learned {
-    var doubt = @doubts[i] else continue
-    doubt.add_pair(values[i], dot(number, pair.weights), pair.surprise, pair.variance)
-    trusted_error = min(doubt.trusted_error, first_errors[i])
-    error = min(@spread.variance(number).sqrt(), doubt.error_left(values[i]))
-    @lower_error(number, max(error, trusted_error))
-    @doubts[i] = if error <= trusted_error { none } else { doubt }
-  }
+  lower_doubts(edit @doubts, edit @spread, values, pair, settings)
 }
 
 // Whether two anchors with this flow between them are further apart than their noise could put
@@ -436,32 +392,7 @@ pub fn Filter.is_clear_of_noise(
   flow: Stretch,
   settings: Settings,
 ) -> Bool {
-  is_clearly_far(a, b, @change_over(flow) * @evident_shrinkage(), settings)
-}
-
-// How many times smaller than its learned capacity the anchors since a surprise have shown the
-// store to be, or else 1. Going by what was learned, such a store would never seem to move far.
-fn Filter.evident_shrinkage(self) -> F64 {
-  least_scale = @doubts[0]?.least_value() else return 1.0
-  max(least_scale / @scale, 1.0)
-}
-
-// The other numbers lose the part of their errors that went with this one's.
-fn Filter.lower_error(edit self, number: Vector, error: F64) {
-  variance = @spread.variance(number)
-  if error >= variance.sqrt() { return }
-  gain = scaled(@spread.covariances(number), (1.0 - error / variance.sqrt()) / variance)
-  @spread = @spread.after(source => sum(source, scaled(gain, -dot(number, source))))
-}
-
-// A measurement, in points of level.
-data Evidence {
-  // What was seen, less what was expected.
-  surprise: F64,
-  // How much of that an error in each number would cause.
-  weights: Vector,
-  // The measurement's own noise, which is never 0.
-  variance: F64,
+  is_clearly_far(a, b, @change_over(flow) * evident_shrinkage(@doubts, @scale), settings)
 }
 
 fn Filter.evidence_of(self, seen: Level) -> Evidence {
@@ -486,25 +417,4 @@ fn Filter.evidence_between(self, earlier: Mark, seen: Level, settings: Settings)
       + flow_variance(earlier.since, settings)
       + (now - at_the_time).powi(2),
   }
-}
-
-fn Filter.surprise_variance(self, evidence: Evidence) -> F64 {
-  @spread.variance(evidence.weights) + evidence.variance
-}
-
-fn Filter.is_plausible(self, evidence: Evidence) -> Bool {
-  evidence.surprise.abs() <= F64(max_surprise) * @surprise_variance(evidence).sqrt()
-}
-
-// How far each number should move for each point of surprise.
-fn Filter.best_gain(self, evidence: Evidence) -> Vector {
-  scaled(@spread.covariances(evidence.weights), 1.0 / @surprise_variance(evidence))
-}
-
-// Updates the uncertainty of all four numbers for a gain. That's done in Joseph's form, which is
-// right for any gain, and so for one that leaves a number alone. The caller moves the numbers, and
-// only correct_level moves the level, so that an anchor moves it only once.
-fn Filter.update_spread(edit self, evidence: Evidence, gain: Vector) {
-  @spread = @spread.after(error => sum(error, scaled(gain, -dot(evidence.weights, error))))
-  @spread.add(scaled(gain, evidence.variance.sqrt()))
 }

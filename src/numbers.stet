@@ -1,6 +1,7 @@
 // The four numbers that the filter estimates, and where each is in a Vector. That may hold their
 // values, an error in them, a gain, or the weights of a sum of them. The order is saved.
 
+import ./settings { Settings, percent_of_nominal }
 import ./spread { Vector }
 
 // In percent of the real capacity.
@@ -32,3 +33,16 @@ pub const only_level = vector_of(level: 1.0)
 pub const only_scale = vector_of(scale: 1.0)
 pub const only_bias = vector_of(bias: 1.0)
 pub const only_efficiency = vector_of(efficiency: 1.0)
+
+// The errors that the settings give for the three numbers that are learned.
+pub fn first_errors(settings: Settings) -> Vector {
+  vector_of(
+    scale: settings.capacity_error / 100.0,
+    bias: if settings.bias_error is some(error) {
+      percent_of_nominal(settings, error)
+    } else {
+      0.1
+    },
+    efficiency: settings.efficiency_error,
+  )
+}

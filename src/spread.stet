@@ -168,3 +168,18 @@ pub fn Spread.covariances(self, weights: Vector) -> Vector {
 
   covariances
 }
+
+// Makes the error of one number at least this large. `number` has a 1 for it, and 0 for the others.
+pub fn Spread.raise_error(edit self, number: Vector, error: F64) {
+  missing = error.powi(2) - @variance(number)
+  if missing > 0.0 { @add(scaled(number, missing.sqrt())) }
+}
+
+// Makes the error of one number at most this large. The others lose the part of theirs that went
+// with it.
+pub fn Spread.lower_error(edit self, number: Vector, error: F64) {
+  variance = @variance(number)
+  if error >= variance.sqrt() { return }
+  gain = scaled(@covariances(number), (1.0 - error / variance.sqrt()) / variance)
+  self = @after(source => sum(source, scaled(gain, -dot(number, source))))
+}
