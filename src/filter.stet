@@ -218,20 +218,9 @@ fn Filter.drift_variance(self, stretch: Stretch) -> F64 {
 }
 
 fn Filter.learn_scale(edit self, earlier: Mark, seen: Level, settings: Settings) -> Outcome {
-  evidence = @evidence_between(earlier, seen, settings)
-  moves_efficiency = settings.efficiency_error > 0.0
-  lesson = @lesson_of(evidence, moves_scale: true, moves_efficiency)
-  factor = settings.max_capacity_factor
-  is_in_range = 1.0 / factor <= lesson.scale <= factor and -max_bias <= lesson.bias <= max_bias
-  if not (evidence.is_plausible(@spread) and is_in_range) { return :surprising }
-
-  before = copy self
-  @scale = lesson.scale
-  @bias = lesson.bias
-  if moves_efficiency { @efficiency = lesson.efficiency }
-  evidence.update(edit @spread, lesson.gain)
-  @restate_spread(before, earlier.since, moves_efficiency)
-  :capacity_learned
+  pair = @evidence_between(earlier, seen, settings)
+  scope = Scope { moves_scale: true, moves_efficiency: settings.efficiency_error > 0.0 }
+  @take_lesson(pair, scope, restates_for: earlier.since, settings)
 }
 
 // Learns the bias and the efficiency, which need no change in level to show.
@@ -244,33 +233,58 @@ fn Filter.learn_drift(edit self, earlier: Mark, seen: Level, settings: Settings)
   // Weights that follow a pair's own noise push the same way whichever way that noise went, and
   // over years it adds up. So they go by the flow, unless that was plainly miscounted.
   fair = @with_fair_blame(pair, seen.percent - earlier.level.percent, earlier.since)
-  is_miscounted = @is_miscounted(pair, fair)
-  evidence = if is_miscounted { fair } else { pair }
-
-  // It's only noise that kept this pair from teaching the scale, and always noise of one sign.
-  moved = @change_over(earlier.since)
-  if not is_miscounted and is_clearly_far(earlier.level, seen, moved, settings) {
-    return :corrected
+  if @is_miscounted(pair, fair) {
+    // Fair weights were already worked out for the new values, so there's nothing to restate.
+    @take_lesson(fair, @drift_scope(fair, settings), restates_for: none, settings)
+  } else if is_clearly_far(earlier.level, seen, @change_over(earlier.since), settings) {
+    // It's only noise that kept this pair from teaching the scale, and always noise of one sign.
+    :corrected
+  } else {
+    @take_lesson(pair, @drift_scope(pair, settings), restates_for: earlier.since, settings)
   }
+}
 
-  // An idle store's noise would wear the efficiency down, so there has to be real inflow.
-  shows_efficiency = settings.efficiency_error > 0.0
-    and @spread.variance(scaled(only_efficiency, evidence.weights[efficiency_at]))
-      >= evidence.variance
+// Which numbers a pair may move, besides the bias.
+data Scope { moves_scale: Bool, moves_efficiency: Bool }
 
-  lesson = @lesson_of(evidence, moves_scale: false, moves_efficiency: shows_efficiency)
-  if not (evidence.is_plausible(@spread) and -max_bias <= lesson.bias <= max_bias) {
-    return :surprising
-  }
+// An idle store's noise would wear the efficiency down, so there has to be real inflow.
+fn Filter.drift_scope(self, pair: Evidence, settings: Settings) -> Scope {
+  moves_efficiency = settings.efficiency_error > 0.0
+    and @spread.variance(scaled(only_efficiency, pair.weights[efficiency_at])) >= pair.variance
+
+  Scope { moves_scale: false, moves_efficiency }
+}
+
+// Moves the numbers to where a pair would take them, unless that can't be believed. `restates_for`
+// is the pair's flow, if the errors then have to be restated.
+fn Filter.take_lesson(
+  edit self,
+  pair: Evidence,
+  scope: Scope,
+  restates_for: Stretch?,
+  settings: Settings,
+) -> Outcome {
+  lesson = @lesson_of(pair, scope)
+  factor = settings.max_capacity_factor
+  is_in_range = -max_bias <= lesson.bias <= max_bias
+    and (not scope.moves_scale or 1.0 / factor <= lesson.scale <= factor)
+
+  if not (pair.is_plausible(@spread) and is_in_range) { return :surprising }
 
   before = copy self
+  if scope.moves_scale { @scale = lesson.scale }
   @bias = lesson.bias
-  if shows_efficiency { @efficiency = lesson.efficiency }
-  evidence.update(edit @spread, lesson.gain)
+  if scope.moves_efficiency { @efficiency = lesson.efficiency }
+  pair.update(edit @spread, lesson.gain)
+  if restates_for is some(stretch) { @restate_spread(before, stretch, scope.moves_efficiency) }
 
-  // Fair weights were already worked out for the new values.
-  if not is_miscounted { @restate_spread(before, earlier.since, shows_efficiency) }
-  if shows_efficiency { :efficiency_learned } else { :bias_learned }
+  if scope.moves_scale {
+    :capacity_learned
+  } else if scope.moves_efficiency {
+    :efficiency_learned
+  } else {
+    :bias_learned
+  }
 }
 
 // The scale is only blamed in proportion to the change that was seen. From full to full there's
@@ -339,11 +353,11 @@ fn Filter.restate_spread(edit self, before: Filter, stretch: Stretch, has_moved_
 // filter would be sure of values that it hadn't taken.
 data Lesson { scale: F64, bias: F64, efficiency: F64, gain: Vector }
 
-fn Filter.lesson_of(self, evidence: Evidence, moves_scale: Bool, moves_efficiency: Bool) -> Lesson {
+fn Filter.lesson_of(self, evidence: Evidence, scope: Scope) -> Lesson {
   best = evidence.best_gain(@spread)
   var gain = copy best
-  if not moves_scale { gain[scale_at] = 0.0 }
-  if not moves_efficiency { gain[efficiency_at] = 0.0 }
+  if not scope.moves_scale { gain[scale_at] = 0.0 }
+  if not scope.moves_efficiency { gain[efficiency_at] = 0.0 }
 
   free = @lesson_by(gain, evidence.surprise)
   end = free.efficiency.clamp(min_efficiency, max_efficiency)
@@ -354,11 +368,11 @@ fn Filter.lesson_of(self, evidence: Evidence, moves_scale: Bool, moves_efficienc
   var taught = copy @spread
   evidence.update(edit taught, best)
   excess_weights =
-    vector_of(scale: if moves_scale { @efficiency - end } else { 0.0 }, efficiency: @scale)
+    vector_of(scale: if scope.moves_scale { @efficiency - end } else { 0.0 }, efficiency: @scale)
   excess = (free.efficiency - end) * free.scale
   shares = taught.covariances(excess_weights)
   back = scaled(shares, excess / taught.variance(excess_weights) / evidence.surprise)
-  if moves_scale { gain[scale_at] -= back[scale_at] }
+  if scope.moves_scale { gain[scale_at] -= back[scale_at] }
   gain[bias_at] -= back[bias_at]
   gain[efficiency_at] -= back[efficiency_at]
   Lesson { ..@lesson_by(gain, evidence.surprise), efficiency: end }
