@@ -354,11 +354,11 @@ pub fn Gauge.add_anchor(edit self, anchor: Anchor) -> Outcome {
     mark.level.percent == anchor.percent() or (old @history).has(mark.level.percent)
   }
 
-  if @is_repeat(anchor) { return :repeated }
-
   seen = level_of(anchor, @settings)
 
   outcome = if @continues_series(anchor) and edit @series is some(series) {
+    if series.agrees_with(seen) { return :repeated }
+
     // It's a follow-up. Polling finds one sooner or later, and its noise is then all that it adds,
     // so it's paired with no other anchor. Nor does it start the series again, or polling could
     // keep one from ever ending.
@@ -410,7 +410,7 @@ fn Gauge.continues_series(self, anchor: Anchor) -> Bool {
     and series.is_continued_by(level_of(anchor, @settings), @totals, @capacity())
 }
 
-fn Gauge.is_repeat(self, anchor: Anchor) -> Bool {
+spec fn Gauge.is_repeat(self, anchor: Anchor) -> Bool {
   @continues_series(anchor)
     and @series is some(series)
     and series.agrees_with(level_of(anchor, @settings))
