@@ -18,8 +18,8 @@ import ./doubt {
 import ./evidence { Evidence }
 import ./history { Mark }
 import ./numbers {
-  bias_at, efficiency_at, first_errors, level_at, only_bias, only_efficiency, only_level,
-  only_scale, scale_at, vector_of, with_level,
+  bias_at, efficiency_at, first_bias_error, first_scale_error, level_at, only_bias, only_efficiency,
+  only_level, only_scale, scale_at, vector_of, with_level,
 }
 import ./pair { is_clearly_far }
 import ./settings { Efficiency, Settings, max_efficiency, min_efficiency }
@@ -50,12 +50,11 @@ pub type Filter {
 pub Filter is Bytes
 
 pub fn Filter.new(start: Level, settings: Settings) -> Filter {
-  first = first_errors(settings)
   spread = Spread.of([
     vector_of(level: start.error),
-    vector_of(scale: first[scale_at]),
-    vector_of(bias: first[bias_at]),
-    vector_of(efficiency: first[efficiency_at]),
+    vector_of(scale: first_scale_error(settings)),
+    vector_of(bias: first_bias_error(settings)),
+    vector_of(efficiency: settings.efficiency_error),
   ])
 
   Filter {
@@ -139,10 +138,9 @@ pub fn Filter.age(edit self, stretch: Stretch, settings: Settings) {
 
   wear = stretch.hours / wear_hours + stretch.both_ways / 100.0 / wear_capacities
   aging = stretch.hours / sensor_aging_hours
-  first = first_errors(settings)
-  @spread.add(scaled(only_scale, first[scale_at] * wear.sqrt()))
-  @spread.add(scaled(only_bias, first[bias_at] * aging.sqrt()))
-  @spread.add(scaled(only_efficiency, first[efficiency_at] * wear.sqrt()))
+  @spread.add(scaled(only_scale, first_scale_error(settings) * wear.sqrt()))
+  @spread.add(scaled(only_bias, first_bias_error(settings) * aging.sqrt()))
+  @spread.add(scaled(only_efficiency, settings.efficiency_error * wear.sqrt()))
 }
 
 fn flow_variance(stretch: Stretch, settings: Settings) -> F64 {

@@ -37,12 +37,14 @@ pub const only_efficiency = vector_of(efficiency: 1.0)
 // The errors that the settings give for the three numbers that are learned.
 pub fn first_errors(settings: Settings) -> Vector {
   vector_of(
-    scale: settings.capacity_error / 100.0,
-    bias: if settings.bias_error is some(error) {
-      percent_of_nominal(settings, error)
-    } else {
-      0.1
-    },
+    scale: first_scale_error(settings),
+    bias: first_bias_error(settings),
     efficiency: settings.efficiency_error,
   )
+}
+
+pub fn first_scale_error(settings: Settings) -> F64 { settings.capacity_error / 100.0 }
+
+pub fn first_bias_error(settings: Settings) -> F64 {
+  if settings.bias_error is some(error) { percent_of_nominal(settings, error) } else { 0.1 }
 }
