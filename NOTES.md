@@ -10,7 +10,7 @@
 7. A flow that's refused changes nothing.
 8. An anchor never moves the estimate away from its own level, or past it.
 9. A repeat changes nothing, however often I give it. README.md says which readings are repeats.
-10. Noise in honest readings doesn't make my store seem much smaller, or much less efficient, than it is, however often I poll. README.md gives the figures.
+10. Noise in honest readings doesn't make my store seem much smaller, or much less efficient, than it is, however often I poll. MEASUREMENTS.md gives the figures.
 11. The efficiency is always from 10% to 100%, and changes only at an anchor that says it learned the efficiency or the capacity.
 12. A flow at rest never moves the estimate. It's at rest when the size of its rate, as I supplied it, is under `rest_threshold`.
 13. Once true readings have borne the gauge out, a false one is as surprising as the first was.

@@ -77,7 +77,7 @@ A flow is *at rest* when the size of its rate, as you supplied it, is under the 
 
 Its limits are these:
 - **A real drain under the threshold goes unseen until the next anchor,** and so does a trickle in. The error doesn't grow to allow for it, so a vague reading corrects little, and a good one may be surprising. If it isn't, the drain may be learned as a smaller capacity, a lower efficiency or a bias.
-- **Idle time no longer teaches the bias.** It's learned only while the store is in use, where it's harder to tell from lost inflow. The table below shows what that costs.
+- **Idle time no longer teaches the bias.** It's learned only while the store is in use, where it's harder to tell from lost inflow. The figures in MEASUREMENTS.md show what that costs.
 - If the sensor always reads on one side of 0, a display that has to move the other way waits until the store is used, or you give a flow of 0.
 
 ## When some of the inflow is lost
@@ -98,32 +98,11 @@ if battery.add_anchor(:full) is :efficiency_learned {
 
 A flow that you supply as positive counts as its amount less the bias, times the efficiency. The totals stay as you supplied them. The efficiency is learned from two anchors with inflow between them, which needn't be far apart in level. An anchor that relearns the capacity too returns `:capacity_learned`.
 
-This is how far from the truth the gauge ended, in either direction, as the mean of 20 simulated batteries. The bias is in units per hour, and the rest are in points unless they say otherwise. The display's figure is its root mean square error over the last 182 days.
-
-| Battery | Reading's error | Efficiency | Capacity | Bias | Display |
-|-|-|-|-|-|-|
-| Keeps 70% | 2 | 0.5 | 1.0% | 6 | 1.0 |
-| Keeps 70% | 8 | 1.6 | 2.0% | 12 | 2.9 |
-| Keeps 85% | 2 | 0.7 | 0.9% | 5 | 1.0 |
-| Keeps 85% | 8 | 1.7 | 2.2% | 10 | 2.9 |
-| Keeps 100% | 2 | 0.3 | 1.0% | 5 | 0.9 |
-| Keeps 100% | 8 | 2.0 | 2.9% | 10 | 3.1 |
-| Keeps 90%, and 80% for a second year | 2 | 0.6 | 1.1% | 7 | 1.0 |
-| Keeps 90%, and 80% for a second year | 8 | 1.2 | 3.5% | 16 | 3.0 |
-| Keeps 85%, with the default settings | 2 | 15.0 | 11.1% | 246 | 8.4 |
-| Keeps 85%, with the default settings | 8 | 15.0 | 29.3% | 68 | 8.2 |
-| Keeps 85%, with a rest threshold of 100 | 2 | 1.3 | 1.1% | 28 | 0.9 |
-| Keeps 85%, with a rest threshold of 100 | 8 | 2.0 | 1.9% | 43 | 2.4 |
-| Keeps 85%, and is never idle | 2 | 1.5 | 0.9% | 25 | 1.3 |
-| Keeps 85%, and is never idle | 8 | 2.0 | 1.8% | 37 | 3.5 |
-| Keeps 70%, never idle, every day alike | 2 | 0.3 | 0.6% | 10 | 0.5 |
-| Keeps 70%, never idle, every day alike | 8 | 1.3 | 1.5% | 44 | 0.8 |
-
-Each had the example's settings, really held 80,000, started full, and had a sensor with a bias of 50 that was read hourly. On a working day it was drawn to a level from 20 to 55, left to settle, read, and charged to a level from 60 to 95, or every seventh day to full. Fourteen working days alternated with 14 idle ones, for 364 days. Where every day was alike, it went from full to 40 and back.
+[MEASUREMENTS.md](MEASUREMENTS.md) gives how well that worked on simulated batteries.
 
 The limit is that lost inflow and a bias both look like charge that went missing, and it takes idle time or cycles of different sizes to tell them apart.
 - If the store never stands idle, or a rest threshold hides that time, the bias is several times further off, and the efficiency suffers with it.
-- If its cycles are all alike too, the two can't be told apart at all, so the table's last rows depend on the first guesses. The display is still right on those cycles if they're deep enough to teach the capacity, but may drift in an idle spell. So set `bias_error` as low as you honestly can, or, with no rest threshold, give an anchor before and after a long idle spell.
+- If its cycles are all alike too, the two can't be told apart at all, so they depend on the first guesses. The display is still right on those cycles if they're deep enough to teach the capacity, but may drift in an idle spell. So set `bias_error` as low as you honestly can, or, with no rest threshold, give an anchor before and after a long idle spell.
 - Settings that are right stay right on such a routine. After five years of daily cycles, from 5 to 60 points deep and with readings of up to 8 points, the mean efficiency was within 5 points of the truth. If the cycles are too shallow to teach a capacity that's wrong, some of that error goes into the efficiency and the bias.
 - With 8-point readings, the efficiency is mostly two or three times further off than with 2-point ones. Near 100 it comes out low, since noise can't push it higher.
 - A sensor that jitters around 0 at rest loses a share of each positive sample and none of the negative ones, which is taken for a bias. Set a rest threshold, or average its samples before you give them.
@@ -149,40 +128,7 @@ The limit is that only anchors that could have shown a change count. Fulls alone
 ## Learning the capacity from noisy readings
 Noise can push two readings `min_span` apart when the level has moved less, which would make the store seem small. So a pair teaches the capacity only if it's at least `min_span` apart, and also clears that span by a margin: by four of its errors going by its levels, or by one going by the flow between them. A pair's error is its two anchors' combined, so with 8-point readings that's 85 points by their levels or 51 by the flow. Full and empty need no margin.
 
-This is how low the capacity came out, as the mean of 200 simulated stores. A negative figure means that it came out high.
-
-| Reading's error | Span 20 | Span 40 | Span 55 | Span 70 |
-|-|-|-|-|-|
-| 2 points | 0.0% | 0.0% | 0.1% | 0.3% |
-| 4 points | 0.0% | 0.1% | 0.5% | -0.4% |
-| 8 points | 0.2% | 0.7% | 1.0% | -1.2% |
-
-Each store had a perfect sensor and exactly its nominal capacity. It started full, and made 300 moves of 12 hours, each to a level drawn evenly from 10 to 90, and each followed by a reading with a normal error that was stated truthfully. A single store may be a few percent to either side of the mean, and over 10% with 8-point readings and a level that moves less.
-
-Frequent noisy readings still leave it a little low. These are means of 30 such stores, at the default span:
-
-| Levels | Readings per move | 2 points | 4 points | 8 points |
-|-|-|-|-|-|
-| 10 to 90 | 10 | 1% | 2% | 3% |
-| 20 to 80 | 10 | 1% | 2% | 3% |
-| 30 to 70 | 1 | -1% | -1% | 0% |
-| 40 to 60 | 1 | -1% | -1% | 1% |
-| 45 to 55 | 1 | 0% | -1% | 0% |
-
-From 10 to 90, stores that held from 40% to 200% of their nominal were learned to within 10%, on average.
-
-The limit that remains is that the level has to range over more than `min_span` and its margin. If it doesn't, a store that's really smaller goes unnoticed. A narrower span notices it, but lets more noise in. These are means of 30 too:
-
-| Store, from 30 to 70 | Span | 2 points | 4 points | 8 points |
-|-|-|-|-|-|
-| Holds 80% of its nominal, and is never full | 40 | -25% | -25% | -25% |
-| Holds 80% of its nominal, and is never full | 20 | 0% | 1% | -1% |
-| The right size, after 3,000 moves | 40 | -1% | -1% | 0% |
-| The right size, after 3,000 moves | 20 | 0% | 1% | 6% |
-| The same, with 10 readings per move | 40 | 1% | 1% | 4% |
-| The same, with 10 readings per move | 20 | 2% | 2% | 8% |
-
-So:
+[MEASUREMENTS.md](MEASUREMENTS.md) gives how well that worked on simulated stores. The level has to range over more than `min_span` and its margin, or a store that's really smaller goes unnoticed. So:
 - If the level ranges over 60 points or more, keep the default span.
 - If it ranges over about 40, set `min_span` to 20, and with 8-point readings give only one for each move.
 - If it stays within about 20, readings can't be relied on to teach the capacity. Set `capacity_error` to 0 if you know it.

@@ -6,7 +6,7 @@ import ./helpers { Run, mean, root_mean_square }
 
 const real_capacity = 80_000.0
 const real_bias = 50.0
-const readme: Str = embed "../README.md"
+const measurements: Str = embed "../MEASUREMENTS.md"
 
 // Fourteen working days alternate with `idle_days`, for a year at each of the true `efficiencies`.
 data Trial {
@@ -124,7 +124,7 @@ test "a year of standing idle with a biased and noisy sensor leaves the efficien
   expect gauge.efficiency() == 90.0
 }
 
-test "the README gives the misses that are measured" {
+test "MEASUREMENTS.md gives the misses that are measured" {
   set_time_limit(120s)
   (battery, trial) = each(
     ("Keeps 70%", Trial { efficiencies: [70.0] }),
@@ -152,8 +152,10 @@ test "the README gives the misses that are measured" {
     misses.display.to_fixed(1),
   ]
   heading = "| {battery} | {error} | "
-  expect readme.lines().first_where(line => line.starts_with(heading))
+  expect measurements.lines().first_where(line => line.starts_with(heading))
     == "{heading}{cells.join(" | ")} |"
 }
 
-expect readme.contains("| Battery | Reading's error | Efficiency | Capacity | Bias | Display |")
+expect measurements.contains(
+  "| Battery | Reading's error | Efficiency | Capacity | Bias | Display |"
+)

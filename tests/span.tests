@@ -1,10 +1,10 @@
 // Measures how noisy readings and `min_span` affect the capacity, to keep it near the truth and
-// README.md true of that.
+// MEASUREMENTS.md true of that.
 
 import ./wandering { Trial, default_span }
 
 const advised_span = 20.0
-const readme: Str = embed "../README.md"
+const measurements: Str = embed "../MEASUREMENTS.md"
 
 test "honest readings leave a store its size, however noisy or frequent, and however far it moves" {
   set_time_limit(120s)
@@ -24,7 +24,7 @@ test "a store that really is smaller or larger is learned from readings alone" {
   expect trial.miss(stores: 30) <= 10.0
 }
 
-// A cell of a table in the README. Adding 0 keeps a small negative mean from showing as -0.
+// A cell of a table in MEASUREMENTS.md. Adding 0 keeps a small negative mean from showing as -0.
 fn Trial.cell(self, stores: Int, places: u8 = 0) -> Text {
   steps = F64(10.0).powi(places)
   rounded = (@shortfall(stores) * steps).round() / steps + 0.0
@@ -32,29 +32,30 @@ fn Trial.cell(self, stores: Int, places: u8 = 0) -> Text {
 }
 
 fn expect_row(heading: Str, cells: [Text]) {
-  expect readme.lines().first_where(line => line.starts_with(heading)) == heading + cells.join("")
+  expect measurements.lines().first_where(line => line.starts_with(heading))
+    == heading + cells.join("")
 }
 
-// A row of the README's later tables, which have a column for each error.
+// A row of the later tables, which have a column for each error.
 fn expect_row_of_errors(heading: Str, trial: Trial) {
   expect_row(heading, [2.0, 4.0, 8.0].map(error => Trial { ..trial, error }.cell(stores: 30)))
 }
 
-test "the README gives the shortfall that's measured at each error and span" {
+test "MEASUREMENTS.md gives the shortfall that's measured at each error and span" {
   set_time_limit(120s)
   error = each(2.0, 4.0, 8.0)
   cells = [20.0, 40.0, 55.0, 70.0].map(span => Trial { error, span }.cell(stores: 200, places: 1))
   expect_row("| {error} points |", cells)
 }
 
-test "the README gives the shortfall when the level moves less, or is read more often" {
+test "MEASUREMENTS.md gives the shortfall when the level moves less, or is read more often" {
   set_time_limit(120s)
   (low, readings_per_move) = each((10.0, 10), (20.0, 10), (30.0, 1), (40.0, 1), (45.0, 1))
   trial = Trial { low, high: 100.0 - low, readings_on_the_way: readings_per_move - 1 }
   expect_row_of_errors("| {low} to {trial.high} | {readings_per_move} |", trial)
 }
 
-test "the README gives the limit for a level that ranges over no more than the span" {
+test "MEASUREMENTS.md gives the limit for a level that ranges over no more than the span" {
   set_time_limit(120s)
   narrow = Trial { span: each(default_span, advised_span), low: 30.0, high: 70.0 }
   (store, trial) = each(
@@ -72,6 +73,6 @@ test "the README gives the limit for a level that ranges over no more than the s
   expect_row_of_errors("| {store} | {trial.span} |", trial)
 }
 
-expect readme.contains("| Reading's error | Span 20 | Span 40 | Span 55 | Span 70 |")
-expect readme.contains("| Levels | Readings per move | 2 points | 4 points | 8 points |")
-expect readme.contains("| Store, from 30 to 70 | Span | 2 points | 4 points | 8 points |")
+expect measurements.contains("| Reading's error | Span 20 | Span 40 | Span 55 | Span 70 |")
+expect measurements.contains("| Levels | Readings per move | 2 points | 4 points | 8 points |")
+expect measurements.contains("| Store, from 30 to 70 | Span | 2 points | 4 points | 8 points |")
