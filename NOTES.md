@@ -9,7 +9,7 @@
 6. The gauge never gets surer of the level from flow alone.
 7. A flow that's refused changes nothing.
 8. An anchor never moves the estimate away from its own level, or past it.
-9. A repeat changes nothing, however often I give it. README.md says which readings are repeats.
+9. A repeat changes nothing, however often I give it. The rule on series, below, says which readings are repeats.
 10. Noise in honest readings doesn't make my store seem much smaller, or much less efficient, than it is, however often I poll. MEASUREMENTS.md gives the figures.
 11. The efficiency is always from 10% to 100%, and changes only at an anchor that says it learned the efficiency or the capacity.
 12. A flow at rest never moves the estimate. It's at rest when the size of its rate, as I supplied it, is under `rest_threshold`.
@@ -19,12 +19,17 @@
 ### Flows and the display
 - An unknown start shows as 50%, give or take 29, and isn't an anchor. The first anchor after it is absorbed like any other correction.
 - The estimate leaves 0 or 100 as soon as the flow turns around. What was counted while it stood there still counts toward whether an anchor is surprising, and what it teaches.
-- Those two go by what was stored. `flow_error` and wear go by the raw flow that wasn't at rest.
-- For all that an anchor is judged by or teaches, a flow at rest is no flow and no bias. Its time still ages the store and the sensor. A rate under the threshold is at rest even over no time, though an amount over no time never is.
+- Whether an anchor is surprising, and what it teaches, go by what was stored. `flow_error` and wear go by the raw flow that wasn't at rest.
+- For all that an anchor is judged by or teaches, a flow at rest is no flow and no bias. Its time still ages the store and the sensor. Each flow is judged alone, and an amount's rate is the amount divided by its duration. A rate under the threshold is at rest even over no time, though an amount over no time never is.
 - With no flow, the display may move either way.
 
-### Weighing
-- A reading is weighed against the estimate and the error that the gauge gave just before it, whatever it teaches. The estimate's error is then the smaller of the two. An anchor's error is taken to be at least 0.001 points, in the rule on repeats too.
+### Weighing and repeats
+- A reading is weighed against the estimate and the error that the gauge gave just before it, whatever it teaches. The estimate's error is then the smaller of the two. An anchor's error is taken to be at least 0.001 points, in the rule on series too.
+- A reading continues a series when all of these hold. It's then a repeat if it's within four of its own errors of the last reading that counted, and otherwise a follow-up.
+  - The last anchor that counted was a reading that was given to `add_anchor`, and no level has been set since. Every anchor counts, surprising or not, except a repeat.
+  - The flows since the first reading of the series, at rest or not, have lasted less than 24 hours in all.
+  - Their raw inflow plus outflow, in points of the learned capacity, is less than the new reading's error.
+  - The new reading's error is at least half that of the last one that counted.
 
 ### Pairs of anchors
 - A pair that's `min_span` apart teaches the capacity only if it clears that span by a margin: by four of its errors going by its levels, or by one going by its flow. Otherwise it's passed over, and for the bias it's like a close pair. If its flow clears the margin but its levels are under `min_span` apart, it teaches nothing, so long as its noise or the capacity's error can explain that.

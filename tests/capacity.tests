@@ -1,6 +1,6 @@
 // Which pairs of anchors teach the capacity, and what they teach.
 
-import gauge { Anchor, Gauge, Settings }
+import gauge { Anchor, Gauge, Point, RestingTable, Settings }
 import ./helpers { cycle, is_close, near, stir, tank }
 
 test "the capacity is learned from one run from full to empty" {
@@ -115,4 +115,19 @@ test "a capacity and a bias that are said to be known never change" {
   var gauge = Gauge.new(Settings { ..tank, capacity_error: 0.0, bias_error: 0.0 }, :full)
   _ = cycle(edit gauge, each(990, 500), times: 10)
   expect gauge.capacity() == 1000.0 and gauge.bias() == 0.0
+}
+
+test "a reading from a table teaches the capacity, and the display then catches up" {
+  var battery = Gauge.new(Settings { capacity: 3000 }, :full)
+  battery.add_rate(-600, over: 2h)
+  expect battery.display.round() == 60.0
+
+  points = [Point { reading: 3.4, percent: 0.0 }, Point { reading: 4.2, percent: 100.0 }]
+  voltages = RestingTable.new(points, reading_error: 0.005)
+  battery.add_rate(0, over: 30m)
+  expect battery.add_anchor(voltages.anchor(3.8)) == :capacity_learned
+  expect battery.estimate.percent.round() == 50.0 and battery.capacity().round() == 2415.0
+
+  battery.add_rate(0, over: 4m)
+  expect battery.display.round() == 56.0
 }

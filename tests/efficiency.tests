@@ -121,6 +121,15 @@ test "the efficiency is learned from one full to the next, and then goes into th
   expect is_close(gauge.estimate.percent, gauge.efficiency(), 0.005)
 }
 
+test "a charge that takes more than inflow_to_fill said lowers the efficiency" {
+  settings = Settings { capacity: 100_000, efficiency: 90.0, efficiency_error: 10.0 }
+  var battery = Gauge.new(settings, :full)
+  battery.add_rate(-5000, over: 8h)
+  expect battery.inflow_to_fill().round() == 44444.0
+  battery.add_rate(10_000, over: 5h)
+  expect battery.add_anchor(:full) == :efficiency_learned and battery.efficiency().round() == 81.0
+}
+
 test "the efficiency stops at 100 and at 10, and that isn't surprising" {
   (efficiency, drawn, charged, end) = each((95.0, 500, 450, 100.0), (15.0, 50, 1000, 10.0))
   var gauge = after_cycle(efficiency, drawn, charged)

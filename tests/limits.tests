@@ -1,5 +1,5 @@
-// The limits that README.md gives. Each test pins what the gauge does today, and tries what the
-// README advises. A change that lifts a limit should change its test, and the README with it.
+// Limits that README.md gives. Each test pins what the gauge does today, and most try the README's
+// advice too. A change that lifts a limit should change its test, and the README with it.
 
 import gauge { Gauge, Level, Outcome, Settings }
 import ./helpers { cycle, is_close, is_relatively_close, near, tank }

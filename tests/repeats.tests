@@ -140,7 +140,7 @@ type Call =
   | set_level
   | restart
 
-test "repeats are just those that the rule in README.md gives" (calls: [Call; 40]) {
+test "repeats are just those that the rule in NOTES.md gives" (calls: [Call; 40]) {
   var gauge = Gauge.new(known_tank, none), last: Level? = none, hours = 0, points = 0
   for call in calls {
     match call {
